@@ -1,0 +1,181 @@
+// A file as rows and columns. It takes any bytes, and keeps them as they are.
+
+// What one column holds. The two differ only in rows that have UTF-8 characters of several bytes.
+// A byte that isn't UTF-8 is always one column.
+pub type Unit = characters | bytes
+
+pub type RowLength = Size where it >= 1
+
+// Where a row is in the file, without its line ending.
+data Span { start: Size, end: Size }
+
+// If a row has fewer columns than bytes, its cells are in `Sheet.narrowed`, from `narrowed_at` on.
+data Row { span: Span, width: Size, narrowed_at: Size = 0 }
+
+pub type Sheet {
+  bytes: List<u8>,
+  rows: List<Row>,
+  narrowed: List<u8>,
+  pub readonly unit: Unit,
+  // The bytes in each row, for a file that has no line breaks.
+  pub readonly row_length: RowLength?,
+  // The number of columns in the longest row.
+  pub readonly widest: Size,
+  pub readonly is_utf8: Bool,
+}
+
+const byte_order_mark = "\u{feff}"
+
+// With no `unit`, this picks the one that gives more rows the same width.
+pub fn Sheet.new(take bytes: List<u8>, unit: Unit? = none, row_length: RowLength? = none) -> Sheet {
+  if bytes.starts_with(byte_order_mark) { bytes.remove_range(0, byte_order_mark.size) }
+  spans = if row_length is some(length) {
+    split_evenly(bytes.size, length)
+  } else {
+    split_lines(bytes, line_break_of(bytes))
+  }
+
+  chosen = unit else likelier_unit(bytes, spans)
+  var rows = List<Row>(), narrowed = List<u8>(), widest: Size = 0
+  for span in spans {
+    line = bytes[span.start..span.end]
+    width = if chosen is :bytes { line.size } else { character_count(line) }
+    rows.push(Row { span, width, narrowed_at: narrowed.size })
+    if width < line.size { add_first_bytes(edit narrowed, line) }
+    widest = max(widest, width)
+  }
+
+  is_utf8 = bytes.utf8() is not none
+  Sheet { bytes, rows, narrowed, unit: chosen, row_length, widest, is_utf8 }
+}
+
+pub fn Sheet.row_count(self) -> Size { @rows.size }
+
+pub fn Sheet.width(self, row: Size) -> Size { @rows[row].width }
+
+// The row's own bytes, without its line ending.
+pub fn Sheet.line(self, row: Size) -> [u8] {
+  span = @rows[row].span
+  @bytes[span.start..span.end]
+}
+
+// The row with one byte for each column, so that a field is found without decoding. A character of
+// several bytes appears as its first.
+pub fn Sheet.cells(self, row: Size) -> [u8] {
+  Row { span, width, narrowed_at } = @rows[row]
+  if width == span.end - span.start { @line(row) } else { @narrowed[narrowed_at..][..width] }
+}
+
+// Returns where each of these columns begins in the row's bytes, or the row's size for one that's
+// past its end. The columns have to be in order. In a UTF-8 file, no offset is inside a character.
+pub fn Sheet.offsets(self, row: Size, columns: [Size]) -> List<Size> {
+  line = @line(row)
+  has_byte_columns = @width(row) == line.size
+  var offsets = List<Size>(), at: Size = 0, reached: Size = 0
+  for column in columns {
+    if has_byte_columns {
+      at = max(at, min(column, line.size))
+      while @is_utf8 and at < line.size and is_continuation(line[at]) { at += 1 }
+    } else {
+      while reached < column and at < line.size {
+        at += character_size(line, at)
+        reached += 1
+      }
+    }
+
+    offsets.push(at)
+  }
+
+  offsets
+}
+
+// The row's own bytes in these columns.
+pub fn Sheet.excerpt(self, row: Size, start: Size, end: Size) -> [u8] {
+  offsets = @offsets(row, [start, end])
+  @line(row)[offsets[0]..offsets[1]]
+}
+
+// A file from an old Mac ends its lines with CR alone. Doubling allows for lines that end CR CR LF.
+fn line_break_of(bytes: [u8]) -> u8 {
+  returns = bytes.count(byte => byte == '\r')
+  if returns > 2 * bytes.count(byte => byte == '\n') { '\r' } else { '\n' }
+}
+
+fn split_lines(bytes: [u8], line_break: u8) -> List<Span> {
+  // Only line endings are left out of the rows.
+  claim every at in 0..bytes.size {
+    bytes[at] == line_break or bytes[at] == '\r' or is_covered(result, at)
+  }
+
+  var spans = List<Span>(), start: Size = 0
+  while start < bytes.size {
+    invariant every at in 0..min(start, bytes.size) {
+      bytes[at] == line_break or bytes[at] == '\r' or is_covered(spans, at)
+    }
+
+    stop = start + bytes[start..].find_or_end(line_break)
+    end = if stop > start and bytes[stop - 1] == '\r' { stop - 1 } else { stop }
+    spans.push(Span { start, end })
+    start = stop + 1
+  }
+
+  spans
+}
+
+fn split_evenly(size: Size, length: RowLength) -> List<Span> {
+  claim every at in 0..size { is_covered(result, at) }
+
+  var spans = List<Span>(), start: Size = 0
+  while start < size {
+    invariant every at in 0..start { is_covered(spans, at) }
+
+    end = min(start + length, size)
+    spans.push(Span { start, end })
+    start = end
+  }
+
+  spans
+}
+
+spec fn is_covered(spans: [Span], at: Int) -> Bool {
+  any span in spans { span.start <= at < span.end }
+}
+
+fn likelier_unit(bytes: [u8], spans: [Span]) -> Unit {
+  if bytes.is_ascii() { return :characters }
+  by_bytes = most_alike(spans.map(span => span.end - span.start))
+  by_characters = most_alike(spans.map(span => character_count(bytes[span.start..span.end])))
+  if by_bytes > by_characters { :bytes } else { :characters }
+}
+
+// Returns how often the commonest width appears.
+fn most_alike(widths: [Int]) -> Int {
+  var counts = Map<Int, Int>()
+  for width in widths { counts.increment(width) }
+  counts.values().max() else 0
+}
+
+fn is_continuation(byte: u8) -> Bool { 0x80 <= byte < 0xc0 }
+
+fn character_size(line: [u8], at: Size) -> Size {
+  if line.decode_char(at) is some((_, size)) { size } else { 1 }
+}
+
+fn character_count(line: [u8]) -> Size {
+  if line.is_ascii() { return line.size }
+  var count: Size = 0, at: Size = 0
+  while at < line.size {
+    at += character_size(line, at)
+    count += 1
+  }
+
+  count
+}
+
+fn add_first_bytes(edit cells: List<u8>, line: [u8]) {
+  var at: Size = 0
+  while at < line.size {
+    cells.push(line[at])
+    at += character_size(line, at)
+  }
+}

@@ -1,0 +1,44 @@
+fn sheet_of(bytes: [u8]) -> Sheet { Sheet.new(copy bytes) }
+
+fn Sheet.lines(self) -> List<Text> { List.filled_by(@row_count(), row => @line(row).utf8_lossy()) }
+
+test "rows end in LF, CR LF or CR, and the last needs no ending" {
+  text = each("ab\ncd\n", "ab\r\ncd\r\n", "ab\rcd\r", "ab\ncd", "ab\r\ncd\n", "\u{feff}ab\ncd")
+  expect sheet_of(text).lines() == ["ab", "cd"]
+}
+
+test "an empty line is a row, and a stray CR stays in its row" {
+  expect sheet_of("a\n\nb\rc\n\n").lines() == ["a", "", "b\rc", ""]
+  expect sheet_of("").row_count() == 0
+}
+
+test "a file with no line breaks is cut by length, and keeps what's left over" {
+  expect Sheet.new(copy "abcdefg".bytes, row_length: 3).lines() == ["abc", "def", "g"]
+}
+
+test "columns count characters or bytes, whichever the file was padded by" {
+  by_characters = sheet_of("Zoë 1\nAnn 2\nBob 3\n")
+  expect by_characters.unit == :characters and by_characters.widest == 5
+  expect by_characters.excerpt(0, 2, 5) == "ë 1" and by_characters.cells(0)[4] == '1'
+
+  by_bytes = sheet_of("Zoë 1\nAnn  2\nBob  3\n")
+  expect by_bytes.unit == :bytes and by_bytes.excerpt(0, 5, 6) == "1"
+}
+
+test "a byte that isn't UTF-8 is one column" {
+  sheet = sheet_of(concat(["Zo", [0xeb], " 1\nAnn 2\n"]))
+  expect not sheet.is_utf8 and sheet.width(0) == 5 and sheet.excerpt(0, 4, 5) == "1"
+}
+
+test "a column inside a character doesn't split it" {
+  sheet = Sheet.new(copy "aéb".bytes, unit: :bytes)
+  expect sheet.excerpt(0, 0, 2) == "aé" and sheet.excerpt(0, 2, 9) == "b"
+}
+
+test "any bytes have one cell for each column" (bytes: List<u8>, unit: Unit?) {
+  sheet = Sheet.new(bytes, unit)
+  for row in 0..sheet.row_count() {
+    expect sheet.cells(row).size == sheet.width(row) <= sheet.widest
+    expect sheet.excerpt(row, 0, sheet.width(row)) == sheet.line(row)
+  }
+}
