@@ -1,0 +1,40 @@
+fn tally_of(values: Str) -> Tally { Tally.of(Sheet.new(copy values.bytes), 0, 40) }
+
+fn guess_of(values: Str) -> Kind { tally_of(values).guess() }
+
+test "each sort of field is recognized" {
+  expect guess_of("ANN\nBOB\n12\n") == :text
+  expect guess_of("  12\n-345\n\n") == :integer
+  expect guess_of(" 1.50\n12.00-\n   7\n") == :decimal
+  expect guess_of(" 1,50\n12,00\n") == :decimal_comma
+  expect guess_of("Y\nN\nN\n?\n") == :yes_no
+  expect guess_of("09:30\n17:45:10\n") == :time
+  expect guess_of("   \n   \n") == :filler
+  expect guess_of("990131\n870704\n") == :yymmdd
+  expect guess_of("04-JUL-76\n") == :dd_mon_yy
+}
+
+test "a few broken values don't hide a date" {
+  expect guess_of("19990131\nUNKNOWN\n20010230\n20040229\n20111111\n") == :yyyymmdd
+}
+
+test "a few dates don't make a date" {
+  expect guess_of("19990131\n48151623\n42424242\n") == :integer
+}
+
+test "one leading zero in the last row makes a code" {
+  expect guess_of("90210\n".repeat(5000)) == :integer
+  expect guess_of("90210\n".repeat(5000) + "02134\n") == :code
+}
+
+test "amounts that are padded with zeros and have signs are numbers" {
+  expect guess_of("00012\n-0034\n00560\n") == :integer
+}
+
+test "one day above 12 in the last row settles the order of day and month" {
+  unsure = "01/02/2003\n".repeat(5000)
+  expect tally_of(unsure).rival_of(guess_of(unsure)) == :dd_mm_yyyy
+
+  sure = unsure + "13/02/2003\n"
+  expect guess_of(sure) == :dd_mm_yyyy and tally_of(sure).rival_of(:dd_mm_yyyy) is none
+}
