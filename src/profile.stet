@@ -1,14 +1,13 @@
 // Measures a file's rows and columns, which is the evidence for suggesting boundaries.
-import parallel
-import ./sheet { Sheet }
+part of suggest
 
 // How wide the rows are meant to be.
-pub data Shape { width: Size, allows_short_rows: Bool }
+data Shape { width: Size, allows_short_rows: Bool }
 
 // In a trimmed file, a row that's this much longer than all the others is taken to be broken.
 const outlier_columns = 10
 
-pub fn Shape.of(sheet: Sheet) -> Shape {
+fn Shape.of(sheet: Sheet) -> Shape {
   var rows_by_width = Map<Size, Int>(), rows = 0, padded_rows = 0
   for row in 0..sheet.row_count() {
     last = sheet.cells(row).last() else continue
@@ -37,7 +36,7 @@ pub fn Shape.of(sheet: Sheet) -> Shape {
 }
 
 // Counts of the rows that have something in one column.
-pub data Column {
+data Column {
   filled: Int = 0,
   digits: Int = 0,
   letters: Int = 0,
@@ -52,19 +51,19 @@ pub data Column {
 }
 
 // The rows in which a word starts at this column.
-pub fn Column.starts(self) -> Int { @filled - @joined }
+fn Column.starts(self) -> Int { @filled - @joined }
 
-pub type Profile {
+type Profile {
   // The rows that were counted, which are all those of the right width. The others are likely to be
   // shifted, and would blur the boundaries.
-  pub readonly rows: List<Size>,
+  rows: List<Size>,
   columns: List<Column>,
 }
 
 // No mainframe record is longer. A file with no line breaks would otherwise take gigabytes here.
 const max_profiled_columns = 32_760
 
-pub fn Profile.of(sheet: Sheet, shape: Shape) -> Profile {
+fn Profile.of(sheet: Sheet, shape: Shape) -> Profile {
   var rows = List<Size>()
   for row in 0..sheet.row_count() {
     width = sheet.width(row)
@@ -87,10 +86,10 @@ pub fn Profile.of(sheet: Sheet, shape: Shape) -> Profile {
   Profile { rows, columns }
 }
 
-pub fn Profile.width(self) -> Size { @columns.size }
+fn Profile.width(self) -> Size { @columns.size }
 
 // The columns beyond either end of the rows are blank.
-pub fn Profile.at(self, column: Int) -> Column { @columns.get(column) else Column {} }
+fn Profile.at(self, column: Int) -> Column { @columns.get(column) else Column {} }
 
 const number_marks = ascii_set("0123456789.,+-$")
 

@@ -1,0 +1,60 @@
+// Takes rows with a bar at each boundary, and expects to find the boundaries without the bars.
+fn expect_found(marked: Str) {
+  sheet = Sheet.new(marked.replace("|", "").into_bytes())
+  suggested = layout_for(sheet)
+  first_row = List.filled_by(suggested.fields.size, index => {
+    sheet.excerpt(0, suggested.start(index), suggested.fields[index].end).utf8_lossy()
+  })
+
+  expect first_row.join("|") == marked.lines()[0]
+}
+
+test "spaces between fields are boundaries, and spaces inside them aren't" {
+  expect_found("""
+    1001 |ANN LEE      |12 HIGH ST      |NEW YORK
+    1002 |ROBERT BROWN |4410 MILL LANE  |BOSTON  
+    1003 |CARA DIAZ    |7 OAK AVE       |SAN JOSE
+    1004 |DMITRI OH    |385 LAKE DRIVE  |AUSTIN  
+    1005 |EVE STONE    |9001 ELM ST     |RENO    
+    """)
+}
+
+test "a number that's aligned on the right keeps its padding" {
+  expect_found("""
+    BOLT   |     1.50|    7|A
+    WASHERS|  1234.00|   12|B
+    NUT    |   -20.25| 3400|A
+    """)
+}
+
+test "fields with nothing between them are told apart by what they hold" {
+  expect_found("""
+    004217|SMITH   |19870412|20010930|0042|  12.50 |Y
+    004218|LI      |19901130|20150101|7310|1400.00-|N
+    004305|ANDERSON|20011009|20191231|5599|   3.25 |Y
+    004477|KOWAL   |19750228|20200615|0100| 870.10 |N
+    """)
+}
+
+test "a prefix that every row has stays with its digits" {
+  expect_found("""
+    INV0042 |NY|10001
+    INV0043 |CA|94110
+    INV0107 |TX|73301
+    """)
+}
+
+test "a shifted row and a header don't move the boundaries" {
+  rows = "0017 |ANN  |19990131\n0245 |BOBBY|20040229\n3108 |CY   |20111111\n".repeat(10)
+  expect_found(rows + " 0018 DEE  1999013\nID   NAME JOINED  \nEND\n")
+}
+
+test "a field that's only filled near the end of the file is found" {
+  expect_found("0017   |    \n".repeat(2000) + "0018   |LATE\n".repeat(20))
+}
+
+test "any file gets a layout" (pieces: List<u8>) {
+  words = [" ", "   ", "\n", "7", "AB", "19990131", "-", "é"]
+  sheet = Sheet.new(pieces.map(piece => words[piece % words.size]).join("").into_bytes())
+  expect layout_for(sheet).width() <= max(sheet.widest, 1)
+}
