@@ -55,8 +55,16 @@ pub fn Sheet.width(self, row: Size) -> Size { @rows[row].width }
 
 // The row's own bytes, without its line ending.
 pub fn Sheet.line(self, row: Size) -> [u8] {
+  claim result == @line_or_empty(row)
+
   span = @rows[row].span
   @bytes[span.start..span.end]
+}
+
+// `line` for claims, which need it to have a value for any row.
+pub spec fn Sheet.line_or_empty(self, row: Int) -> [u8] {
+  span = @rows.get(row)?.span else return []
+  if span.start <= span.end <= @bytes.size { @bytes[span.start..span.end] } else { [] }
 }
 
 // The row with one byte for each column, so that a field is found without decoding. A character of

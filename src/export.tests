@@ -1,0 +1,58 @@
+import csv
+import ./layout { Field }
+
+fn layout_of(ends: [Size]) -> Layout {
+  Layout.of(ends.map(end => Field { end, kind: :integer })) else panic("the ends are in order")
+}
+
+fn exported(text: [u8], ends: [Size], delimiter: Delimiter = :comma) -> List<u8> {
+  delimited(Sheet.new(copy text), layout_of(ends), delimiter)
+}
+
+test "padding goes, and leading zeros stay even in a field of integers" {
+  expect exported("007 A B \n  0N/A  \n", [3, 8]) == "field_1,field_2\n007,A B\n0,N/A\n"
+}
+
+test "long, short and empty rows are all there" {
+  expect exported("1122\n1122extra\n1\n\n", [2, 4])
+    == "field_1,field_2,overflow\n11,22,\n11,22,extra\n1,,\n,,\n"
+  expect exported("1\n \n", [1]) == "field_1\n1\n\"\"\n"
+}
+
+test "a value is quoted if it has the delimiter, a quote or a line break" {
+  expect exported("a,b\t5\"\rx\n", [3, 4, 6, 8], :tab)
+    .ends_with("a,b\t\"\t\"\t\"5\"\"\"\t\"\rx\"\n")
+}
+
+test "bytes that aren't UTF-8 are copied as they are" {
+  expect exported([0xe9, 0, 'x'], [2, 3]).ends_with([0xe9, 0, ',', 'x', '\n'])
+}
+
+test "the file's name chooses the delimiter" {
+  expect ["a.csv", "a.TSV", "a.psv", "a"].map(name => Delimiter.for_file(name))
+    == [:comma, :tab, :pipe, :comma]
+}
+
+test "a CSV reader gets back what a plain model cuts out" (
+  rows: List<List<u8>>,
+  widths: List<u8>,
+  delimiter: Delimiter,
+) {
+  letters = ["0", "7", " ", " ", ",", "\"", "\t", "|", "é", "東"]
+  lines = rows.map(row => row.map(pick => letters[pick % letters.size]))
+  var ends: List<Size> = [2]
+  for width in widths { ends.push(ends[ends.size - 1] + 1 + width % 4) }
+
+  sheet = Sheet.new(lines.map(line => line.join("") + "\n").join("").into_bytes(), :characters)
+  text = delimited(sheet, layout_of(ends), delimiter).into_text() else panic("it's UTF-8")
+  widest = lines.map(line => line.size).max() else 0
+  if widest > ends[ends.size - 1] { ends.push(widest) }
+  expected = lines.map(line => List.filled_by(ends.size, index => {
+    start = if index == 0 { 0 } else { ends[index - 1] }
+    value = line[min(start, line.size)..min(ends[index], line.size)].join("")
+    copy value.trim_chars(" ")
+  }))
+
+  separator = csv.Separator.of(delimiter.byte) else panic("it's ASCII")
+  expect csv.rows(text, separator)[1..] == expected
+}
