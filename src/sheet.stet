@@ -4,7 +4,7 @@
 // A byte that isn't UTF-8 is always one column.
 pub type Unit = characters | bytes
 
-pub type RowLength = Size where it >= 1
+pub type RowLength = Int where it >= 1
 
 // Where a row is in the file, without its line ending.
 data Span { start: Size, end: Size }
@@ -137,7 +137,7 @@ fn split_evenly(size: Size, length: RowLength) -> List<Span> {
   while start < size {
     invariant every at in 0..start { is_covered(spans, at) }
 
-    end = min(start + length, size)
+    end = start + min(length, size - start)
     spans.push(Span { start, end })
     start = end
   }
