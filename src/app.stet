@@ -1,6 +1,7 @@
 // The editor's state, and what each command does to it. It knows nothing about the terminal.
 import ./draft { Draft }
 import ./layout { Direction }
+import ./review
 
 pub type App {
   pub readonly title: Text,
@@ -10,7 +11,11 @@ pub type App {
   pub readonly column: Size = 0,
   // The part of the file that's on the screen.
   pub readonly window: Window = Window {},
+  // The answer to the last command, which is shown until the next key.
+  pub notice: Notice? = none,
 }
+
+pub data Notice { text: Text, is_failure: Bool = false }
 
 // `left` and `columns` are in places across the grid, as `App.place_of` counts them.
 pub data Window { top: Size = 0, left: Size = 0, rows: Size = 1, columns: Size = 1 }
@@ -49,6 +54,38 @@ pub fn App.show_field(edit self, index: Size) {
   @column = @draft.layout.start(index)
   end = @draft.layout.fields.get(index)?.end else @last_column() + 1
   @window.left = scrolled(@window.left, @window.columns, @place_of(end - 1))
+}
+
+// Which rows a jump stops at.
+pub type Scope = whole_layout | this_field
+
+// Moves to the next row that disagrees, and to the first field in scope that it disagrees with.
+pub fn App.jump(edit self, scope: Scope, direction: Direction) {
+  (first, last) = match scope {
+    :whole_layout => (0, @draft.layout.fields.size)
+    :this_field => (@index(), @index())
+  }
+
+  rows = @draft.review.offenders.filter(row => @first_problem(row, first, last) is not none)
+  row = review.next_among(rows, @row, direction) else {
+    what = if scope is :this_field { "this field" } else { "the layout" }
+    @notice = Notice { text: "Every row agrees with {what}." }
+    return
+  }
+
+  @row = row
+  @show_field(@first_problem(row, first, last) else panic("it's an offender"))
+  if not @window.top <= row < @window.top + @window.rows {
+    @window.top = max(row - @window.rows / 2, 0)
+  }
+}
+
+fn App.first_problem(self, row: Size, first: Size, last: Size) -> Size? {
+  for index in first..=last {
+    if review.disagrees(@draft.sheet.value, @draft.layout, row, index) { return index }
+  }
+
+  none
 }
 
 // Scrolls no further than it takes to have the cursor on a screen of this size.

@@ -1,32 +1,73 @@
 // What the screen shows, and what each key does.
 import extra/term_ui as ui
-import extra/tui { Style }
+import extra/tui { Run, Style }
 import ./app { App }
 import ./grid
+import ./wording
 
 // This runs several times for each key, so the state changes only inside a handler, apart from
 // fitting the window, which comes out the same each time.
 pub fn show(edit app: App) {
+  ui.intercept_keys(_ => {
+    app.notice = none
+    false
+  })
+
   title_bar(app)
   ui.with_size((columns, rows) => {
     app.fit_window(max(rows - grid.heading_rows, 0), max(columns - grid.margin_width(app), 0))
     ui.canvas((edit frame) => grid.draw(edit frame, app))
   })
 
+  field_bar(app)
+  message(app)
   movement_keys(edit app)
+  jump_keys(edit app)
   if is_typed("q") { ui.quit() }
 }
 
 fn title_bar(app: App) {
   (sheet, layout) = (app.draft.sheet, app.draft.layout)
+  offenders = app.draft.review.offenders
+  found = offenders.partition_point(row => row < app.row)
   facts = [
     sheet.row_count().with_noun("row", "rows"),
     layout.fields.size.with_noun("field", "fields"),
-    app.draft.review.offenders.size.with_noun("offender", "offenders"),
+    if offenders.get(found) == app.row {
+      "offender {(found + 1).with_commas()} of {offenders.size.with_commas()}"
+    } else {
+      offenders.size.with_noun("offender", "offenders")
+    },
   ]
   ui.row(gap: 2, padding: (1, 0), style: Style { reverse: true }, () => {
     ui.label(app.title, style: Style { bold: true }, width: :fill)
     ui.label(facts.join(" · "))
+  })
+}
+
+fn field_bar(app: App) {
+  ui.row(gap: 1, padding: (1, 0), style: Style { reverse: true }, () => {
+    ui.label(wording.field_summary(app.draft, app.index()), width: :fill)
+    ui.label("col {app.column + 1}")
+  })
+}
+
+fn message(app: App) {
+  run = if app.notice is some(notice) {
+    Run {
+      text: notice.text,
+      style: Style { color: if notice.is_failure { :red } else { :green }, bold: true },
+    }
+  } else if wording.row_complaint(app.draft, app.row, app.index()) is some(complaint) {
+    Run { text: complaint, style: Style { color: :red, bold: true } }
+  } else {
+    Run { text: wording.value_line(app.draft, app.row, app.index()) }
+  }
+
+  // Two rows are enough for most messages, so the grid keeps its height as the cursor moves.
+  ui.row(() => {
+    ui.canvas(width: :fixed(1), height: :fixed(2), _ => {})
+    ui.styled_text([run], width: :fill)
   })
 }
 
@@ -46,4 +87,11 @@ fn movement_keys(edit app: App) {
   if is_typed("G") { app.move_to(app.draft.sheet.row_count() - 1, app.column) }
   if ui.is_pressed(:tab) { app.move_by_field(:forward) }
   if ui.is_pressed(:tab, mods: :shift) { app.move_by_field(:backward) }
+}
+
+fn jump_keys(edit app: App) {
+  if is_typed("n") { app.jump(:whole_layout, :forward) }
+  if is_typed("N") { app.jump(:whole_layout, :backward) }
+  if is_typed("f") { app.jump(:this_field, :forward) }
+  if is_typed("F") { app.jump(:this_field, :backward) }
 }

@@ -59,3 +59,42 @@ test "a screen of any size can be drawn" (columns: u8, rows: u8) {
   var editor = Editor.new("a 1\nb 2 too long\n\nc 3\n", (Int(columns), Int(rows)))
   _ = editor.press("G{end}\t")
 }
+
+// Presses a key again and again, and returns the number of each row that the cursor lands on.
+fn Editor.rows_visited(edit self, key: Str, times: Size) -> List<Int> {
+  var rows = List<Int>()
+  for _ in 0..times {
+    _ = @press(key)
+    rows.push(@app.row + 1)
+  }
+
+  rows
+}
+
+test "n jumps to an offender and says what's wrong" {
+  screen = screen_after("nn")
+  expect screen.contains("offender 2 of 15")
+    and screen.contains("field_7 · 51-54 · 4 rows disagree")
+  expect screen.contains(`Row 12, field_7: "1O4" isn't a whole number.`)
+  expect screen_after("N")
+    .contains(`Row 239, field_6: "19991308" isn't a date: there's no month 13.`)
+}
+
+test "n visits every offender in the file, and starts over" {
+  var editor = Editor.new()
+  expect editor.rows_visited("n", 16)
+    == [7, 12, 25, 31, 46, 58, 64, 73, 88, 117, 131, 150, 176, 203, 239, 7]
+}
+
+test "f visits the offenders that one field counts" {
+  var editor = Editor.new()
+  expect editor.press("\t".repeat(5)).contains("7 rows disagree")
+  expect editor.rows_visited("f", 8) == [7, 25, 31, 131, 150, 176, 239, 7]
+  expect editor.rows_visited("F", 1) == [239] and editor.app.index() == 5
+}
+
+test "with no offenders, it says so until the next key" {
+  var editor = Editor.new("a 1\nb 2\n")
+  expect editor.press("n").contains("Every row agrees with the layout.")
+  expect editor.press("j").contains(`Row 2 fits. Here it has "b ".`)
+}

@@ -1,0 +1,81 @@
+// Puts fields, and what's wrong with a row, into words.
+import ./draft { Draft }
+import ./glyphs
+import ./kinds
+import ./review { Problem }
+
+// The count comes early, so that it's still there if a narrow screen cuts the line.
+pub fn field_summary(draft: Draft, index: Size) -> Text {
+  (name, count) = (draft.layout.names()[index], draft.review.counts[index])
+  field = draft.layout.fields.get(index)
+    else return "{name} · {count.with_noun("row goes", "rows go")} past column {draft.layout.width()}"
+
+  tally = draft.tallies.value[index]
+  var source = if field.is_overridden { "chosen" } else { "guessed" }
+  if not field.is_overridden and tally.rival_of(field.kind) is some(rival) {
+    source = "or {rival.pattern}?"
+  }
+
+  [
+    name,
+    columns_of(draft, index),
+    count.with_noun("row disagrees", "rows disagree"),
+    "{field.kind.label()} ({source})",
+    "{(draft.sheet.row_count() - tally.filled).with_commas()} blank",
+  ].join(" · ")
+}
+
+pub fn columns_of(draft: Draft, index: Size) -> Text {
+  (first, last) = (draft.layout.start(index) + 1, draft.layout.fields[index].end)
+  if first == last { "{first}" } else { "{first}-{last}" }
+}
+
+// Says what's wrong with the row, if anything. It explains the problem at the field with this
+// index, or else the row's first, and names the rest.
+pub fn row_complaint(draft: Draft, row: Size, index: Size) -> Text? {
+  problems = List.filled_by(draft.layout.fields.size + 1, at => {
+    review.problem_at(draft.sheet.value, draft.layout, row, at)
+  })
+
+  main = if problems[index] is none { try problems.find_where(p => p is not none) } else { index }
+  problem = try problems[main]
+
+  names = draft.layout.names()
+  var others = List<Text>()
+  for at, other in problems {
+    match other {
+      some(:flawed(_)) if at != main => others.push(names[at])
+      some(:too_long) if at != main => others.push("too long")
+      some(:too_short) if problem is not :too_short => _ = others.push_unique("too short")
+      else => {}
+    }
+  }
+
+  also = if others.is_empty() { "" } else { " Also: {others.join(", ")}." }
+  "Row {row + 1}{explain(draft, row, main, problem)}.{also}"
+}
+
+fn explain(draft: Draft, row: Size, index: Size, problem: Problem) -> Text {
+  (sheet, layout) = (draft.sheet, draft.layout)
+  width = sheet.width(row)
+  match problem {
+    :too_short if width == 0 => " is empty"
+    :too_short => " is too short: it has {width} of the {layout.width()} columns"
+    :too_long => {
+      extra = glyphs.quoted(sheet.excerpt(row, layout.width(), width))
+      " is too long: {extra} comes after column {layout.width()}"
+    }
+    :flawed(flaw) => {
+      field = layout.fields[index]
+      value = kinds.without_padding(sheet.excerpt(row, layout.start(index), field.end))
+      ", {layout.names()[index]}: {glyphs.quoted(value)} {field.kind.explain(flaw)}"
+    }
+  }
+}
+
+// The row's value in one field, exactly.
+pub fn value_line(draft: Draft, row: Size, index: Size) -> Text {
+  start = draft.layout.start(index)
+  end = draft.layout.fields.get(index)?.end else max(draft.sheet.width(row), start)
+  "Row {row + 1} fits. Here it has {glyphs.quoted(draft.sheet.excerpt(row, start, end))}."
+}

@@ -1,0 +1,35 @@
+import ./sample
+import ./sheet { Sheet }
+import ./suggest
+
+fn draft_of(bytes: [u8]) -> Draft {
+  sheet = Sheet.new(copy bytes)
+  Draft.new(sheet, suggest.layout_for(sheet))
+}
+
+test "each sort of problem is explained" {
+  draft = draft_of(sample.bytes)
+  expect row_complaint(draft, 0, 0) is none
+  expect row_complaint(draft, 6, 0)
+    == `Row 7, field_6: "19970230" isn't a date: that February has no day 30.`
+  expect row_complaint(draft, 24, 0) == "Row 25 is too short: it has 46 of the 74 columns."
+  expect row_complaint(draft, 57, 0) == `Row 58, field_2: "LARK,␉MILO" has a tab in it.`
+  expect row_complaint(draft, 63, 0) == `Row 64 is too long: "CALL FIRST" comes after column 74.`
+  expect row_complaint(draft, 130, 0) == "Row 131 is empty."
+}
+
+test "the problem under the cursor comes first, and the row's others are named" {
+  draft = draft_of("01 19990131\n".repeat(9) + "0X 19991301!\n0X 1\n")
+  expect row_complaint(draft, 9, 1)
+    == `Row 10, field_2: "19991301" isn't a date: there's no month 13. Also: field_1, too long.`
+  expect row_complaint(draft, 10, 0)
+    == `Row 11, field_1: "0X" isn't a code: it should be all digits. Also: too short.`
+}
+
+test "a field's summary has its counts, and admits a date that could be read either way" {
+  draft = draft_of(sample.bytes)
+  expect field_summary(draft, 5)
+    == "field_6 · 43-50 · 7 rows disagree · date YYYYMMDD (guessed) · 1 blank"
+  expect field_summary(draft, 10) == "overflow · 2 rows go past column 74"
+  expect field_summary(draft_of("01/02/2003\n"), 0).contains("date MM/DD/YYYY (or DD/MM/YYYY?)")
+}
