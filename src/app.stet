@@ -1,6 +1,6 @@
 // The editor's state, and what each command does to it. It knows nothing about the terminal.
 import ./draft { Draft }
-import ./layout { Direction }
+import ./layout { Direction, Layout, Refusal }
 import ./review
 
 pub type App {
@@ -86,6 +86,52 @@ fn App.first_problem(self, row: Size, first: Size, last: Size) -> Size? {
   }
 
   none
+}
+
+// Makes an edit, or says why it can't and returns false.
+fn App.change(edit self, apply: fn(edit Layout) fails Refusal) -> Bool {
+  @draft.change(apply) catch refusal {
+    @notice = Notice { text: refusal.message, is_failure: true }
+    return false
+  }
+
+  true
+}
+
+pub fn App.add_boundary(edit self) {
+  column = @column
+  _ = @change((edit next) => next.add_boundary(column))
+}
+
+pub fn App.remove_boundary(edit self) {
+  (boundary, widest) = (@index(), @draft.sheet.widest)
+  _ = @change((edit next) => next.remove_boundary(boundary, widest))
+}
+
+// The cursor goes with the boundary, so that the next nudge moves the same one.
+pub fn App.nudge(edit self, direction: Direction) {
+  (boundary, widest) = (@index(), @draft.sheet.widest)
+  if @change((edit next) => next.nudge(boundary, direction, widest)) {
+    @column = @draft.layout.start(boundary)
+  }
+}
+
+pub fn App.toggle_short_rows(edit self) {
+  is_allowed = not @draft.layout.allows_short_rows
+  _ = @change((edit next) => next.allows_short_rows = is_allowed)
+  text = if is_allowed {
+    "Short rows are allowed: missing columns count as blank."
+  } else {
+    "Short rows are offenders."
+  }
+
+  @notice = Notice { text }
+}
+
+pub fn App.undo(edit self) {
+  text = if @draft.undo() { "Undone." } else { "There's nothing to undo." }
+  @notice = Notice { text }
+  @move_to(@row, @column)
 }
 
 // Scrolls no further than it takes to have the cursor on a screen of this size.

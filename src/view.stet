@@ -23,6 +23,7 @@ pub fn show(edit app: App) {
   message(app)
   movement_keys(edit app)
   jump_keys(edit app)
+  editing_keys(edit app)
   if is_typed("q") { ui.quit() }
 }
 
@@ -30,7 +31,7 @@ fn title_bar(app: App) {
   (sheet, layout) = (app.draft.sheet, app.draft.layout)
   offenders = app.draft.review.offenders
   found = offenders.partition_point(row => row < app.row)
-  facts = [
+  var facts: List<Text> = [
     sheet.row_count().with_noun("row", "rows"),
     layout.fields.size.with_noun("field", "fields"),
     if offenders.get(found) == app.row {
@@ -39,6 +40,7 @@ fn title_bar(app: App) {
       offenders.size.with_noun("offender", "offenders")
     },
   ]
+  if layout.allows_short_rows { facts.push("short rows allowed") }
   ui.row(gap: 2, padding: (1, 0), style: Style { reverse: true }, () => {
     ui.label(app.title, style: Style { bold: true }, width: :fill)
     ui.label(facts.join(" · "))
@@ -94,4 +96,13 @@ fn jump_keys(edit app: App) {
   if is_typed("N") { app.jump(:whole_layout, :backward) }
   if is_typed("f") { app.jump(:this_field, :forward) }
   if is_typed("F") { app.jump(:this_field, :backward) }
+}
+
+fn editing_keys(edit app: App) {
+  if is_typed("b ") { app.add_boundary() }
+  if is_typed("x") or ui.is_pressed(:delete) { app.remove_boundary() }
+  if is_typed("<,") { app.nudge(:backward) }
+  if is_typed(">.") { app.nudge(:forward) }
+  if is_typed("w") { app.toggle_short_rows() }
+  if is_typed("u") { app.undo() }
 }

@@ -98,3 +98,28 @@ test "with no offenders, it says so until the next key" {
   expect editor.press("n").contains("Every row agrees with the layout.")
   expect editor.press("j").contains(`Row 2 fits. Here it has "b ".`)
 }
+
+test "b splits a field at the cursor, x joins it again, and u undoes each" {
+  var editor = Editor.new()
+  expect editor.press("lllb").contains("  1 │000┃401│GOSS")
+  expect editor.press("b").contains("There's already a boundary here.")
+  expect editor.press("lx").contains("  1 ┃000401│GOSS")
+  expect editor.press("u").contains("  1 │000┃401│GOSS")
+  expect editor.press("uu").contains("nothing to undo")
+    and editor.app.draft.layout.fields.size == 10
+}
+
+test "a nudge takes the cursor along, and the types and counts follow" {
+  var editor = Editor.new()
+  _ = editor.press("\t".repeat(5))
+  expect editor.press(">>").contains("field_6 · 45-50 · 7 rows disagree · date YYMMDD")
+  expect editor.press("<<").contains("field_6 · 43-50 · 7 rows disagree · date YYYYMMDD")
+}
+
+test "the layout's end is a boundary too" {
+  var editor = Editor.new("a 1\nb 2\nc 345\n")
+  expect editor.press(end).contains("overflow · 1 row goes past column 3")
+  expect editor.press("x").contains("Row 1 is too short: it has 3 of the 5 columns.")
+  expect editor.press("w").contains("0 offenders · short rows allowed")
+  expect editor.press("{end}>").contains("No row goes any further.")
+}
