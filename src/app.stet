@@ -1,6 +1,8 @@
 // The editor's state, and what each command does to it. It knows nothing about the terminal.
+import unicode
 import ./draft { Draft }
-import ./layout { Direction, Layout, Refusal }
+import ./kinds { Kind }
+import ./layout { Direction, Field, Layout, Refusal }
 import ./review
 
 pub type App {
@@ -13,7 +15,13 @@ pub type App {
   pub readonly window: Window = Window {},
   // The answer to the last command, which is shown until the next key.
   pub notice: Notice? = none,
+  pub mode: Mode = :browsing,
+  // What has been typed at a prompt, and the position that's selected in a list.
+  pub typed: Text = "",
+  pub selected: Size = 0,
 }
+
+pub type Mode = browsing | naming | choosing_kind
 
 pub data Notice { text: Text, is_failure: Bool = false }
 
@@ -126,6 +134,41 @@ pub fn App.toggle_short_rows(edit self) {
   }
 
   @notice = Notice { text }
+}
+
+// Returns none in the overflow, and says why.
+fn App.field_to_edit(edit self) -> Field? {
+  if @draft.layout.fields.get(@index()) is some(field) { return field }
+  @notice = Notice {
+    text: "This is past the last field. Press b to end a new field here.",
+    is_failure: true,
+  }
+
+  none
+}
+
+pub fn App.start_naming(edit self) {
+  field = @field_to_edit() else return
+  (@mode, @typed) = (:naming, field.name)
+}
+
+// If the name is refused, the prompt stays open.
+pub fn App.finish_naming(edit self) {
+  (index, name) = (@index(), Text(unicode.trim(@typed)))
+  if @change((edit next) => next.rename(index, name)) { @mode = :browsing }
+}
+
+// The choices of type. None leaves it to the guess.
+pub const kind_choices: List<Kind?> = List.filled_by(Kind.all.size + 1, at => Kind.all.get(at - 1))
+
+pub fn App.start_choosing_kind(edit self) {
+  field = @field_to_edit() else return
+  (@mode, @selected) = (:choosing_kind, if field.is_overridden { Int(field.kind) + 1 } else { 0 })
+}
+
+pub fn App.finish_choosing_kind(edit self) {
+  @draft.override_kind(@index(), kind_choices[@selected])
+  @mode = :browsing
 }
 
 pub fn App.undo(edit self) {

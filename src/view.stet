@@ -2,6 +2,7 @@
 import extra/term_ui as ui
 import extra/tui { Run, Style }
 import ./app { App }
+import ./dialogs
 import ./grid
 import ./wording
 
@@ -21,10 +22,53 @@ pub fn show(edit app: App) {
 
   field_bar(app)
   message(app)
+  match app.mode {
+    :browsing => browsing_keys(edit app)
+    :naming => if prompt(edit app, "Name:", "An empty name brings back the default.") {
+      app.finish_naming()
+    }
+    :choosing_kind => dialogs.choose_kind(edit app)
+  }
+}
+
+// Asks for a line below the grid, which stays in view. Returns true at Enter.
+fn prompt(edit app: App, question: Str, hint: Str) -> Bool {
+  var is_entered = false
+  ui.row(gap: 1, padding: (1, 0), () => {
+    ui.label(question, style: Style { bold: true })
+    is_entered = ui.text_input("answer", edit app.typed)
+  })
+
+  ui.label(" Enter accepts, Esc cancels. {hint}", style: Style { dim: true })
+  if ui.is_pressed(:escape) { app.mode = :browsing }
+  is_entered
+}
+
+fn browsing_keys(edit app: App) {
+  key_line([
+    ("b", "add boundary"),
+    ("x", "remove"),
+    ("< >", "nudge"),
+    ("r", "name"),
+    ("t", "type"),
+    ("u", "undo"),
+    ("Tab", "next field"),
+  ])
+  key_line([("n", "next offender"), ("f", "in this field"), ("q", "quit")])
   movement_keys(edit app)
   jump_keys(edit app)
   editing_keys(edit app)
   if is_typed("q") { ui.quit() }
+}
+
+fn key_line(keys: [(Str, Str)]) {
+  var runs = List<Run>()
+  for (key, action) in keys {
+    runs.push(Run { text: " {key}", style: Style { color: :cyan, bold: true } })
+    runs.push(Run { text: " {action} " })
+  }
+
+  ui.styled_text(runs, wraps: false)
 }
 
 fn title_bar(app: App) {
@@ -103,6 +147,8 @@ fn editing_keys(edit app: App) {
   if is_typed("x") or ui.is_pressed(:delete) { app.remove_boundary() }
   if is_typed("<,") { app.nudge(:backward) }
   if is_typed(">.") { app.nudge(:forward) }
+  if is_typed("r") or ui.is_pressed(:enter) { app.start_naming() }
+  if is_typed("t") { app.start_choosing_kind() }
   if is_typed("w") { app.toggle_short_rows() }
   if is_typed("u") { app.undo() }
 }

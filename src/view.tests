@@ -5,6 +5,9 @@ import ./sheet { Sheet }
 import ./suggest
 
 const end = "\x1b[F"
+const up = "\x1b[A"
+const down = "\x1b[B"
+const escape = "\x1b"
 const shift_tab = "\x1b[Z"
 
 type Editor { app: App, session: ui.Session }
@@ -122,4 +125,22 @@ test "the layout's end is a boundary too" {
   expect editor.press("x").contains("Row 1 is too short: it has 3 of the 5 columns.")
   expect editor.press("w").contains("0 offenders · short rows allowed")
   expect editor.press("{end}>").contains("No row goes any further.")
+}
+
+test "r names a field, and the letters typed there aren't commands" {
+  var editor = Editor.new()
+  expect editor.press("\tr box q \r").contains("┃box q    ") and not editor.session.has_quit()
+  expect editor.press("res{escape}").contains("box q · 7-23")
+  expect editor.press("\trbox q\r").contains("Another field has that name.")
+  expect editor.press("2\r").contains("box q2 · 24-35")
+  expect editor.press("{end}r").contains("This is past the last field.")
+}
+
+test "t overrides a field's type, and can give it back to the guess" {
+  var editor = Editor.new()
+  listed = editor.press("\t".repeat(6) + "t")
+  expect listed.contains("Type of field_7") and listed.contains("guess: integer")
+  expect editor.press("{down}\r").contains("field_7 · 51-54 · 2 rows disagree · text (chosen)")
+  expect editor.press("t{down}{escape}").contains("text (chosen)")
+  expect editor.press("t{up}\r").contains("4 rows disagree · integer (guessed)")
 }
