@@ -2,4 +2,11 @@ stet 55 sha384:26ddffcae810c9e652173bd82c143449b901fbec22662ef3d37be99e9c436ea6b
 
 // All that this program may access. If its code needs more, stet check says what to add.
 limits src/main.stet
-  may read $1
+  // The user types where to save. src/storage.stet keeps every write off the original.
+  may edit anything
+  only src/storage may use files, system.any_path
+
+limits test/run.stet
+  may edit orders.txt
+  may run $PROGRAM orders.txt *
+  only test/run may use files

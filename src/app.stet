@@ -4,9 +4,11 @@ import ./draft { Draft }
 import ./kinds { Kind }
 import ./layout { Direction, Field, Layout, Refusal }
 import ./review
+import ./storage
+import ./workspace { Workspace }
 
 pub type App {
-  pub readonly title: Text,
+  pub readonly workspace: Workspace,
   pub readonly draft: Draft,
   // The cursor.
   pub readonly row: Size = 0,
@@ -21,17 +23,29 @@ pub type App {
   pub selected: Size = 0,
 }
 
-pub type Mode = browsing | naming | choosing_kind
+pub type Mode =
+  | browsing
+  | naming
+  | choosing_kind
+  | asking_where
+  | confirming_replace
+  | confirming_quit
 
 pub data Notice { text: Text, is_failure: Bool = false }
 
 // `left` and `columns` are in places across the grid, as `App.place_of` counts them.
 pub data Window { top: Size = 0, left: Size = 0, rows: Size = 1, columns: Size = 1 }
 
-pub fn App.new(take title: Text, take draft: Draft) -> App {
+pub fn App.new(take workspace: Workspace, take draft: Draft) -> App {
   require draft.sheet.row_count() > 0
 
-  App { title, draft }
+  text = if workspace.has_layout_file {
+    "Opened the layout in {workspace.layout_name}."
+  } else {
+    "These boundaries and types are suggestions. Press n to see the first row that breaks them."
+  }
+
+  App { workspace, draft, notice: Notice { text } }
 }
 
 // The index of the cursor's field, or the number of fields if it's in the overflow.
@@ -175,6 +189,29 @@ pub fn App.undo(edit self) {
   text = if @draft.undo() { "Undone." } else { "There's nothing to undo." }
   @notice = Notice { text }
   @move_to(@row, @column)
+}
+
+pub fn App.is_unsaved(self) -> Bool { @workspace.is_unsaved(@draft) }
+
+pub fn App.ask_where(edit self) { (@mode, @typed) = (:asking_where, @workspace.layout_name) }
+
+// Writes to the name that was typed. After a failure, the prompt is open for another name.
+pub fn App.write(edit self, may_replace: Bool) {
+  @mode = :asking_where
+  if @typed.is_blank() { return }
+  text = @workspace.save_layout(@draft, @typed, may_replace) catch e {
+    match e {
+      storage.Exists(_) => @mode = :confirming_replace
+      storage.Failure(failure) => @notice = Notice {
+        text: "Not saved: {failure.message}",
+        is_failure: true,
+      }
+    }
+
+    return
+  }
+
+  (@mode, @notice) = (:browsing, Notice { text })
 }
 
 // Scrolls no further than it takes to have the cursor on a screen of this size.

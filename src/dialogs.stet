@@ -33,3 +33,22 @@ pub fn choose_kind(edit app: App) {
     if ui.is_pressed(:escape) { app.mode = :browsing }
   })
 }
+
+pub fn confirm_replace(edit app: App) {
+  ui.dialog("replace", "Replace this file?", () => {
+    ui.text("{app.typed} already exists.")
+    ui.label("y replaces it · n goes back", style: muted)
+    if ui.is_pressed(:char('y')) { app.write(may_replace: true) }
+    if ui.is_pressed(:char('n')) or ui.is_pressed(:escape) { app.mode = :asking_where }
+  })
+}
+
+pub fn confirm_quit(edit app: App) {
+  ui.dialog("quit", "Quit without saving?", () => {
+    ui.text("The layout has changes that aren't saved.")
+    ui.label("y quits · s saves · n goes back", style: muted)
+    if ui.is_pressed(:char('y')) { ui.quit() }
+    if ui.is_pressed(:char('s')) { app.ask_where() }
+    if ui.is_pressed(:char('n')) or ui.is_pressed(:escape) { app.mode = :browsing }
+  })
+}

@@ -7,17 +7,18 @@ import screen_io { ScreenIo }
 import terminal
 import extra/term_ui as ui
 import ./app { App }
-import ./draft { Draft }
-import ./sample
-import ./sheet { RowLength, Sheet, Unit }
-import ./suggest
+import ./sheet { RowLength, Unit }
+import ./storage
 import ./view
+import ./workspace
 
 // Marks the fields of a fixed-width file, and finds the rows that break them. FILE is never
 // changed.
 data Options {
   file: cli.File?,
   sample: Bool,            // practice on a messy made-up file
+  layout: cli.File?,       // where the layout is kept, if not in FILE.layout.json
+  fresh: Bool,             // start from suggestions, even if a layout is saved
   unit: Unit?,             // what a column holds in UTF-8 text, if the guess is wrong
   row_length: RowLength?,  // the bytes in each row, for a file with no line breaks
 } where (file is none) == sample, "give either a FILE or --sample"
@@ -28,27 +29,11 @@ Options is cli.Cli {
   row_length as "--row-length BYTES"
 }
 
+// The original is safe from every other part of the program, since none can write a file.
+claim never uses files except [files.read, storage.Original.save_other]
+
 // How long the program has to finish after a signal such as SIGTERM.
 const time_to_stop = 5s
-
-data Unusable { message: Text }
-
-fn open(options: Options) -> App {
-  (name, bytes) = if options.file is some(file) {
-    (Text(file.text()), io.read(file.path()))
-  } else {
-    (Text(sample.name), copy sample.bytes)
-  }
-
-  if bytes.starts_with([0xff, 0xfe]) or bytes.starts_with([0xfe, 0xff]) {
-    fail Unusable { message: "{name} is in UTF-16. Convert a copy: iconv -f UTF-16 -t UTF-8" }
-  }
-
-  sheet = Sheet.new(bytes, options.unit, options.row_length)
-  if sheet.row_count() == 0 { fail Unusable { message: "{name} is empty" } }
-  layout = suggest.layout_for(sheet)
-  App.new(name, Draft.new(sheet, layout))
-}
 
 // Takes over the terminal, runs the view until it ends, and then puts the terminal back.
 fn run_on_screen(edit app: App) -> ui.Ending {
@@ -72,13 +57,18 @@ fn report(message: Str) -> u8 {
 
 fn main() -> u8 {
   options = cli.read<Options>("fixwidth") catch e { return cli.report(e) }
-  var app = open(options) catch e {
-    return match e {
-      io.Error(failure) => report(failure.unquoted())
-      Unusable(unusable) => report(unusable.message)
-    }
+  choices = workspace.Choices {
+    layout_name: options.layout.map(file => Text(file.text())),
+    ignores_saved_layout: options.fresh,
+    unit: options.unit,
+    row_length: options.row_length,
   }
 
+  (opened, draft) = workspace.open(options.file?.path(), choices) catch e {
+    return report(e.message)
+  }
+
+  var app = App.new(opened, draft)
   ending = run_on_screen(edit app) catch e { return report("can't use the terminal: {e}") }
   match ending {
     :quit => 0

@@ -47,7 +47,8 @@ test "Ctrl-C isn't a success" with scenarios {
 test "a file with no line breaks is cut by --row-length" with scenarios {
   with_machine(() => {
     scenarios.write_file("tape", "01AB02CD03EF")
-    press(start("tape --row-length 4"), "", "3 rows · 2 fields")
+    press(start("tape --row-length 4"), "s\r", "Saved")
+    press(start("tape"), "", "3 rows · 2 fields")
   })
 }
 
@@ -62,5 +63,25 @@ test "it says why it can't start" with scenarios {
 
     scenarios.write_file("wide", [0xff, 0xfe, 'a', 0])
     expect run_command("wide").stderr.contains("UTF-16")
+  })
+}
+
+test "a saved layout opens with its file, and keeps its types for another" with scenarios {
+  with_machine(() => {
+    press(start("people"), "rid\r\t\trjoined\rs\r", "It will open with this file.")
+    press(start("people"), "\t\t", "joined · 9-16 · 1 row disagrees")
+    press(start("people --fresh"), "\t\t", "field_3 · 9-16")
+
+    scenarios.write_file("later", "001ZED  UNKNOWN \n")
+    press(start("later --layout people.layout.json"), "n", `joined: "UNKNOWN" isn't a date`)
+  })
+}
+
+test "a damaged layout is reported and left alone" with scenarios {
+  with_machine(() => {
+    scenarios.write_file("people.layout.json", "[")
+    expect run_command("people").stderr.contains("people.layout.json isn't a valid layout")
+    press(start("people --fresh"), "s\r", "Replace this file?")
+    expect scenarios.read_file("people.layout.json") == "["
   })
 }

@@ -1,4 +1,4 @@
 // A made-up export from a seed merchant, with faults planted in it for practice.
 
-pub const name = "orders.txt"
+pub const name = "sample-orders"
 pub const bytes: [u8] = embed "../samples/orders.txt"

@@ -1,4 +1,5 @@
 // What the screen shows, and what each key does.
+import unicode
 import extra/term_ui as ui
 import extra/tui { Run, Style }
 import ./app { App }
@@ -9,9 +10,14 @@ import ./wording
 // This runs several times for each key, so the state changes only inside a handler, apart from
 // fitting the window, which comes out the same each time.
 pub fn show(edit app: App) {
-  ui.intercept_keys(_ => {
+  ui.intercept_keys(event => {
     app.notice = none
-    false
+
+    // Ctrl-C asks once about unsaved changes. The second time, it ends the program as usual.
+    must_ask =
+      event is :key(:char('c'), :ctrl) and app.is_unsaved() and app.mode is not :confirming_quit
+    if must_ask { app.mode = :confirming_quit }
+    must_ask
   })
 
   title_bar(app)
@@ -28,6 +34,11 @@ pub fn show(edit app: App) {
       app.finish_naming()
     }
     :choosing_kind => dialogs.choose_kind(edit app)
+    :asking_where => if prompt(edit app, "Save the layout as:", "Ctrl-U clears.") {
+      app.write(may_replace: false)
+    }
+    :confirming_replace => dialogs.confirm_replace(edit app)
+    :confirming_quit => dialogs.confirm_quit(edit app)
   }
 }
 
@@ -54,11 +65,14 @@ fn browsing_keys(edit app: App) {
     ("u", "undo"),
     ("Tab", "next field"),
   ])
-  key_line([("n", "next offender"), ("f", "in this field"), ("q", "quit")])
+  key_line([("n", "next offender"), ("f", "in this field"), ("s", "save"), ("q", "quit")])
   movement_keys(edit app)
   jump_keys(edit app)
   editing_keys(edit app)
-  if is_typed("q") { ui.quit() }
+  if is_typed("s") { app.ask_where() }
+  if is_typed("q") {
+    if app.is_unsaved() { app.mode = :confirming_quit } else { ui.quit() }
+  }
 }
 
 fn key_line(keys: [(Str, Str)]) {
@@ -84,9 +98,13 @@ fn title_bar(app: App) {
       offenders.size.with_noun("offender", "offenders")
     },
   ]
+  if app.is_unsaved() { facts.push("unsaved") }
   if layout.allows_short_rows { facts.push("short rows allowed") }
   ui.row(gap: 2, padding: (1, 0), style: Style { reverse: true }, () => {
-    ui.label(app.title, style: Style { bold: true }, width: :fill)
+    ui.with_size(height: :fixed(1), (columns, _) => {
+      ui.label(unicode.truncate_start(app.workspace.name, columns), style: Style { bold: true })
+    })
+
     ui.label(facts.join(" · "))
   })
 }

@@ -1,21 +1,24 @@
 // A Session runs the view with no terminal.
-import ./draft { Draft }
+import io
+import system { FakeDisk }
 import ./sample
-import ./sheet { Sheet }
-import ./suggest
+import ./workspace
+
+with Fs, Disk, FileInfo, FileControl = FakeDisk.new()
 
 const end = "\x1b[F"
 const up = "\x1b[A"
 const down = "\x1b[B"
+const clear = "\x15"
 const escape = "\x1b"
 const shift_tab = "\x1b[Z"
 
 type Editor { app: App, session: ui.Session }
 
 fn Editor.new(bytes: [u8] = sample.bytes, size: (Int, Int) = (80, 24)) -> Editor {
-  sheet = Sheet.new(copy bytes)
-  draft = Draft.new(sheet, suggest.layout_for(sheet))
-  Editor { app: App.new("orders.txt", draft), session: ui.Session.new(size) }
+  io.save("orders.txt", bytes)
+  (opened, draft) = workspace.open("orders.txt", workspace.Choices {})
+  Editor { app: App.new(opened, draft), session: ui.Session.new(size) }
 }
 
 // Returns the text on the screen afterward.
@@ -46,7 +49,7 @@ test "the rows are under the headings and the ruler" {
 
 test "the window follows the cursor" {
   expect screen_after("G").contains("\n240 ") and not screen_after("G").contains("\n  1 ")
-  expect screen_after("Gg") == screen_after("")
+  expect screen_after("Gg") == screen_after("g")
   expect screen_after(end).contains("80...") and not screen_after(end).contains("000401")
 }
 
@@ -123,7 +126,7 @@ test "the layout's end is a boundary too" {
   var editor = Editor.new("a 1\nb 2\nc 345\n")
   expect editor.press(end).contains("overflow · 1 row goes past column 3")
   expect editor.press("x").contains("Row 1 is too short: it has 3 of the 5 columns.")
-  expect editor.press("w").contains("0 offenders · short rows allowed")
+  expect editor.press("w").contains("0 offenders · unsaved · short rows allowed")
   expect editor.press("{end}>").contains("No row goes any further.")
 }
 
@@ -143,4 +146,28 @@ test "t overrides a field's type, and can give it back to the guess" {
   expect editor.press("{down}\r").contains("field_7 · 51-54 · 2 rows disagree · text (chosen)")
   expect editor.press("t{down}{escape}").contains("text (chosen)")
   expect editor.press("t{up}\r").contains("4 rows disagree · integer (guessed)")
+}
+
+test "quitting asks first only if there are changes to lose" {
+  var editor = Editor.new()
+  expect editor.press("lb" + each("q", "\x03")).contains("Quit without saving?")
+  expect editor.press("n").contains("unsaved") and not editor.session.has_quit()
+  _ = editor.press(each("qy", "uq", "qs\rq", "\x03\x03"))
+  expect editor.session.has_quit()
+}
+
+test "saving asks before it replaces someone else's file, but not its own" {
+  var editor = Editor.new()
+  io.save("notes", "mine")
+  expect editor.press("s{clear}notes\r").contains("notes already exists.")
+  expect editor.press("n").contains("Save the layout as: notes") and io.read("notes") == "mine"
+  expect editor.press("\ry").contains("To reopen it, add --layout notes")
+  expect editor.press("lbs\r").contains("Saved the layout.")
+}
+
+test "a save that fails says why, and the changes stay unsaved" {
+  var editor = Editor.new()
+  screen = editor.press("lbs{clear}orders.txt\r")
+  expect screen.contains("Not saved: orders.txt is your original file")
+    and screen.contains("unsaved")
 }

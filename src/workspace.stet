@@ -1,0 +1,81 @@
+// The original file, and the files that are made from it.
+import ./draft { Draft }
+import ./layout { Layout }
+import ./layout_file { Saved }
+import ./sample
+import ./sheet { RowLength, Sheet, Unit }
+import ./storage { Failure, Original }
+import ./suggest
+
+pub type Workspace {
+  original: Original,
+  pub readonly name: Text,
+  // Where the layout is kept, or would be.
+  pub readonly layout_name: Text,
+  // Whether the layout has been read from there or saved there.
+  pub readonly has_layout_file: Bool,
+  // The layout as it was last opened or saved.
+  baseline: Frozen<Layout>,
+}
+
+// `unit` and `row_length` override a saved layout's.
+pub data Choices {
+  layout_name: Text? = none,
+  ignores_saved_layout: Bool = false,
+  unit: Unit? = none,
+  row_length: RowLength? = none,
+}
+
+// With no path, this opens the sample.
+pub fn open(path: Path?, choices: Choices) -> (Workspace, Draft) {
+  (original, bytes) = if path is some(file) {
+    Original.open(file)
+  } else {
+    (Original.built_in(), copy sample.bytes)
+  }
+
+  name = path?.display() else sample.name
+  if bytes.starts_with([0xff, 0xfe]) or bytes.starts_with([0xfe, 0xff]) {
+    fail Failure { message: "{name} is in UTF-16. Convert a copy: iconv -f UTF-16 -t UTF-8" }
+  }
+
+  layout_name = choices.layout_name else "{name}.layout.json"
+  saved = if choices.ignores_saved_layout { none } else { read_layout(layout_name) }
+  sheet = Sheet.new(bytes, choices.unit else saved?.unit, choices.row_length else saved?.row_length)
+  if sheet.row_count() == 0 { fail Failure { message: "{name} is empty" } }
+
+  layout = saved?.layout else suggest.layout_for(sheet)
+  workspace = Workspace {
+    original,
+    name,
+    layout_name,
+    has_layout_file: saved is not none,
+    baseline: Frozen.of(layout),
+  }
+
+  (workspace, Draft.new(sheet, layout))
+}
+
+fn read_layout(name: Str) -> Saved? {
+  layout_file.decode(try storage.read(name)) catch layout_file.Damaged(damage) {
+    fail Failure {
+      message: "{name} isn't a valid layout: {damage.reason}. To ignore it, add --fresh",
+    }
+  }
+}
+
+pub fn Workspace.is_unsaved(self, draft: Draft) -> Bool { draft.layout != @baseline.value }
+
+// The file that the layout came from is replaced without asking. Returns a message for the user.
+pub fn Workspace.save_layout(edit self, draft: Draft, name: Str, may_replace: Bool) -> Text {
+  saved = Saved { layout: draft.layout, unit: draft.sheet.unit, row_length: draft.sheet.row_length }
+  is_own = @has_layout_file and name == @layout_name
+  @original.save_other(name, layout_file.encode(saved), may_replace or is_own)
+  (@layout_name, @has_layout_file, @baseline) = (name, true, Frozen.of(draft.layout))
+
+  if name == "{@name}.layout.json" {
+    "Saved the layout as {name}. It will open with this file."
+  } else {
+    "Saved the layout. To reopen it, add --layout {name}"
+  }
+}
