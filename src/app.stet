@@ -27,9 +27,14 @@ pub type Mode =
   | browsing
   | naming
   | choosing_kind
-  | asking_where
-  | confirming_replace
+  | asking_where(Output)
+  | confirming_replace(Output)
   | confirming_quit
+
+pub table Output | question: Str         | hint: Str {
+  layout         | "Save the layout as:" | ""
+  export         | "Export to:"          | "Use .tsv for tabs, .psv for pipes."
+}
 
 pub data Notice { text: Text, is_failure: Bool = false }
 
@@ -193,15 +198,26 @@ pub fn App.undo(edit self) {
 
 pub fn App.is_unsaved(self) -> Bool { @workspace.is_unsaved(@draft) }
 
-pub fn App.ask_where(edit self) { (@mode, @typed) = (:asking_where, @workspace.layout_name) }
+pub fn App.ask_where(edit self, output: Output) {
+  @mode = :asking_where(output)
+  @typed = match output {
+    :layout => @workspace.layout_name
+    :export => "{@workspace.name}.csv"
+  }
+}
 
 // Writes to the name that was typed. After a failure, the prompt is open for another name.
-pub fn App.write(edit self, may_replace: Bool) {
-  @mode = :asking_where
+pub fn App.write(edit self, output: Output, may_replace: Bool) {
+  @mode = :asking_where(output)
   if @typed.is_blank() { return }
-  text = @workspace.save_layout(@draft, @typed, may_replace) catch e {
+  text = {
+    match output {
+      :layout => @workspace.save_layout(@draft, @typed, may_replace)
+      :export => @workspace.export(@draft, @typed, may_replace)
+    }
+  } catch e {
     match e {
-      storage.Exists(_) => @mode = :confirming_replace
+      storage.Exists(_) => @mode = :confirming_replace(output)
       storage.Failure(failure) => @notice = Notice {
         text: "Not saved: {failure.message}",
         is_failure: true,

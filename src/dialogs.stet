@@ -1,7 +1,7 @@
 // The boxes that open over the grid.
 import extra/term_ui as ui
 import extra/tui { Style }
-import ./app { App, kind_choices }
+import ./app { App, Output, kind_choices }
 
 const muted = Style { dim: true }
 
@@ -34,12 +34,12 @@ pub fn choose_kind(edit app: App) {
   })
 }
 
-pub fn confirm_replace(edit app: App) {
+pub fn confirm_replace(edit app: App, output: Output) {
   ui.dialog("replace", "Replace this file?", () => {
     ui.text("{app.typed} already exists.")
     ui.label("y replaces it · n goes back", style: muted)
-    if ui.is_pressed(:char('y')) { app.write(may_replace: true) }
-    if ui.is_pressed(:char('n')) or ui.is_pressed(:escape) { app.mode = :asking_where }
+    if ui.is_pressed(:char('y')) { app.write(output, may_replace: true) }
+    if ui.is_pressed(:char('n')) or ui.is_pressed(:escape) { app.mode = :asking_where(output) }
   })
 }
 
@@ -48,7 +48,7 @@ pub fn confirm_quit(edit app: App) {
     ui.text("The layout has changes that aren't saved.")
     ui.label("y quits · s saves · n goes back", style: muted)
     if ui.is_pressed(:char('y')) { ui.quit() }
-    if ui.is_pressed(:char('s')) { app.ask_where() }
+    if ui.is_pressed(:char('s')) { app.ask_where(:layout) }
     if ui.is_pressed(:char('n')) or ui.is_pressed(:escape) { app.mode = :browsing }
   })
 }

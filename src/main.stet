@@ -7,10 +7,11 @@ import screen_io { ScreenIo }
 import terminal
 import extra/term_ui as ui
 import ./app { App }
+import ./draft { Draft }
 import ./sheet { RowLength, Unit }
 import ./storage
 import ./view
-import ./workspace
+import ./workspace { Workspace }
 
 // Marks the fields of a fixed-width file, and finds the rows that break them. FILE is never
 // changed.
@@ -18,6 +19,7 @@ data Options {
   file: cli.File?,
   sample: Bool,            // practice on a messy made-up file
   layout: cli.File?,       // where the layout is kept, if not in FILE.layout.json
+  export: cli.File?,       // export with the saved layout, without opening the editor
   fresh: Bool,             // start from suggestions, even if a layout is saved
   unit: Unit?,             // what a column holds in UTF-8 text, if the guess is wrong
   row_length: RowLength?,  // the bytes in each row, for a file with no line breaks
@@ -55,6 +57,23 @@ fn report(message: Str) -> u8 {
   1
 }
 
+// Suggestions that nobody has looked at aren't trusted with an export.
+fn export_only(opened: Workspace, draft: Draft, name: Str) -> u8 {
+  if not opened.has_layout_file {
+    return report("--export needs a saved layout, such as {opened.layout_name}")
+  }
+
+  message = opened.export(draft, name, may_replace: true) catch e {
+    return match e {
+      storage.Failure(failure) => report(failure.message)
+      storage.Exists(_) => report("{name} already exists")
+    }
+  }
+
+  io.print_error(message)
+  0
+}
+
 fn main() -> u8 {
   options = cli.read<Options>("fixwidth") catch e { return cli.report(e) }
   choices = workspace.Choices {
@@ -67,6 +86,8 @@ fn main() -> u8 {
   (opened, draft) = workspace.open(options.file?.path(), choices) catch e {
     return report(e.message)
   }
+
+  if options.export is some(file) { return export_only(opened, draft, file.text()) }
 
   var app = App.new(opened, draft)
   ending = run_on_screen(edit app) catch e { return report("can't use the terminal: {e}") }

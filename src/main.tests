@@ -85,3 +85,34 @@ test "a damaged layout is reported and left alone" with scenarios {
     expect scenarios.read_file("people.layout.json") == "["
   })
 }
+
+test "--export uses the saved layout, and writes over neither it nor the original" with scenarios {
+  with_machine(() => {
+    expect run_command("people --export out.psv").stderr.contains("needs a saved layout")
+    press(start("people"), "rid\rs\r", "Saved")
+    expect run_command("people --export out.psv").exit_code == 0
+    expect scenarios.read_file("out.psv") == """
+      id|field_2|field_3|overflow
+      007|ANN|19990131|
+      012|BOB|19990231|
+      345|CAROL|20040229|
+      678|DEE|20111111|x
+
+      """
+    expect run_command("people --export ./people") == CommandResult {
+      exit_code: 1,
+      stderr: "fixwidth: ./people is your original file, which is never changed\n",
+    }
+
+    expect run_command("people --export people.layout.json").stderr.contains("holds the layout")
+    expect scenarios.read_file("people") == people
+  })
+}
+
+test "whatever fails, an export is whole or isn't there" with scenarios {
+  with_machine(() => {
+    layout = `{"unit": "bytes", "allows_short_rows": false, "fields": [{"start": 1, "width": 3, "type": "code"}]}`
+    scenarios.write_file("people.layout.json", layout)
+    scenarios.check_all_or_nothing("people --export out.csv")
+  })
+}

@@ -26,6 +26,10 @@ pub fn read(name: Str) -> List<u8>? {
   }
 }
 
+pub fn is_same_file(first: Str, second: Str) -> Bool {
+  io.is_same_file(system.any_path(first), system.any_path(second)) catch e { fail failure(e) }
+}
+
 // Writes another file, whole or not at all.
 pub fn Original.save_other(self, name: Str, bytes: [u8], may_replace: Bool) {
   // Nothing is written until the system has said that the name doesn't lead to the original, as it

@@ -30,14 +30,14 @@ pub fn show(edit app: App) {
   message(app)
   match app.mode {
     :browsing => browsing_keys(edit app)
-    :naming => if prompt(edit app, "Name:", "An empty name brings back the default.") {
+    :naming => if prompt(edit app, "Name:", "Leave it empty for the default.") {
       app.finish_naming()
     }
     :choosing_kind => dialogs.choose_kind(edit app)
-    :asking_where => if prompt(edit app, "Save the layout as:", "Ctrl-U clears.") {
-      app.write(may_replace: false)
+    :asking_where(output) => if prompt(edit app, output.question, output.hint) {
+      app.write(output, may_replace: false)
     }
-    :confirming_replace => dialogs.confirm_replace(edit app)
+    :confirming_replace(output) => dialogs.confirm_replace(edit app, output)
     :confirming_quit => dialogs.confirm_quit(edit app)
   }
 }
@@ -50,7 +50,7 @@ fn prompt(edit app: App, question: Str, hint: Str) -> Bool {
     is_entered = ui.text_input("answer", edit app.typed)
   })
 
-  ui.label(" Enter accepts, Esc cancels. {hint}", style: Style { dim: true })
+  ui.label(" Enter accepts, Esc cancels, Ctrl-U clears. {hint}", style: Style { dim: true })
   if ui.is_pressed(:escape) { app.mode = :browsing }
   is_entered
 }
@@ -65,11 +65,18 @@ fn browsing_keys(edit app: App) {
     ("u", "undo"),
     ("Tab", "next field"),
   ])
-  key_line([("n", "next offender"), ("f", "in this field"), ("s", "save"), ("q", "quit")])
+  key_line([
+    ("n", "next offender"),
+    ("f", "in this field"),
+    ("s", "save"),
+    ("e", "export"),
+    ("q", "quit"),
+  ])
   movement_keys(edit app)
   jump_keys(edit app)
   editing_keys(edit app)
-  if is_typed("s") { app.ask_where() }
+  if is_typed("s") { app.ask_where(:layout) }
+  if is_typed("e") { app.ask_where(:export) }
   if is_typed("q") {
     if app.is_unsaved() { app.mode = :confirming_quit } else { ui.quit() }
   }

@@ -1,5 +1,6 @@
 // The original file, and the files that are made from it.
 import ./draft { Draft }
+import ./export { Delimiter }
 import ./layout { Layout }
 import ./layout_file { Saved }
 import ./sample
@@ -78,4 +79,30 @@ pub fn Workspace.save_layout(edit self, draft: Draft, name: Str, may_replace: Bo
   } else {
     "Saved the layout. To reopen it, add --layout {name}"
   }
+}
+
+// Returns a message for the user, which owns up to everything in the copy that may surprise them.
+pub fn Workspace.export(self, draft: Draft, name: Str, may_replace: Bool) -> Text {
+  if storage.is_same_file(name, @layout_name) {
+    fail Failure { message: "{name} holds the layout" }
+  }
+
+  sheet = draft.sheet
+  copied = export.delimited(sheet.value, draft.layout, Delimiter.for_file(name))
+  @original.save_other(name, copied, may_replace)
+
+  var message = "Exported {sheet.row_count().with_noun("row", "rows")} to {name}."
+  offenders = draft.review.offenders.size
+  if offenders > 0 {
+    message.add(" That includes {offenders.with_noun("offender", "offenders")}, uncorrected.")
+  }
+
+  overflow = draft.layout.fields.size
+  if draft.review.counts[overflow] > 0 {
+    long_rows = draft.review.counts[overflow].with_noun("long row", "long rows")
+    message.add(" The rest of {long_rows} is in the column {draft.layout.names()[overflow]}.")
+  }
+
+  if not sheet.is_utf8 { message.add(" Like the original, the copy isn't all UTF-8.") }
+  message
 }
