@@ -30,6 +30,8 @@ pub type Mode =
   | asking_where(Output)
   | confirming_replace(Output)
   | confirming_quit
+  | listing_fields
+  | reading_help
 
 pub table Output | question: Str         | hint: Str {
   layout         | "Save the layout as:" | ""

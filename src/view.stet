@@ -39,6 +39,8 @@ pub fn show(edit app: App) {
     }
     :confirming_replace(output) => dialogs.confirm_replace(edit app, output)
     :confirming_quit => dialogs.confirm_quit(edit app)
+    :listing_fields => dialogs.list_fields(edit app)
+    :reading_help => dialogs.help(edit app)
   }
 }
 
@@ -70,11 +72,17 @@ fn browsing_keys(edit app: App) {
     ("f", "in this field"),
     ("s", "save"),
     ("e", "export"),
+    ("?", "all keys"),
     ("q", "quit"),
   ])
   movement_keys(edit app)
   jump_keys(edit app)
   editing_keys(edit app)
+  if is_typed("v") {
+    (app.mode, app.selected) = (:listing_fields, min(app.index(), app.draft.layout.fields.size - 1))
+  }
+
+  if is_typed("?") { app.mode = :reading_help }
   if is_typed("s") { app.ask_where(:layout) }
   if is_typed("e") { app.ask_where(:export) }
   if is_typed("q") {

@@ -185,3 +185,34 @@ test "e exports every row, and says what's odd about the copy" {
   expect lines[64].ends_with(",CALL FIRST")
   expect editor.press("e\r").contains("orders.txt.csv already exists.")
 }
+
+test "v lists the fields, and goes to one" {
+  var editor = Editor.new()
+  listed = editor.press("v").lines().map(line => line.words().list().join(" "))
+  expect listed.any(line => line.contains("field_10 65-74 date MM/DD/YYYY 4"))
+  expect editor.press("{down}{down}\r").contains("field_3 · 24-35")
+}
+
+test "? shows all of the help on a standard screen" {
+  expect screen_after("?").contains("move (also") and screen_after("?").contains("not UTF-8")
+  expect not screen_after("?{escape}").contains("not UTF-8")
+}
+
+test "whatever keys are pressed, the cursor stays in view and the original is unchanged" (
+  choices: List<u8>,
+) {
+  original = "007é 19990131\n012B 19990231\n\n345C 20040229 x\n678D 2\n"
+  var editor = Editor.new(original, (20, 14))
+  _ = editor.press("")
+  for choice in choices {
+    events = editor.session.active_events()
+    editor.session.send_event(events[choice % events.size])
+    _ = editor.press("")
+
+    app = editor.app
+    expect app.row < 5 and app.column <= app.last_column()
+    expect app.window.left <= app.place_of(app.column) < app.window.left + app.window.columns
+  }
+
+  expect io.read("orders.txt") == original
+}
