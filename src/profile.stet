@@ -22,7 +22,9 @@ fn Shape.of(sheet: Sheet) -> Shape {
 
   // Allowing short rows hides the ones that were cut off, so it takes strong evidence.
   other_rows = rows - usual.value
-  is_trimmed = other_rows > 2 and 4 * other_rows > rows and 20 * padded_rows < rows
+  longer_rows = widths.sum(entry => if entry.key > usual.key { entry.value } else { 0 })
+  is_uneven = other_rows > 2 and (4 * other_rows > rows or 10 * longer_rows > rows)
+  is_trimmed = is_uneven and 20 * padded_rows < rows
   if not is_trimmed { return Shape { width: usual.key, allows_short_rows: false } }
 
   var width: Size = 0, covered = 0

@@ -10,6 +10,8 @@ test "the usual width is the commonest, and a few odd rows don't change it" {
 test "rows that have lost their trailing spaces may be short" {
   trimmed = "1 AL\n2 BOB\n3 CARA\n4 DMITRI\n".repeat(20)
   expect shape_of(trimmed) == Shape { width: 8, allows_short_rows: true }
+  expect shape_of("1\n".repeat(17) + "2 NOTE\n".repeat(3))
+    == Shape { width: 6, allows_short_rows: true }
   expect shape_of(trimmed + "5 TWO ROWS THAT RAN TOGETHER\n").width == 8
 }
 

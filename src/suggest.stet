@@ -25,7 +25,7 @@ fn boundaries(sheet: Sheet, profile: Profile) -> List<Size> {
   })
 
   mark_right_aligned(edit is_boundary, profile)
-  mark_dates(edit is_boundary, sheet, profile)
+  mark_landmarks(edit is_boundary, sheet, profile)
 
   // Blank columns don't get a field of their own. They stay with the field before them.
   var kept = List<Size>(), pending: Size? = none, has_field = false
@@ -47,7 +47,7 @@ fn reaches(part: Int, percent: Int, whole: Int) -> Bool {
 
 // The fewest rows that count as a pattern and not as an accident.
 fn Profile.quorum(self) -> Int {
-  if @rows.size < 20 { 1 } else { 2 + @rows.size / 200 }
+  if @rows.size < 6 { 1 } else { 2 + @rows.size / 200 }
 }
 
 fn Profile.is_filled(self, column: Int, percent: Int) -> Bool {
@@ -80,15 +80,20 @@ fn Profile.is_inside_phrase(self, column: Int) -> Bool {
   here = @at(column)
   if @is_trailing_sign(column - 1) { return false }
   is_in_tail = not @is_filled(column - 2, 90) and not @is_filled(column, 50)
-  reaches(here.next_words, 90, here.starts()) and (@is_filled(column - 1, 15) or is_in_tail)
+  has_uneven_gap = @is_filled(column - 1, if @rows.size < 50 { 15 } else { 6 })
+  reaches(here.next_words, 90, here.starts()) and (has_uneven_gap or is_in_tail)
 }
 
 // Whether digits run straight into letters here, or letters into digits.
 fn Profile.changes_class(self, column: Int) -> Bool {
   (before, here) = (@at(column - 1), @at(column))
-  reaches(here.joined, 5, @rows.size)
-    and (before.is_digits() and here.is_letters()
-      or before.is_letters() and here.is_digits() and not @ends_prefix(column))
+  if before.is_digits() and here.is_letters() {
+    reaches(here.joined - before.letters, 5, @rows.size)
+  } else if before.is_letters() and here.is_digits() {
+    reaches(here.joined - before.digits, 5, @rows.size) and not @ends_prefix(column)
+  } else {
+    false
+  }
 }
 
 // Whether the letters before this column are a short prefix that every row has, as in INV0042.
@@ -106,9 +111,9 @@ fn Profile.ends_prefix(self, column: Int) -> Bool {
 // boundary, before its padding.
 fn mark_right_aligned(edit is_boundary: [Bool], profile: Profile) {
   for column in 1..profile.width() {
-    if profile.at(column).starts() < profile.quorum() or not profile.is_filled(column, 10) {
-      continue
-    }
+    here = profile.at(column)
+    new_numbers = here.numeric - here.joined
+    if new_numbers < profile.quorum() or not profile.is_filled(column, 10) { continue }
 
     var head = column
     while profile.continues_number(head) { head -= 1 }
@@ -144,21 +149,27 @@ fn Profile.carries_on_text(self, column: Int) -> Bool {
     or not @is_filled(column - 1, 50) and (@at(column).next_words > 0 or next_word.next_words > 0)
 }
 
-// A date is a field of its own even in the middle of a run of digits.
-fn mark_dates(edit is_boundary: [Bool], sheet: Sheet, profile: Profile) {
+// A date or a time, which is a field of its own even in the middle of a run of digits. `shape` has
+// a letter wherever a value has a digit.
+data Landmark { kind: Kind, shape: Text }
+
+const landmarks = Kind.all
+    .filter(kind => kind.is_distinctive_date())
+    .map(kind => Landmark { kind, shape: kind.pattern.replace("MON", "---") })
+  + [Landmark { kind: :time, shape: "HH:MM:SS" }]
+
+fn mark_landmarks(edit is_boundary: [Bool], sheet: Sheet, profile: Profile) {
   var start: Size = 0
   while start < profile.width() {
-    date = Kind.all.first_where(kind => {
-      kind.is_distinctive_date()
-        and profile.could_hold(kind, start)
-        and holds(sheet, profile, kind, start)
+    found = landmarks.first_where(landmark => {
+      profile.could_hold(landmark, start) and holds(sheet, profile, landmark, start)
     })
 
-    end = start + (date?.pattern.size else 0)
+    end = start + (found?.shape.size else 0)
     if end > start {
       is_boundary[start..end].fill(false)
       is_boundary[start] = true
-      if profile.is_filled(end, 5) { is_boundary[end] = true }
+      if profile.is_filled(end, 15) { is_boundary[end] = true }
     }
 
     start = max(end, start + 1)
@@ -166,23 +177,22 @@ fn mark_dates(edit is_boundary: [Bool], sheet: Sheet, profile: Profile) {
 }
 
 // A quick test that saves reading the rows again for most columns.
-fn Profile.could_hold(self, date: Kind, start: Size) -> Bool {
-  shape = date.pattern.replace("MON", "---")
-  every at in 0..shape.size {
+fn Profile.could_hold(self, landmark: Landmark, start: Size) -> Bool {
+  every at in 0..landmark.shape.size {
     column = @at(start + at)
     column.filled >= @quorum()
-      and shape[at].is_letter() == reaches(column.digits, 50, column.filled)
+      and landmark.shape[at].is_letter() == reaches(column.digits, 50, column.filled)
   }
 }
 
-// Whether two thirds of the rows that have anything at `start` have this kind of date there.
-fn holds(sheet: Sheet, profile: Profile, date: Kind, start: Size) -> Bool {
+// Whether two thirds of the rows that have anything at `start` have the landmark there.
+fn holds(sheet: Sheet, profile: Profile, landmark: Landmark, start: Size) -> Bool {
   var misses = 0
   for row in profile.rows {
     cells = sheet.cells(row)
     if cells.get(start) is none | some(' ') { continue }
-    value = guess.value_in(cells, start, start + date.pattern.size)
-    if value.size < date.pattern.size or date.flaw(value) is not none { misses += 1 }
+    value = guess.value_in(cells, start, start + landmark.shape.size)
+    if value.size < landmark.shape.size or landmark.kind.flaw(value) is not none { misses += 1 }
     if 3 * misses > profile.at(start).filled { return false }
   }
 

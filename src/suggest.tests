@@ -36,6 +36,17 @@ test "fields with nothing between them are told apart by what they hold" {
     """)
 }
 
+test "a time is found between runs of digits" {
+  expect_found("""
+    0042|09:15:00|17
+    0043|23:01:59|80
+    """)
+}
+
+test "an address isn't split because most house numbers have the same length" {
+  expect_found("07 |4410 MILL LANE\n".repeat(90) + "08 |12 HIGH ST    \n".repeat(10))
+}
+
 test "a prefix that every row has stays with its digits" {
   expect_found("""
     INV0042 |NY|10001
