@@ -48,6 +48,8 @@ pub fn App.new(take workspace: Workspace, take draft: Draft) -> App {
 
   text = if workspace.has_layout_file {
     "Opened the layout in {workspace.layout_name}."
+  } else if draft.sheet.row_count() == 1 {
+    "This file is one row. If it should be many, reopen it with --row-length BYTES."
   } else {
     "These boundaries and types are suggestions. Press n to see the first row that breaks them."
   }

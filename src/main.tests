@@ -47,6 +47,7 @@ test "Ctrl-C isn't a success" with scenarios {
 test "a file with no line breaks is cut by --row-length" with scenarios {
   with_machine(() => {
     scenarios.write_file("tape", "01AB02CD03EF")
+    press(start_command("tape", has_terminal: true), "", "reopen it with --row-length")
     press(start("tape --row-length 4"), "s\r", "Saved")
     press(start("tape"), "", "3 rows · 2 fields")
   })
