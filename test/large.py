@@ -1,0 +1,56 @@
+#!/usr/bin/env python3
+"""Takes a million rows through the built program, and reads its export with Python's csv module."""
+import csv, fcntl, os, pty, select, struct, subprocess, termios
+
+PROGRAM = os.environ["PROGRAM"]
+ROWS = 1_000_000
+
+
+def values(number):
+    date = "19991308" if number == ROWS else f"{1950 + number % 70}0{1 + number % 9}15"
+    return [f"{number:08}", ["LEE, ANN", 'O"NEIL', "ZOË"][number % 3], date]
+
+
+def wait_for(terminal, text):
+    seen = b""
+    while text.encode() not in seen:
+        assert select.select([terminal], [], [], 60)[0], f"it didn't show {text}"
+        seen += os.read(terminal, 65536)
+
+
+original = "".join("{}{:10}{}\n".format(*values(n)) for n in range(1, ROWS + 1)).encode()
+with open("big.txt", "wb") as file:
+    file.write(original)
+
+terminal, program_side = pty.openpty()
+fcntl.ioctl(terminal, termios.TIOCSWINSZ, struct.pack("HHHH", 24, 100, 0, 0))
+editor = subprocess.Popen(
+    [PROGRAM, "big.txt"], stdin=program_side, stdout=program_side, stderr=program_side,
+    env={**os.environ, "TERM": "xterm"}, start_new_session=True,
+)
+try:
+    wait_for(terminal, "1,000,000 rows")
+    os.write(terminal, b"n")
+    wait_for(terminal, "19991308")  # The only bad row is the last.
+    os.write(terminal, b"s\rq")
+    wait_for(terminal, "\x1b[?1049l")  # It has left the full screen.
+    assert editor.wait(60) == 0
+finally:
+    editor.kill()
+
+subprocess.run([PROGRAM, "big.txt", "--export", "big.csv"], check=True)
+with open("big.csv", newline="", encoding="utf-8") as file:
+    rows = csv.reader(file)
+    assert next(rows) == ["field_1", "field_2", "field_3"]
+    for number in range(1, ROWS + 1):
+        assert next(rows) == values(number), number
+    assert next(rows, None) is None
+
+os.link("big.txt", "hard.csv")
+os.symlink("big.txt", "soft.csv")
+for name in ["hard.csv", "soft.csv", os.path.abspath("big.txt")]:
+    refused = subprocess.run([PROGRAM, "big.txt", "--export", name], capture_output=True)
+    assert refused.returncode == 1 and b"is your original file" in refused.stderr, name
+
+with open("big.txt", "rb") as file:
+    assert file.read() == original
