@@ -55,6 +55,9 @@ pub fn Tally.guess(self) -> Kind {
     if @filled > 0 and kind.pattern.size > 6 and 2 * @fits(kind) > @filled { result.is_date() }
   }
 
+  // It's never called a date unless most of its values are that kind of date.
+  claim if result.is_date() { 2 * @fits(result) > @filled }
+
   // A single leading zero keeps unsigned digits from being called a whole number.
   claim if @with_leading_zero > 0 and @fits(:code) == @fits(:integer) { result != :integer }
 
