@@ -15,3 +15,38 @@
 5. A few broken values don't make my date column pass as plain text.
 6. However I move the boundaries, each column of the layout is in exactly one field.
 7. A layout that I save comes back as I left it.
+
+## Other rules
+Rows and columns
+- Rows end in LF or CR LF, or in CR if the file has more than twice as many CRs as LFs. An empty
+  line is a row. A UTF-8 byte-order mark isn't part of the first row, and isn't exported.
+- An empty file is refused, and so is one with a UTF-16 byte-order mark. EBCDIC isn't decoded.
+- The layout's width starts as the commonest row width. Short rows start out allowed only if many
+  rows differ in width and hardly any ends in a space.
+- A row that's too short disagrees with every field that it doesn't finish. An empty row does so even
+  where short rows are allowed. A row that's too long counts under "overflow", even if the extra is
+  only spaces.
+- A header or trailer line is a row like any other, so it's usually an offender.
+- Boundaries are suggested from all the rows of the right width, in the first 32,760 columns. The
+  rest of a longer row goes in the last field.
+
+Types
+- A date is guessed if more than half of the values that aren't blank fit one pattern. Six-digit
+  dates, times, Y/N and numbers need three quarters.
+- If two patterns of date tie, month first wins over day first, and the field's line names the other.
+- Digits are a code if any value has a leading zero, unless over 5% of the values have signs or
+  commas. They're a decimal if at least 10% have a fraction.
+- A date's year has to be from 1800 to 2199, or 9999. Text disagrees only if it has an ASCII control
+  character, such as a tab.
+- A guess is made again when its field's columns change. A type that the user chose is kept, and so
+  is every type in a layout that's reopened, until the field's columns change.
+
+Editing and saving
+- Jumps wrap around the ends of the file.
+- Joining two fields keeps the first one's name, or the second's if the first has none.
+- No two fields have the same name. A default name gets a `_` if the user has taken it.
+- The editor asks before it replaces any file but the layout that it opened or saved. `--export`
+  replaces its output without asking. Neither exports over the layout's file.
+- If `--layout` names a file that isn't there, the editor starts from suggestions and saves there.
+- Quitting, or a first Ctrl-C, asks about unsaved changes. A signal or a closed terminal loses them.
+- An export has a header, ends its lines in LF, and quotes as RFC 4180 says.
