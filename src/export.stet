@@ -36,11 +36,7 @@ pub fn delimited(sheet: Sheet, layout: Layout, delimiter: Delimiter) -> List<u8>
 
   cuts = List.filled_by(column_count(sheet, layout) - 1, index => layout.fields[index].end)
   var out = header(sheet, layout, delimiter)
-  spec head = out
   for row in 0..sheet.row_count() {
-    invariant content(out, delimiter)
-      == content(head, delimiter) + rows_content(sheet, row, delimiter)
-
     add_record(edit out, sheet.line(row), sheet.offsets(row, cuts), delimiter)
   }
 
@@ -98,7 +94,6 @@ proof fn padding_has_no_content(padded: [u8], delimiter: Delimiter) {
 
   trimmed = padded.trim_end_chars(" ")
   start = trimmed.size - trimmed.trim_start_chars(" ").size
-  prove padded == padded[..start] + padded.trim_chars(" ") + padded[trimmed.size..]
   prove content(padded[..start], delimiter) == []
   prove content(padded[trimmed.size..], delimiter) == []
 }

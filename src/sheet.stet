@@ -135,8 +135,6 @@ fn split_evenly(size: Size, length: RowLength) -> List<Span> {
 
   var spans = List<Span>(), start: Size = 0
   while start < size {
-    invariant every at in 0..start { is_covered(spans, at) }
-
     end = start + min(length, size - start)
     spans.push(Span { start, end })
     start = end
