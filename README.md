@@ -54,9 +54,11 @@ to open, and up to a second for each edit.
 Proved:
 - One function writes files, and it replaces one only after the system has said that it isn't the
   original. That it's given the file you opened is only tested.
-- Splitting a file into rows leaves out nothing but line-ending bytes. After its header, an export
-  has every row, in order, with every byte that isn't a space, a quote or the delimiter. That those
-  three survive inside values, and that each value is in the right column, is only tested.
+- Splitting text into rows leaves out nothing but CRs and LFs. Loading those rows, after any
+  byte-order mark, is only tested.
+- After its header, an export has every loaded row, in order, with every byte that isn't a space, a
+  quote or the delimiter. That those three survive inside values, and that each value is in the
+  right column, is only tested.
 - The offenders and each field's count come from checking every row, and are never left over from an
   earlier layout. A row that's too long is always an offender, and so is one that's too short unless
   you allow that. Whether a value fits its type is only tested.
