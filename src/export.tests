@@ -1,5 +1,7 @@
 import csv
 import ./layout { Field }
+import ./model { Recipe }
+import ./sheet { RowLength, Unit }
 
 fn layout_of(ends: [Size]) -> Layout {
   Layout.of(ends.map(end => Field { end, kind: :integer })) else panic("the ends are in order")
@@ -55,4 +57,49 @@ test "a CSV reader gets back what a plain model cuts out" (
 
   separator = csv.Separator.of(delimiter.byte) else panic("it's ASCII")
   expect csv.rows(text, separator)[1..] == expected
+}
+
+// The csv package reads only UTF-8, so each byte is given to it as one character.
+fn as_latin1(bytes: [u8]) -> Text { bytes.map(byte => "{Char(byte)}").join("") }
+
+fn expect_model_agrees(
+  file: [u8],
+  unit: Unit,
+  row_length: RowLength?,
+  ends: [Size],
+  delimiter: Delimiter,
+) {
+  rows = model.rows(file, row_length).map(row => model.columns(file, row, unit))
+  var edges: List<Size> = [0] + ends
+  var names = List.filled_by(ends.size, index => "field_{index + 1}")
+  widest = rows.map(row => row.size).max() else 0
+  if widest > ends[ends.size - 1] {
+    edges.push(widest)
+    names.push("overflow")
+  }
+
+  expected = rows.map(row => List.filled_by(names.size, index => {
+    as_latin1(model.value(row, edges[index], edges[index + 1]))
+  }))
+
+  text = delimited(Sheet.new(copy file, unit, row_length), layout_of(ends), delimiter)
+  separator = csv.Separator.of(delimiter.byte) else panic("it's ASCII")
+  expect csv.rows(as_latin1(text), separator) == [names] + expected
+}
+
+test "the model agrees in any unit, encoding, line ending and row length" (
+  recipe: Recipe,
+  unit: Unit,
+  widths: List<u8>,
+  delimiter: Delimiter,
+) {
+  var ends = List<Size>()
+  for width in widths + [0] { ends.push((ends.last() else 0) + 1 + width % 4) }
+  expect_model_agrees(recipe.file(), unit, recipe.length(), ends, delimiter)
+}
+
+test "the model agrees wherever a row or a field cuts through a character" {
+  row_length: RowLength? = each(none, 1, 2, 3, 4, 5)
+  ends: List<Size> = each([1], [2], [1, 2, 3], [3, 4])
+  expect_model_agrees("a東b😀 é\r\n東", each(Unit.all), row_length, ends, :comma)
 }

@@ -79,11 +79,12 @@ pub fn Sheet.cells(self, row: Size) -> [u8] {
 pub fn Sheet.offsets(self, row: Size, columns: [Size]) -> List<Size> {
   line = @line(row)
   has_byte_columns = @width(row) == line.size
+  avoids_splits = @unit is :bytes and @is_utf8
   var offsets = List<Size>(), at: Size = 0, reached: Size = 0
   for column in columns {
     if has_byte_columns {
       at = max(at, min(column, line.size))
-      while @is_utf8 and at < line.size and is_continuation(line[at]) { at += 1 }
+      while avoids_splits and 0 < at < line.size and is_continuation(line[at]) { at += 1 }
     } else {
       while reached < column and at < line.size {
         at += character_size(line, at)

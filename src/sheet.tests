@@ -35,8 +35,18 @@ test "a column inside a character doesn't split it" {
   expect sheet.excerpt(0, 0, 2) == "aé" and sheet.excerpt(0, 2, 9) == "b"
 }
 
-test "any bytes have one cell for each column" (bytes: List<u8>, unit: Unit?) {
-  sheet = Sheet.new(bytes, unit)
+test "a row that begins with the end of a character shows those bytes" {
+  by_characters = Sheet.new(copy "a東b".bytes, :characters, row_length: 2)
+  expect by_characters.excerpt(1, 0, 1) == [0x9d] and by_characters.excerpt(1, 1, 2) == [0xb1]
+  expect Sheet.new(copy "a東b".bytes, :bytes, row_length: 2).excerpt(1, 0, 2) == [0x9d, 0xb1]
+}
+
+test "any bytes have one cell for each column" (
+  bytes: List<u8>,
+  unit: Unit?,
+  row_length: RowLength?,
+) {
+  sheet = Sheet.new(bytes, unit, row_length)
   for row in 0..sheet.row_count() {
     expect sheet.cells(row).size == sheet.width(row) <= sheet.widest
     expect sheet.excerpt(row, 0, sheet.width(row)) == sheet.line(row)
