@@ -78,6 +78,43 @@ test "a saved layout opens with its file, and keeps its types for another" with 
   })
 }
 
+// Returns the first row of an export that's made with the saved layout.
+fn first_exported(arguments: Str) -> Text {
+  expect run_command("{arguments} --export out.csv").exit_code == 0
+  (scenarios.read_file("out.csv") else panic("it was exported")).lines()[1]
+}
+
+test "a layout reopens in the unit that it was saved in, unless --unit is given" with scenarios {
+  // Each file is padded by the other unit, which is the one that would be guessed.
+  (text, saved, guessed, as_saved, as_guessed) = each(
+    ("Zoë12\nAnna12\nBert12\n", "characters", "bytes", "Zoë1,2", "Zoë,12"),
+    ("Zoëy12\nAnna12\nBert12\n", "bytes", "characters", "Zoë,y1,2", "Zoëy,12"),
+  )
+
+  with_machine(() => {
+    scenarios.write_file("names", text)
+    press(start("names --unit {saved}"), "s\r", "Saved")
+    press(start("names"), "", "offender 1 of 1")
+    press(start("names --fresh"), "", "0 offenders")
+    expect first_exported("names") == as_saved
+    expect first_exported("names --unit {guessed}") == as_guessed
+
+    // Saving it again keeps the unit, though none was given this time.
+    press(start("names"), "rname\rs\r", "Saved")
+    expect first_exported("names") == as_saved
+  })
+}
+
+test "a layout reopens with its row length, unless --row-length is given" with scenarios {
+  with_machine(() => {
+    scenarios.write_file("tape", "01AB02CD03EF")
+    press(start("tape --row-length 4"), "s\r", "Saved")
+    press(start("tape"), "rid\rs\r", "Saved")
+    expect first_exported("tape") == "01,AB"
+    expect first_exported("tape --row-length 6") == "01,AB,02"
+  })
+}
+
 test "a damaged layout is reported and left alone" with scenarios {
   with_machine(() => {
     scenarios.write_file("people.layout.json", "[")

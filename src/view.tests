@@ -165,6 +165,17 @@ test "saving asks before it replaces someone else's file, but not its own" {
   expect editor.press("lbs\r").contains("Saved the layout.")
 }
 
+test "after any edits, the layout reopens as it was left" (choices: List<u8>) {
+  edits = ["l", "\t", "b", "x", "<", ">", "w", "u", "ré,\"\r{escape}", "t{down}\r", "t{up}\r"]
+  original = "007é 19990131\n012B 19990231\n\n345C 20040229 x\n678D 2\n"
+  var editor = Editor.new(original)
+  for choice in choices { _ = editor.press(edits[choice % edits.size]) }
+  expect editor.press("s\r").contains("Saved the layout")
+
+  (left, reopened) = (editor.app.draft, Editor.new(original).app.draft)
+  expect reopened.layout == left.layout and reopened.review == left.review
+}
+
 test "a save that fails says why, and the changes stay unsaved" {
   var editor = Editor.new()
   screen = editor.press("lbs{clear}orders.txt\r")
