@@ -115,6 +115,15 @@ test "a layout reopens with its row length, unless --row-length is given" with s
   })
 }
 
+test "an export says so if the row length has cut a character in two" with scenarios {
+  with_machine(() => {
+    scenarios.write_file("tape", "abéc")
+    press(start("tape --row-length 4"), "s\r", "Saved")
+    expect not run_command("tape --export out.csv").stderr.contains("UTF-8")
+    expect run_command("tape --row-length 3 --export out.csv").stderr.contains("isn't all UTF-8")
+  })
+}
+
 test "a damaged layout is reported and left alone" with scenarios {
   with_machine(() => {
     scenarios.write_file("people.layout.json", "[")

@@ -103,6 +103,11 @@ pub fn Workspace.export(self, draft: Draft, name: Str, may_replace: Bool) -> Tex
     message.add(" The rest of {long_rows} is in the column {draft.layout.names()[overflow]}.")
   }
 
-  if not sheet.is_utf8 { message.add(" Like the original, the copy isn't all UTF-8.") }
+  if not sheet.is_utf8 {
+    message.add(" Like the original, the copy isn't all UTF-8.")
+  } else if sheet.row_length is not none and copied.utf8() is none {
+    message.add(" The row length cuts a character in two, so the copy isn't all UTF-8.")
+  }
+
   message
 }
