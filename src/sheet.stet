@@ -1,4 +1,5 @@
 // A file as rows and columns. It takes any bytes, and keeps them as they are.
+import ./specs/file_rows
 
 // What one column holds. The two differ only in rows that have UTF-8 characters of several bytes.
 // A byte that isn't UTF-8 is always one column.
@@ -28,16 +29,23 @@ const byte_order_mark = "\u{feff}"
 
 // With no `unit`, this picks the one that gives more rows the same width.
 pub fn Sheet.new(take bytes: List<u8>, unit: Unit? = none, row_length: RowLength? = none) -> Sheet {
+  // The rows are the file's, each once and in order.
+  claim result.all_lines() == file_rows.of(old bytes, row_length)
+  claim result.row_length == row_length
+  claim if unit is some(given) { result.unit == given }
+
   if bytes.starts_with(byte_order_mark) { bytes.remove_range(0, byte_order_mark.size) }
   spans = if row_length is some(length) {
-    split_evenly(bytes.size, length)
+    split_evenly(bytes, length)
   } else {
     split_lines(bytes, line_break_of(bytes))
   }
 
   chosen = unit else likelier_unit(bytes, spans)
   var rows = List<Row>(), narrowed = List<u8>(), widest: Size = 0
-  for span in spans {
+  for at, span in spans {
+    invariant rows.size == at and every done in 0..at { rows[done].span == spans[done] }
+
     line = bytes[span.start..span.end]
     width = if chosen is :bytes { line.size } else { character_count(line) }
     rows.push(Row { span, width, narrowed_at: narrowed.size })
@@ -64,8 +72,21 @@ pub fn Sheet.line(self, row: Size) -> [u8] {
 // `line` for claims, which need it to have a value for any row.
 pub spec fn Sheet.line_or_empty(self, row: Int) -> [u8] {
   span = @rows.get(row)?.span else return []
-  if span.start <= span.end <= @bytes.size { @bytes[span.start..span.end] } else { [] }
+  text_in(@bytes, span)
 }
+
+pub spec fn Sheet.all_lines(self) -> [[u8]] {
+  claim result.size == @row_count()
+  claim every row in 0..@row_count() { result[row] == @line_or_empty(row) }
+
+  @rows.map(row => text_in(@bytes, row.span))
+}
+
+spec fn text_in(bytes: [u8], span: Span) -> [u8] {
+  if span.start <= span.end <= bytes.size { bytes[span.start..span.end] } else { [] }
+}
+
+spec fn texts_in(bytes: [u8], spans: [Span]) -> [[u8]] { spans.map(span => text_in(bytes, span)) }
 
 // The row with one byte for each column, so that a field is found without decoding. A character of
 // several bytes appears as its first.
@@ -106,11 +127,15 @@ pub fn Sheet.excerpt(self, row: Size, start: Size, end: Size) -> [u8] {
 
 // A file from an old Mac ends its lines with CR alone. Doubling allows for lines that end CR CR LF.
 fn line_break_of(bytes: [u8]) -> u8 {
+  claim result == file_rows.line_break(bytes)
+
   returns = bytes.count(byte => byte == '\r')
   if returns > 2 * bytes.count(byte => byte == '\n') { '\r' } else { '\n' }
 }
 
 fn split_lines(bytes: [u8], line_break: u8) -> List<Span> {
+  claim texts_in(bytes, result) == file_rows.lines(bytes, line_break)
+
   // Only line endings are left out of the rows.
   claim every at in 0..bytes.size {
     bytes[at] == line_break or bytes[at] == '\r' or is_covered(result, at)
@@ -118,6 +143,8 @@ fn split_lines(bytes: [u8], line_break: u8) -> List<Span> {
 
   var spans = List<Span>(), start: Size = 0
   while start < bytes.size {
+    invariant texts_in(bytes, spans) + file_rows.lines(bytes[min(start, bytes.size)..], line_break)
+      == file_rows.lines(bytes, line_break)
     invariant every at in 0..min(start, bytes.size) {
       bytes[at] == line_break or bytes[at] == '\r' or is_covered(spans, at)
     }
@@ -131,12 +158,17 @@ fn split_lines(bytes: [u8], line_break: u8) -> List<Span> {
   spans
 }
 
-fn split_evenly(size: Size, length: RowLength) -> List<Span> {
-  claim every at in 0..size { is_covered(result, at) }
+fn split_evenly(bytes: [u8], length: RowLength) -> List<Span> {
+  claim texts_in(bytes, result) == file_rows.pieces(bytes, length)
+  claim every at in 0..bytes.size { is_covered(result, at) }
 
   var spans = List<Span>(), start: Size = 0
-  while start < size {
-    end = start + min(length, size - start)
+  while start < bytes.size {
+    invariant start <= bytes.size
+    invariant texts_in(bytes, spans) + file_rows.pieces(bytes[start..], length)
+      == file_rows.pieces(bytes, length)
+
+    end = start + min(length, bytes.size - start)
     spans.push(Span { start, end })
     start = end
   }
