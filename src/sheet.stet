@@ -1,5 +1,6 @@
 // A file as rows and columns. It takes any bytes, and keeps them as they are.
 import ./specs/file_rows
+import ./specs/row_columns
 
 // What one column holds. The two differ only in rows that have UTF-8 characters of several bytes.
 // A byte that isn't UTF-8 is always one column.
@@ -24,6 +25,19 @@ pub type Sheet {
   pub readonly widest: Size,
   pub readonly is_utf8: Bool,
 }
+  // What's kept about each row is true of its bytes.
+  claim every row in @rows {
+    is_measured(row, @bytes, @narrowed, @unit) and row.width <= @widest
+  }
+  claim @widest == 0 or any row in @rows { row.width == @widest }
+
+spec fn is_measured(row: Row, bytes: [u8], narrowed: [u8], unit: Unit) -> Bool {
+  line = text_in(bytes, row.span)
+  cells = row_columns.cells(line, unit)
+  row.span.start <= row.span.end <= bytes.size
+    and row.width == cells.size
+    and (row.width == line.size or appears_at(narrowed, cells, row.narrowed_at))
+}
 
 const byte_order_mark = "\u{feff}"
 
@@ -33,6 +47,7 @@ pub fn Sheet.new(take bytes: List<u8>, unit: Unit? = none, row_length: RowLength
   claim result.all_lines() == file_rows.of(old bytes, row_length)
   claim result.row_length == row_length
   claim if unit is some(given) { result.unit == given }
+  claim result.is_utf8 == (file_rows.without_mark(old bytes).utf8() is not none)
 
   if bytes.starts_with(byte_order_mark) { bytes.remove_range(0, byte_order_mark.size) }
   spans = if row_length is some(length) {
@@ -45,6 +60,11 @@ pub fn Sheet.new(take bytes: List<u8>, unit: Unit? = none, row_length: RowLength
   var rows = List<Row>(), narrowed = List<u8>(), widest: Size = 0
   for at, span in spans {
     invariant rows.size == at and every done in 0..at { rows[done].span == spans[done] }
+    invariant every row in rows {
+      is_measured(row, bytes, narrowed, chosen) and row.width <= widest
+    }
+
+    invariant widest == 0 or any row in rows { row.width == widest }
 
     line = bytes[span.start..span.end]
     width = if chosen is :bytes { line.size } else { character_count(line) }
@@ -59,7 +79,11 @@ pub fn Sheet.new(take bytes: List<u8>, unit: Unit? = none, row_length: RowLength
 
 pub fn Sheet.row_count(self) -> Size { @rows.size }
 
-pub fn Sheet.width(self, row: Size) -> Size { @rows[row].width }
+pub fn Sheet.width(self, row: Size) -> Size {
+  claim result == @cells_or_empty(row).size
+
+  @rows[row].width
+}
 
 // The row's own bytes, without its line ending.
 pub fn Sheet.line(self, row: Size) -> [u8] {
@@ -91,23 +115,56 @@ spec fn texts_in(bytes: [u8], spans: [Span]) -> [[u8]] { spans.map(span => text_
 // The row with one byte for each column, so that a field is found without decoding. A character of
 // several bytes appears as its first.
 pub fn Sheet.cells(self, row: Size) -> [u8] {
+  claim result == @cells_or_empty(row)
+
   Row { span, width, narrowed_at } = @rows[row]
+  proof row_columns.single_bytes_are_columns(@line_or_empty(row), 0)
   if width == span.end - span.start { @line(row) } else { @narrowed[narrowed_at..][..width] }
+}
+
+pub spec fn Sheet.cells_or_empty(self, row: Int) -> [u8] {
+  row_columns.cells(@line_or_empty(row), @unit)
 }
 
 // Returns where each of these columns begins in the row's bytes, or the row's size for one that's
 // past its end. The columns have to be in order. In a UTF-8 file, no offset is inside a character.
 pub fn Sheet.offsets(self, row: Size, columns: [Size]) -> List<Size> {
+  proved require every at in 1..columns.size { columns[at - 1] <= columns[at] }
+  claim result.size == columns.size
+  claim every index, column in columns {
+    result[index] == row_columns.offset(@line_or_empty(row), column, @unit, @is_utf8)
+  }
+
   line = @line(row)
+  proof row_columns.single_bytes_are_columns(line, 0)
   has_byte_columns = @width(row) == line.size
   avoids_splits = @unit is :bytes and @is_utf8
   var offsets = List<Size>(), at: Size = 0, reached: Size = 0
-  for column in columns {
+  spec starts = row_columns.character_starts(line, 0)
+  for index, column in columns {
+    invariant offsets.size == index and at <= line.size
+    invariant every done in 0..index {
+      offsets[done] == row_columns.offset(line, columns[done], @unit, @is_utf8)
+    }
+
+    invariant at == if index == 0 { 0 } else { offsets[index - 1] }
+    invariant reached <= if index == 0 { 0 } else { columns[index - 1] }
+    invariant has_byte_columns
+      or reached <= starts.size and row_columns.character_starts(line, at) == starts[reached..]
+
     if has_byte_columns {
       at = max(at, min(column, line.size))
-      while avoids_splits and 0 < at < line.size and is_continuation(line[at]) { at += 1 }
+      while avoids_splits and 0 < at < line.size and is_continuation(line[at]) {
+        invariant min(column, line.size) <= at <= row_columns.offset(line, column, @unit, @is_utf8)
+
+        at += 1
+      }
     } else {
       while reached < column and at < line.size {
+        invariant reached <= column and at <= line.size
+        invariant reached <= starts.size
+          and row_columns.character_starts(line, at) == starts[reached..]
+
         at += character_size(line, at)
         reached += 1
       }
@@ -121,6 +178,8 @@ pub fn Sheet.offsets(self, row: Size, columns: [Size]) -> List<Size> {
 
 // The row's own bytes in these columns.
 pub fn Sheet.excerpt(self, row: Size, start: Size, end: Size) -> [u8] {
+  require start <= end
+
   offsets = @offsets(row, [start, end])
   @line(row)[offsets[0]..offsets[1]]
 }
@@ -201,9 +260,15 @@ fn character_size(line: [u8], at: Size) -> Size {
 }
 
 fn character_count(line: [u8]) -> Size {
+  claim result == row_columns.character_starts(line, 0).size
+
+  proof row_columns.single_bytes_are_columns(line, 0)
   if line.is_ascii() { return line.size }
   var count: Size = 0, at: Size = 0
   while at < line.size {
+    invariant count + row_columns.character_starts(line, at).size
+      == row_columns.character_starts(line, 0).size
+
     at += character_size(line, at)
     count += 1
   }
@@ -212,8 +277,13 @@ fn character_count(line: [u8]) -> Size {
 }
 
 fn add_first_bytes(edit cells: List<u8>, line: [u8]) {
+  claim cells == old cells + row_columns.first_bytes(line, 0)
+
   var at: Size = 0
   while at < line.size {
+    invariant cells + row_columns.first_bytes(line, at)
+      == old cells + row_columns.first_bytes(line, 0)
+
     cells.push(line[at])
     at += character_size(line, at)
   }

@@ -3,10 +3,12 @@
 const byte_order_mark = "\u{feff}"
 
 pub spec fn of(file: [u8], row_length: Int?) -> [[u8]] {
-  text = file.strip_prefix(byte_order_mark) else file
+  text = without_mark(file)
   if row_length is some(length) { return pieces(text, length) }
   lines(text, line_break(text))
 }
+
+pub spec fn without_mark(file: [u8]) -> [u8] { file.strip_prefix(byte_order_mark) else file }
 
 pub spec fn line_break(text: [u8]) -> u8 {
   if text.count(byte => byte == '\r') > 2 * text.count(byte => byte == '\n') { '\r' } else { '\n' }
