@@ -3,6 +3,8 @@
 import ./kinds
 import ./layout { Layout }
 import ./sheet { Sheet }
+import ./specs/csv_text
+import ./specs/row_columns
 
 pub table Delimiter | byte: u8 {
   comma             | ','
@@ -13,6 +15,36 @@ pub table Delimiter | byte: u8 {
 pub fn Delimiter.for_file(name: Str) -> Delimiter {
   lower = name.lower_ascii()
   if lower.ends_with(".tsv") { :tab } else if lower.ends_with(".psv") { :pipe } else { :comma }
+}
+
+// What an export should hold: the names, and then each row's values.
+pub spec fn records(sheet: Sheet, layout: Layout, names: [Text]) -> [[[u8]]] {
+  count = layout.fields.size + Int(has_long_row(sheet, layout))
+  [names.first_items(count).map(name => name.bytes)]
+    + sheet.all_lines().map(line => values_of(line, sheet, layout, count))
+}
+
+spec fn has_long_row(sheet: Sheet, layout: Layout) -> Bool {
+  any row in 0..sheet.row_count() { sheet.cells_or_empty(row).size > layout.width() }
+}
+
+// Each value is all that the row has in its field's columns, but for the spaces at its two ends.
+spec fn values_of(line: [u8], sheet: Sheet, layout: Layout, count: Int) -> [[u8]] {
+  edges = [0]
+    + layout.fields.map(field => row_columns.offset(line, field.end, sheet.unit, sheet.is_utf8))
+    + [line.size]
+  range_list(0, count)
+    .map(index => unpadded(line, edges.get(index) else 0, edges.get(index + 1) else 0))
+}
+
+spec fn unpadded(line: [u8], start: Int, end: Int) -> [u8] {
+  if 0 <= start <= end <= line.size { line[start..end].trim_chars(" ") } else { [] }
+}
+
+// The values between these offsets and the line's two ends.
+spec fn cut_at(line: [u8], cuts: [Size]) -> [[u8]] {
+  range_list(0, cuts.size + 1)
+    .map(index => unpadded(line, cuts.get(index - 1) else 0, cuts.get(index) else line.size))
 }
 
 // What's left of a text without the spaces, quotes and delimiters that an export may add or remove.
@@ -29,28 +61,59 @@ spec fn rows_content(sheet: Sheet, count: Size, delimiter: Delimiter) -> [u8] {
 }
 
 pub fn delimited(sheet: Sheet, layout: Layout, delimiter: Delimiter) -> List<u8> {
-  // After the header comes every row, in order, with nothing lost or changed.
+  // A reader gets back every row, in order, with each value whole and in its own column.
+  claim if layout.names() returns names {
+    csv_text.read(result, delimiter.byte) == records(sheet, layout, names)
+      and result == csv_text.write(records(sheet, layout, names), delimiter.byte)
+  }
+
+  // Wherever the columns are, no byte is lost that isn't a space, a quote or the delimiter.
   claim content(result, delimiter)
     == content(header(sheet, layout, delimiter), delimiter)
       + rows_content(sheet, sheet.row_count(), delimiter)
 
   cuts = List.filled_by(column_count(sheet, layout) - 1, index => layout.fields[index].end)
   var out = header(sheet, layout, delimiter)
+  spec expected = records(sheet, layout, layout.names())
   for row in 0..sheet.row_count() {
-    add_record(edit out, sheet.line(row), sheet.offsets(row, cuts), delimiter)
+    invariant out == csv_text.write(expected[..row + 1], delimiter.byte)
+    invariant content(out, delimiter)
+      == content(header(sheet, layout, delimiter), delimiter) + rows_content(sheet, row, delimiter)
+
+    offsets = sheet.offsets(row, cuts)
+    prove cut_at(sheet.line(row), offsets) == expected[row + 1]
+    prove expected[..row + 2] == expected[..row + 1] + [expected[row + 1]]
+    add_record(edit out, sheet.line(row), offsets, delimiter)
   }
 
+  prove out == csv_text.write(expected, delimiter.byte)
+  proof csv_text.reads_back(expected, delimiter.byte)
   out
 }
 
 // The overflow gets a column only if some row has any.
 fn column_count(sheet: Sheet, layout: Layout) -> Size {
+  claim result == layout.fields.size + Int(has_long_row(sheet, layout))
+
   layout.fields.size + Int(sheet.widest > layout.width())
 }
 
 fn header(sheet: Sheet, layout: Layout, delimiter: Delimiter) -> List<u8> {
+  claim result == csv_text.write_record(records(sheet, layout, layout.names())[0], delimiter.byte)
+
   var out = List<u8>()
+  spec names = records(sheet, layout, layout.names())[0]
   for index, name in layout.names()[..column_count(sheet, layout)] {
+    invariant if index == 0 {
+      out == []
+    } else {
+      out
+        == csv_text.write_leading(names[..index - 1], delimiter.byte)
+          + csv_text.write_value(names[index - 1], delimiter.byte)
+    }
+
+    prove names[index] == name.bytes
+    prove if index > 0 { names[..index] == names[..index - 1] + [names[index - 1]] }
     if index > 0 { out.push(delimiter.byte) }
     add_value(edit out, name, delimiter)
   }
@@ -60,17 +123,21 @@ fn header(sheet: Sheet, layout: Layout, delimiter: Delimiter) -> List<u8> {
 
 // Cuts the line at these offsets. The last value is all that remains, so none can be left over.
 fn add_record(edit out: List<u8>, line: [u8], cuts: [Size], delimiter: Delimiter) {
+  claim out == old out + csv_text.write_record(cut_at(line, cuts), delimiter.byte)
   claim content(out, delimiter) == content(old out, delimiter) + content(line, delimiter) + ['\n']
 
   var start: Size = 0
-  for end in cuts {
-    invariant start <= line.size
+  spec values = cut_at(line, cuts)
+  for index, end in cuts {
+    invariant start <= line.size and start == (cuts.get(index - 1) else 0)
+    invariant out == old out + csv_text.write_leading(values[..index], delimiter.byte)
     invariant content(out, delimiter)
       == content(old out, delimiter) + content(line[..start], delimiter)
 
     add_cell(edit out, line[start..end], delimiter)
     out.push(delimiter.byte)
     prove line[..end] == line[..start] + line[start..end]
+    prove values[..index + 1] == values[..index] + [line[start..end].trim_chars(" ")]
     start = end
   }
 
@@ -82,6 +149,7 @@ fn add_record(edit out: List<u8>, line: [u8], cuts: [Size], delimiter: Delimiter
 }
 
 fn add_cell(edit out: List<u8>, padded: [u8], delimiter: Delimiter) {
+  claim out == old out + csv_text.write_value(padded.trim_chars(" "), delimiter.byte)
   claim content(out, delimiter) == content(old out, delimiter) + content(padded, delimiter)
 
   value = kinds.without_padding(padded)
@@ -101,6 +169,7 @@ proof fn padding_has_no_content(padded: [u8], delimiter: Delimiter) {
 // Quotes as RFC 4180 says. The csv package takes only UTF-8, and an old file may be in any
 // encoding.
 fn add_value(edit out: List<u8>, value: [u8], delimiter: Delimiter) {
+  claim out == old out + csv_text.write_value(value, delimiter.byte)
   claim content(out, delimiter) == content(old out, delimiter) + content(value, delimiter)
 
   if not value.any(byte => byte == delimiter.byte or byte is '"' | '\r' | '\n') {
@@ -109,6 +178,7 @@ fn add_value(edit out: List<u8>, value: [u8], delimiter: Delimiter) {
 
   out.push('"')
   for at, byte in value {
+    invariant out == old out + ['"'] + csv_text.doubled(value[..at])
     invariant content(out, delimiter)
       == content(old out, delimiter) + content(value[..at], delimiter)
 

@@ -116,6 +116,8 @@ pub fn Layout.set_kind(edit self, index: Size, kind: Kind, is_overridden: Bool) 
 // Returns each field's name, and then the overflow's. A default name gives way to the user's.
 pub fn Layout.names(self) -> List<Text> {
   claim result.size == @fields.size + 1
+  claim every name in result { not name.is_empty() }
+  claim every index, field in @fields { field.name.is_empty() or result[index] == field.name }
 
   given = Set.of(@fields.map(field => field.name))
   List.filled_by(@fields.size + 1, index => match @fields.get(index) {
@@ -126,6 +128,8 @@ pub fn Layout.names(self) -> List<Text> {
 }
 
 fn unused(wanted: Str, taken: Set<Text>) -> Text {
+  claim result.size >= wanted.size
+
   var name: Text = wanted
   while taken.has(name) { name.push('_') }
   name
