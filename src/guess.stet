@@ -14,31 +14,105 @@ pub data Tally {
   fitting: [Size; kind_count] = [0; kind_count],
 }
 
+// How many parts a file is counted in, on as many threads as there are.
+const part_count = 16
+
 pub fn Tally.of(sheet: Sheet, start: Size, end: Size) -> Tally {
-  parallel.fold(
-    sheet.row_count(),
-    16,
-    Tally {},
-    (edit tally, row) => tally.add(value_in(sheet.cells(row), start, end)),
-    (edit tally, take other) => tally.add_all(other),
-  )
+  // Every row of the file is counted, once.
+  claim is_tally_of(result, values_in(sheet, start, end))
+
+  edges = List.filled_by(part_count + 1, part => sheet.row_count() * part / part_count)
+  parts = parallel.filled_by(part_count, part => {
+    Tally.of_rows(sheet, edges[part], edges[part + 1], start, end)
+  })
+
+  var total = Tally {}
+  spec values = values_in(sheet, start, end)
+  for part, tally in parts {
+    invariant is_tally_of(total, values[..edges[part]])
+
+    prove is_tally_of(tally, values[edges[part]..edges[part + 1]])
+    prove values[..edges[part + 1]] == values[..edges[part]] + values[edges[part]..edges[part + 1]]
+    total.add_all(tally)
+  }
+
+  total
+}
+
+fn Tally.of_rows(sheet: Sheet, first_row: Size, end_row: Size, start: Size, end: Size) -> Tally {
+  require first_row <= end_row <= sheet.row_count()
+  claim is_tally_of(result, values_in(sheet, start, end)[first_row..end_row])
+
+  var tally = Tally {}
+  spec values = values_in(sheet, start, end)
+  for row in first_row..end_row {
+    invariant is_tally_of(tally, values[first_row..row])
+
+    prove values[first_row..row + 1] == values[first_row..row] + [values[row]]
+    tally.add(value_in(sheet.cells(row), start, end))
+  }
+
+  tally
+}
+
+// The value that each row of the file has in these columns.
+pub spec fn values_in(sheet: Sheet, start: Size, end: Size) -> [[u8]] {
+  claim result.size == sheet.row_count()
+  claim every row, value in result { value == unpadded(sheet.cells_or_empty(row), start, end) }
+
+  range_list(0, sheet.row_count()).map(row => unpadded(sheet.cells_or_empty(row), start, end))
+}
+
+pub spec fn unpadded(cells: [u8], start: Size, end: Size) -> [u8] {
+  reached = min(end, cells.size)
+  if start < reached { cells[start..reached].trim_chars(" ") } else { [] }
+}
+
+pub spec fn count_filled(values: [[u8]]) -> Int { values.count(value => not value.is_empty()) }
+
+pub spec fn count_fitting(values: [[u8]], kind: Kind) -> Int {
+  values.count(value => not value.is_empty() and kinds.is_valid(kind, value))
+}
+
+pub spec fn is_tally_of(tally: Tally, values: [[u8]]) -> Bool {
+  tally.filled == count_filled(values)
+    and tally.with_leading_zero == values.count(value => kinds.is_zero_led(value))
+    and every kind: Kind { tally.fitting[Int(kind)] == count_fitting(values, kind) }
 }
 
 // What a row has in these columns, or in as many of them as it reaches.
 pub fn value_in(cells: [u8], start: Size, end: Size) -> [u8] {
+  claim result == unpadded(cells, start, end)
+
   kinds.without_padding(cells[min(start, cells.size)..min(end, cells.size)])
 }
 
 fn Tally.add(edit self, value: [u8]) {
+  claim @filled == old @filled + Int(not value.is_empty())
+  claim @with_leading_zero == old @with_leading_zero + Int(kinds.is_zero_led(value))
+  claim every kind: Kind {
+    @fitting[Int(kind)]
+      == (old @fitting)[Int(kind)] + Int(not value.is_empty() and kinds.is_valid(kind, value))
+  }
+
   if value.is_empty() { return }
   @filled += 1
   if kinds.has_leading_zero(value) { @with_leading_zero += 1 }
-  for kind in Kind.all {
+  for at, kind in Kind.all {
+    invariant every other: Kind {
+      @fitting[Int(other)]
+        == (old @fitting)[Int(other)] + Int(Int(other) < at and kinds.is_valid(other, value))
+    }
+
     if kind.flaw(value) is none { @fitting[Int(kind)] += 1 }
   }
 }
 
 fn Tally.add_all(edit self, other: Tally) {
+  claim @filled == old @filled + other.filled
+  claim @with_leading_zero == old @with_leading_zero + other.with_leading_zero
+  claim every at in 0..kind_count { @fitting[at] == (old @fitting)[at] + other.fitting[at] }
+
   @filled += other.filled
   @with_leading_zero += other.with_leading_zero
   for at in 0..kind_count { @fitting[at] += other.fitting[at] }

@@ -38,3 +38,9 @@ test "one day above 12 in the last row settles the order of day and month" {
   sure = unsure + "13/02/2003\n"
   expect guess_of(sure) == :dd_mm_yyyy and tally_of(sure).rival_of(:dd_mm_yyyy) is none
 }
+
+test "every row is counted once, however the file divides into parts" {
+  rows = each(0..50)
+  tally = tally_of("07\n".repeat(rows))
+  expect tally.filled == rows and tally.with_leading_zero == rows and tally.fits(:code) == rows
+}

@@ -59,7 +59,22 @@ pub fn Kind.label(self) -> Text {
 
 pub fn without_padding(cells: [u8]) -> [u8] { cells.trim_chars(" ") }
 
+pub spec fn is_all_digits(value: [u8]) -> Bool {
+  value.size > 0 and every byte in value { '0' <= byte <= '9' }
+}
+
+pub spec fn is_zero_led(value: [u8]) -> Bool {
+  is_all_digits(value) and value.size > 1 and value[0] == '0'
+}
+
+// `flaw` for claims, whose lists may be longer than any that code can hold.
+pub spec fn is_valid(kind: Kind, value: [u8]) -> Bool {
+  value.size <= Size.max_items() and kind.flaw(value) is none
+}
+
 pub fn has_leading_zero(value: [u8]) -> Bool {
+  claim result == is_zero_led(value)
+
   value.size > 1 and value[0] == '0' and is_digits(value)
 }
 
