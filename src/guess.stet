@@ -1,4 +1,6 @@
 // Guesses a field's type from how many of its values fit each one.
+part guess_rules
+
 import parallel
 import ./kinds { Kind }
 import ./sheet { Sheet }
@@ -129,11 +131,21 @@ pub fn Tally.guess(self) -> Kind {
     if @filled > 0 and kind.pattern.size > 6 and 2 * @fits(kind) > @filled { result.is_date() }
   }
 
+  // Any pattern will do if three values in four fit it.
+  claim every kind: Kind {
+    if @filled > 0 and kind.is_date() and 4 * @fits(kind) >= 3 * @filled { result.is_date() }
+  }
+
   // It's never called a date unless most of its values are that kind of date.
   claim if result.is_date() { 2 * @fits(result) > @filled }
 
-  // A single leading zero keeps unsigned digits from being called a whole number.
-  claim if @with_leading_zero > 0 and @fits(:code) == @fits(:integer) { result != :integer }
+  // A single leading zero keeps digits from being called a whole number, unless over 5% of the
+  // values have signs or commas. They aren't called a decimal unless 10% have a fraction.
+  claim if @with_leading_zero > 0 and 20 * (@fits(:integer) - @fits(:code)) <= @filled {
+    result != :integer
+  }
+
+  claim if result is :decimal | :decimal_comma { 10 * (@fits(result) - @fits(:integer)) >= @filled }
 
   if @filled == 0 { return :filler }
   date = @best_date(distinctive_dates)

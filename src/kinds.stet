@@ -80,6 +80,18 @@ pub fn has_leading_zero(value: [u8]) -> Bool {
 
 // `value` has no padding. A blank one fits every kind.
 pub fn Kind.flaw(self, value: [u8]) -> Flaw? {
+  claim if value.is_empty() { result is none }
+  claim if self is :text {
+    (result is none) == every byte in value { byte >= 0x20 and byte != 0x7f }
+  }
+
+  claim if self is :filler { (result is none) == value.is_empty() }
+
+  // A code is digits and nothing else. Those pass as a number too, but not as a time or a flag.
+  claim if self is :code and not value.is_empty() { (result is none) == is_all_digits(value) }
+  claim if self is :integer | :decimal | :decimal_comma and is_all_digits(value) { result is none }
+  claim if self is :time | :yes_no and is_all_digits(value) { result is not none }
+
   if value.is_empty() { return none }
   has_form = match self {
     :text => return :control_character(try value.first_where(is_control))
@@ -130,8 +142,11 @@ fn without_sign(value: [u8]) -> [u8] {
 
 // Accepts digits, which may be in groups of three.
 fn is_whole(value: [u8], group_mark: u8) -> Bool {
+  claim if not value.has(group_mark) { result == is_all_digits(value) }
+
   lead = value.skip(0, digits)
   if lead == value.size { return lead > 0 }
+  prove value[lead..].chunks(4).remaining()[0][0] == value[lead]
   1 <= lead <= 3 and value[lead..].chunks(4).all(group => {
     group.size == 4 and group[0] == group_mark and is_digits(group[1..])
   })
