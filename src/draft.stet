@@ -1,7 +1,7 @@
 // A layout that's being edited, with guesses and counts that follow each edit.
 import ./guess { Tally }
 import ./kinds { Kind }
-import ./layout { Layout, Refusal }
+import ./layout { Field, Layout, Refusal }
 import ./review { Review }
 import ./sheet { Sheet }
 
@@ -16,9 +16,23 @@ pub type Draft {
 }
   // The counts are never left over from an earlier layout.
   claim @review.value == Review.of(@sheet.value, @layout)
+  claim are_tallies_of(@tallies.value, @sheet.value, @layout)
+
+// Each field's tally is of the columns that it has now, in every row.
+spec fn are_tallies_of(tallies: [Tally], sheet: Sheet, layout: Layout) -> Bool {
+  tallies.size == layout.fields.size and every index, field in layout.fields {
+    guess.is_tally_of(tallies[index], guess.values_in(sheet, layout.start(index), field.end))
+  }
+}
+
+spec fn has_field(layout: Layout, start: Size, end: Size) -> Bool {
+  any index, field in layout.fields { layout.start(index) == start and field.end == end }
+}
 
 // The layout keeps its types, so a saved one finds the offenders in a new file too.
 pub fn Draft.new(take sheet: Sheet, take layout: Layout) -> Draft {
+  claim result.sheet.value == old sheet and result.layout == old layout
+
   tallies = List.filled_by(layout.fields.size, index => {
     Tally.of(sheet, layout.start(index), layout.fields[index].end)
   })
@@ -30,13 +44,31 @@ pub fn Draft.new(take sheet: Sheet, take layout: Layout) -> Draft {
 // Makes an edit that can be undone. A field whose columns have changed gets a new guess, unless the
 // user chose its type.
 pub fn Draft.change(edit self, apply: fn(edit Layout) fails Refusal) {
+  claim @sheet == old @sheet
+  claim if fails { self == old self }
+
+  // No guess is left over from other columns.
+  claim every index, field in @layout.fields {
+    field.is_overridden
+      or has_field(old @layout, @layout.start(index), field.end)
+      or field.kind == @tallies.value[index].guess()
+  }
+
   var next = copy @layout
   apply(edit next)
-  if next == @layout { return }
+  if next != @layout { @adopt(next) }
+}
 
-  tallies = @tallies_for(next)
+fn Draft.adopt(edit self, edited: Layout) {
+  claim @sheet == old @sheet and @earlier == old @earlier + [Frozen.of(old @layout)]
+  claim are_guessed_anew(@layout, edited, old @layout, @tallies.value, edited.fields.size)
+
+  tallies = @tallies_for(edited)
+  var next = copy edited
   for index, tally in tallies {
-    if not next.fields[index].is_overridden and @index_before(next, index) is none {
+    invariant are_guessed_anew(next, edited, @layout, tallies, index)
+
+    if not edited.fields[index].is_overridden and @index_before(edited, index) is none {
       next.set_kind(index, tally.guess(), is_overridden: false)
     }
   }
@@ -45,8 +77,31 @@ pub fn Draft.change(edit self, apply: fn(edit Layout) fails Refusal) {
   @switch_to(next, tallies)
 }
 
+// Whether `next` is `edited`, but with a new guess for each of its first fields that's due one.
+spec fn are_guessed_anew(
+  next: Layout,
+  edited: Layout,
+  before: Layout,
+  tallies: [Tally],
+  count: Int,
+) -> Bool {
+  next.allows_short_rows == edited.allows_short_rows
+    and next.fields.size == edited.fields.size == tallies.size
+    and every index, field in edited.fields {
+      is_due = index < count
+        and not field.is_overridden
+        and not has_field(before, edited.start(index), field.end)
+      next.fields[index]
+        == if is_due { Field { ..field, kind: tallies[index].guess() } } else { field }
+    }
+}
+
 // With none, the field goes back to the guess.
 pub fn Draft.override_kind(edit self, index: Size, kind: Kind?) {
+  claim @sheet == old @sheet
+  claim @layout.fields[index].kind == (kind else @tallies.value[index].guess())
+  claim @layout.fields[index].is_overridden == (kind is not none)
+
   guessed = @tallies.value[index].guess()
   @change((edit next) => next.set_kind(index, kind else guessed, kind is not none)) catch _ {
     panic("a type is never refused")
@@ -55,12 +110,21 @@ pub fn Draft.override_kind(edit self, index: Size, kind: Kind?) {
 
 // Returns false if there's nothing to undo.
 pub fn Draft.undo(edit self) -> Bool {
+  claim @sheet == old @sheet
+  claim if (old @earlier).last() is some(last) {
+    result and @layout == last.value and @earlier + [last] == old @earlier
+  } else {
+    not result and self == old self
+  }
+
   previous = @earlier.pop() else return false
   @switch_to(previous.value, @tallies_for(previous.value))
   true
 }
 
 fn Draft.switch_to(edit self, take next: Layout, take tallies: List<Tally>) {
+  proved require are_tallies_of(tallies, @sheet.value, next)
+
   @review = Frozen.of(Review.of(@sheet.value, next))
   @layout = next
   @tallies = Frozen.of(tallies)
@@ -68,6 +132,8 @@ fn Draft.switch_to(edit self, take next: Layout, take tallies: List<Tally>) {
 
 // A tally is slow, so only fields with new columns get a new one.
 fn Draft.tallies_for(self, next: Layout) -> List<Tally> {
+  claim are_tallies_of(result, @sheet.value, next)
+
   List.filled_by(next.fields.size, index => match @index_before(next, index) {
     some(before) => @tallies.value[before]
     none => Tally.of(@sheet.value, next.start(index), next.fields[index].end)
@@ -76,6 +142,14 @@ fn Draft.tallies_for(self, next: Layout) -> List<Tally> {
 
 // Finds the current field that has exactly the columns of this field of `next`.
 fn Draft.index_before(self, next: Layout, index: Size) -> Size? {
+  require index < next.fields.size
+  claim (result is not none) == has_field(@layout, next.start(index), next.fields[index].end)
+  claim if result is some(at) {
+    at < @layout.fields.size
+      and @layout.start(at) == next.start(index)
+      and @layout.fields[at].end == next.fields[index].end
+  }
+
   before = @layout.index_at(next.start(index))
   field = try @layout.fields.get(before)
   is_same = @layout.start(before) == next.start(index) and field.end == next.fields[index].end

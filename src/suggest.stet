@@ -8,9 +8,19 @@ import ./layout { Field, Layout }
 import ./sheet { Sheet }
 
 pub fn layout_for(sheet: Sheet) -> Layout {
+  // Wherever the boundaries are, each type is guessed from its own field's columns.
+  claim every index, field in result.fields {
+    field.kind == Tally.of(sheet, result.start(index), field.end).guess()
+  }
+
   shape = Shape.of(sheet)
   var fields = List<Field>(), start: Size = 0
   for end in boundaries(sheet, Profile.of(sheet, shape)) + [shape.width] {
+    invariant start == (fields.last()?.end else 0)
+    invariant every index, field in fields {
+      field.kind == Tally.of(sheet, fields.get(index - 1)?.end else 0, field.end).guess()
+    }
+
     fields.push(Field { end, kind: Tally.of(sheet, start, end).guess() })
     start = end
   }
