@@ -82,6 +82,8 @@ pub fn App.move_by_field(edit self, direction: Direction) {
 
 // Moves to a field's start, and scrolls to show as much of it as fits.
 pub fn App.show_field(edit self, index: Size) {
+  claim @index() == index
+
   @column = @draft.layout.start(index)
   end = @draft.layout.fields.get(index)?.end else @last_column() + 1
   @window.left = scrolled(@window.left, @window.columns, @place_of(end - 1))
@@ -90,8 +92,36 @@ pub fn App.show_field(edit self, index: Size) {
 // Which rows a jump stops at.
 pub type Scope = whole_layout | this_field
 
+// Whether a jump that starts in the field with this index should stop at the row.
+spec fn is_stop(draft: Draft, scope: Scope, index: Int, row: Int) -> Bool {
+  match scope {
+    :whole_layout => review.is_offender(draft.sheet.value, draft.layout, row)
+    :this_field => review.is_wrong_at(draft.sheet.value, draft.layout, row, index)
+  }
+}
+
 // Moves to the next row that disagrees, and to the first field in scope that it disagrees with.
 pub fn App.jump(edit self, scope: Scope, direction: Direction) {
+  claim @draft == old @draft
+
+  // It passes over no offender in the whole file, and lands on a field that the row breaks.
+  claim every row in 0..@draft.sheet.row_count() {
+    if is_stop(@draft, scope, old @index(), row) {
+      not review.is_passed(row, old @row, @row, direction)
+        and @row < @draft.sheet.row_count()
+        and review.is_wrong_at(@draft.sheet.value, @draft.layout, @row, @index())
+    }
+  }
+
+  claim if scope is :this_field { @index() == old @index() }
+
+  // It only says that every row agrees if that's so, and then it stays where it is.
+  claim if any row in 0..@draft.sheet.row_count() { is_stop(@draft, scope, old @index(), row) } {
+    @notice == old @notice
+  } else {
+    @notice is not none and @row == old @row and @column == old @column
+  }
+
   (first, last) = match scope {
     :whole_layout => (0, @draft.layout.fields.size)
     :this_field => (@index(), @index())
@@ -112,6 +142,14 @@ pub fn App.jump(edit self, scope: Scope, direction: Direction) {
 }
 
 fn App.first_problem(self, row: Size, first: Size, last: Size) -> Size? {
+  claim if result is some(index) {
+    first <= index <= last and review.is_wrong_at(@draft.sheet.value, @draft.layout, row, index)
+  } else {
+    every index in first..=last {
+      not review.is_wrong_at(@draft.sheet.value, @draft.layout, row, index)
+    }
+  }
+
   for index in first..=last {
     if review.disagrees(@draft.sheet.value, @draft.layout, row, index) { return index }
   }

@@ -15,7 +15,7 @@ pub type Draft {
   earlier: List<Frozen<Layout>> = [],
 }
   // The counts are never left over from an earlier layout.
-  claim @review.value == Review.of(@sheet.value, @layout)
+  claim review.is_review_of(@review.value, @sheet.value, @layout)
   claim are_tallies_of(@tallies.value, @sheet.value, @layout)
 
 // Each field's tally is of the columns that it has now, in every row.
@@ -37,8 +37,8 @@ pub fn Draft.new(take sheet: Sheet, take layout: Layout) -> Draft {
     Tally.of(sheet, layout.start(index), layout.fields[index].end)
   })
 
-  review = Frozen.of(Review.of(sheet, layout))
-  Draft { sheet: Frozen.of(sheet), layout, review, tallies: Frozen.of(tallies) }
+  found = Frozen.of(Review.of(sheet, layout))
+  Draft { sheet: Frozen.of(sheet), layout, review: found, tallies: Frozen.of(tallies) }
 }
 
 // Makes an edit that can be undone. A field whose columns have changed gets a new guess, unless the

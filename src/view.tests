@@ -99,6 +99,41 @@ test "f visits the offenders that one field counts" {
   expect editor.rows_visited("F", 1) == [239] and editor.app.index() == 5
 }
 
+const code_and_date = """
+  \{"unit": "characters", "allows_short_rows": false, "fields": [
+    \{"start": 1, "width": 3, "type": "code"}, \{"start": 4, "width": 8, "type": "yyyymmdd"}]}
+  """
+
+test "from any row, each jump key visits just its offenders, in turn" (
+  picks: List<u8>,
+  start: u8,
+  key_pick: u8,
+) {
+  // Each row, and whether it breaks the layout and the date.
+  kinds_of_row = [
+    ("07 19990131", false, false),
+    ("0X 19990131", true, false),
+    ("07 19990231", true, true),
+    ("07 1999", true, true),
+    ("07 19990131 x", true, false),
+    ("", true, true),
+  ]
+  rows = (picks + [0]).map(pick => kinds_of_row[pick % kinds_of_row.size])
+  io.save("orders.txt.layout.json", code_and_date)
+  var editor = Editor.new(rows.map(row => "{row.0}\n").join(""))
+  from = rows.size - 1 - start % rows.size
+  _ = editor.press("\tG" + "k".repeat(rows.size - 1 - from))
+
+  key = ["n", "N", "f", "F"][key_pick % 4]
+  step = if key is "n" | "f" { 1 } else { -1 }
+  expected = List
+    .filled_by(rows.size, at => (from + step * (at + 1)).floor_mod(rows.size))
+    .filter(row => if key is "n" | "N" { rows[row].1 } else { rows[row].2 })
+    .map(row => row + 1)
+  expect editor.rows_visited(key, expected.size) == expected
+  if expected.last() is some(number) { expect editor.press("").contains("Row {number}") }
+}
+
 test "with no offenders, it says so until the next key" {
   var editor = Editor.new("a 1\nb 2\n")
   expect editor.press("n").contains("Every row agrees with the layout.")
