@@ -34,6 +34,9 @@ Options is cli.Cli {
 // The original is safe from every other part of the program, since none can write a file.
 claim never uses files except [files.read, storage.Original.save_other]
 
+// Nor can another part write in the name of some other original, or of none.
+claim never uses storage.Original.save_other except [Workspace.save_layout, Workspace.export]
+
 // How long the program has to finish after a signal such as SIGTERM.
 const time_to_stop = 5s
 

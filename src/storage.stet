@@ -10,7 +10,7 @@ pub data Failure { message: Text }
 pub data Exists {}
 
 // The file that's being examined. The built-in sample has no path.
-pub type Original { path: Path? }
+pub type Original { pub readonly path: Path? }
 
 pub fn Original.built_in() -> Original { Original { path: none } }
 
@@ -42,6 +42,12 @@ pub fn Original.save_other(self, name: Str, bytes: [u8], may_replace: Bool) {
 
   claim if not may_replace { io.save never called }
   claim never uses files except [files.read, io.save, io.save_new]
+
+  // It only succeeds once these very bytes are saved.
+  claim if succeeds {
+    (any io.save(_, saved, _) returned _ { saved == bytes })
+      or (any io.save_new(_, saved) returned _ { saved == bytes })
+  }
 
   target = system.any_path(name)
   {

@@ -1,10 +1,13 @@
 // The original file, and the files that are made from it.
+import io
 import ./draft { Draft }
 import ./export { Delimiter }
 import ./layout { Layout }
 import ./layout_file { Saved }
 import ./sample
 import ./sheet { RowLength, Sheet, Unit }
+import ./specs/csv_text
+import ./specs/file_rows
 import ./storage { Failure, Original }
 import ./suggest
 
@@ -29,6 +32,27 @@ pub data Choices {
 
 // With no path, this opens the sample.
 pub fn open(path: Path?, choices: Choices) -> (Workspace, Draft) {
+  // The rows are those of the file that was named, and that's the file that writes are kept off.
+  claim if succeeds and path is some(file) {
+    sheet = result.1.sheet.value
+    result.0.original.path == file and any io.read(from, _) returned contents {
+      from == file and sheet.all_lines() == file_rows.of(contents, sheet.row_length)
+    }
+  }
+
+  // A saved layout is used as it is, with its unit and row length unless others were given.
+  claim if succeeds and not choices.ignores_saved_layout {
+    sheet = result.1.sheet.value
+    any read_layout(from) returned found {
+      from == result.0.layout_name
+        and if found is some(saved) {
+          result.1.layout == saved.layout
+            and sheet.unit == (choices.unit else saved.unit)
+            and sheet.row_length == (choices.row_length else saved.row_length)
+        }
+    }
+  }
+
   (original, bytes) = if path is some(file) {
     Original.open(file)
   } else {
@@ -69,6 +93,24 @@ pub fn Workspace.is_unsaved(self, draft: Draft) -> Bool { draft.layout != @basel
 
 // The file that the layout came from is replaced without asking. Returns a message for the user.
 pub fn Workspace.save_layout(edit self, draft: Draft, name: Str, may_replace: Bool) -> Text {
+  claim @original == old @original
+  claim before Original.save_other(original, _, _, _) { original == old @original }
+  claim if succeeds {
+    sheet = draft.sheet.value
+    any Original.save_other(_, to, bytes, _) returned _ {
+      to == name
+        and bytes
+          == layout_file.encode(Saved {
+            layout: draft.layout,
+            unit: sheet.unit,
+            row_length: sheet.row_length,
+          }).bytes
+    }
+  }
+
+  // Changes count as unsaved until they've been saved.
+  claim if succeeds { not @is_unsaved(draft) } else { self == old self }
+
   saved = Saved { layout: draft.layout, unit: draft.sheet.unit, row_length: draft.sheet.row_length }
   is_own = @has_layout_file and name == @layout_name
   @original.save_other(name, layout_file.encode(saved), may_replace or is_own)
@@ -83,6 +125,17 @@ pub fn Workspace.save_layout(edit self, draft: Draft, name: Str, may_replace: Bo
 
 // Returns a message for the user, which owns up to everything in the copy that may surprise them.
 pub fn Workspace.export(self, draft: Draft, name: Str, may_replace: Bool) -> Text {
+  claim before Original.save_other(original, _, _, _) { original == @original }
+
+  // If it says that it has exported, what was saved reads back as every row's values.
+  claim if succeeds and draft.layout.names() returns names {
+    any Original.save_other(_, to, bytes, _) returned _ {
+      to == name
+        and csv_text.read(bytes, Delimiter.for_file(name).byte)
+          == export.records(draft.sheet.value, draft.layout, names)
+    }
+  }
+
   if storage.is_same_file(name, @layout_name) {
     fail Failure { message: "{name} holds the layout" }
   }
