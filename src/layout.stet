@@ -21,6 +21,23 @@ pub type Layout {
   // The fields are in order and none is empty, so each column is in exactly one.
   claim are_in_order(@fields)
 
+  // A saved layout would be refused if it gave two fields the same name.
+  claim have_own_names(@fields)
+
+pub spec fn have_own_names(fields: [Field]) -> Bool {
+  every at, field in fields {
+    field.name.is_empty() or every earlier in 0..at { fields[earlier].name != field.name }
+  }
+}
+
+pub proof fn each_column_is_in_one_field(layout: Layout, column: Size) {
+  require column < layout.width()
+  claim layout.index_at(column) < layout.fields.size
+  claim every index, field in layout.fields {
+    (layout.start(index) <= column < field.end) == (index == layout.index_at(column))
+  }
+}
+
 fn are_in_order(fields: [Field]) -> Bool {
   fields.size > 0
     and fields[0].end > 0
@@ -37,6 +54,8 @@ pub table Refusal | message: Str {
 }
 
 pub fn Layout.of(take fields: List<Field>, allows_short_rows: Bool = false) -> Layout? {
+  proved require have_own_names(fields)
+
   if are_in_order(fields) { Layout { fields, allows_short_rows } } else { none }
 }
 
@@ -55,9 +74,23 @@ pub fn Layout.index_at(self, column: Size) -> Size {
   @fields.find_where(field => column < field.end) else @fields.size
 }
 
+spec fn ends(fields: [Field]) -> [Int] { fields.map(field => Int(field.end)) }
+
+// Whether a field ends just before this column.
+spec fn Layout.has_end(self, column: Int) -> Bool {
+  any field in @fields { field.end == column }
+}
+
 // Starts a new field at this column. In the overflow, it ends a new field there.
 pub fn Layout.add_boundary(edit self, column: Size) {
+  claim fails == (column == 0 or (old self).has_end(column))
   claim if fails { self == old self }
+
+  // It adds that boundary, and moves no other.
+  claim if succeeds {
+    at = (old self).index_at(column)
+    ends(@fields) == ends(old @fields)[..at] + [column] + ends(old @fields)[at..]
+  }
 
   index = @index_at(column)
   if @start(index) == column { fail Refusal.boundary_exists }
@@ -70,6 +103,9 @@ pub fn Layout.add_boundary(edit self, column: Size) {
 pub fn Layout.remove_boundary(edit self, boundary: Size, widest: Size) {
   require boundary <= @fields.size
   claim if fails { self == old self }
+  claim if 0 < boundary < old @fields.size {
+    succeeds and ends(@fields) == ends(old @fields).without(boundary - 1)
+  }
 
   if boundary == 0 { fail Refusal.start_of_row }
   if boundary == @fields.size {
@@ -90,6 +126,10 @@ pub table Direction | step: Int {
 pub fn Layout.nudge(edit self, boundary: Size, direction: Direction, widest: Size) {
   require boundary <= @fields.size
   claim if fails { self == old self }
+  claim if succeeds {
+    moved = (old @fields)[boundary - 1].end + direction.step
+    ends(@fields) == ends(old @fields).with_item_at(boundary - 1, moved)
+  }
 
   if boundary == 0 { fail Refusal.start_of_row }
   column = @start(boundary) + direction.step

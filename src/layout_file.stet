@@ -19,27 +19,64 @@ Entry is Json {
 
 pub data Damaged { reason: Text }
 
-pub fn encode(saved: Saved) -> Text {
+pub fn encode(saved: Saved) -> Text { json.pretty(json.encode(Document.of(saved))) + "\n" }
+
+pub fn decode(bytes: [u8]) -> Saved {
+  document = json.decode_strict<Document>(bytes) catch e { fail Damaged { reason: "{e}" } }
+  document.to_saved()
+}
+
+spec fn describes(document: Document, saved: Saved) -> Bool {
+  document.unit == saved.unit
+    and document.row_length == saved.row_length
+    and document.allows_short_rows == saved.layout.allows_short_rows
+    and document.fields.size == saved.layout.fields.size
+    and every index, entry in document.fields {
+      field = saved.layout.fields[index]
+      entry.start == saved.layout.start(index) + 1
+        and entry.start + entry.width - 1 == field.end
+        and entry.name == field.name
+        and entry.kind == field.kind
+        and entry.is_overridden == field.is_overridden
+    }
+}
+
+fn Document.of(saved: Saved) -> Document {
+  claim describes(result, saved)
+
   entries = List.filled_by(saved.layout.fields.size, index => {
     Field { end, name, kind, is_overridden } = saved.layout.fields[index]
     start = saved.layout.start(index)
     Entry { name, start: start + 1, width: end - start, kind, is_overridden }
   })
 
-  document = Document {
+  Document {
     unit: saved.unit,
     row_length: saved.row_length,
     allows_short_rows: saved.layout.allows_short_rows,
     fields: entries,
   }
-
-  json.pretty(json.encode(document)) + "\n"
 }
 
-pub fn decode(bytes: [u8]) -> Saved {
-  document = json.decode_strict<Document>(bytes) catch e { fail Damaged { reason: "{e}" } }
+fn Document.to_saved(self) -> Saved {
+  // No layout is refused, and nothing in it is lost, on its way to a document and back.
+  claim every saved: Saved {
+    if describes(self, saved) { succeeds and result == saved }
+  }
+
   var fields = List<Field>(), names = Set<Text>(), end: Size = 0
-  for index, Entry { name, start, width, kind, is_overridden } in document.fields {
+  for index, Entry { name, start, width, kind, is_overridden } in @fields {
+    invariant layout.have_own_names(fields)
+    invariant every name_seen: Text {
+      names.has(name_seen)
+        == (not name_seen.is_empty() and any field in fields { field.name == name_seen })
+    }
+
+    invariant fields.size == index and end == (fields.last()?.end else 0)
+    invariant every saved: Saved {
+      if describes(self, saved) { fields == saved.layout.fields[..index] }
+    }
+
     if start != end + 1 {
       fail Damaged { reason: "field {index + 1} should start at column {end + 1}" }
     }
@@ -50,8 +87,8 @@ pub fn decode(bytes: [u8]) -> Saved {
     fields.push(Field { end, name, kind, is_overridden })
   }
 
-  layout = Layout.of(fields, document.allows_short_rows)
+  checked = Layout.of(fields, @allows_short_rows)
     else fail Damaged { reason: "it needs at least one field, and each needs a width" }
 
-  Saved { layout, unit: document.unit, row_length: document.row_length }
+  Saved { layout: checked, unit: @unit, row_length: @row_length }
 }
