@@ -19,7 +19,20 @@ Entry is Json {
 
 pub data Damaged { reason: Text }
 
-pub fn encode(saved: Saved) -> Text { json.pretty(json.encode(Document.of(saved))) + "\n" }
+pub fn encode(saved: Saved) -> Text {
+  // The text has the whole layout, and can't be read as any other.
+  claim json.means(result, Document.of(saved))
+  claim if decode(result) returns back { back == saved }
+
+  document = Document.of(saved)
+  text = json.pretty(json.encode(document)) + "\n"
+  prove json.is_lossless_when_strict<Document>()
+  prove json.means_strictly(json.encode(document), document)
+  prove json.means(text, document)
+  prove not text.starts_with("\u{feff}")
+  prove if json.decode_strict<Document>(text) returns back { back == document }
+  text
+}
 
 pub fn decode(bytes: [u8]) -> Saved {
   document = json.decode_strict<Document>(bytes) catch e { fail Damaged { reason: "{e}" } }
