@@ -31,6 +31,29 @@ test "amounts that are padded with zeros and have signs are numbers" {
   expect guess_of("00012\n-0034\n00560\n") == :integer
 }
 
+// A hundred values, of which this many are the odd one.
+fn guess_among(usual: Str, odd: Str, count: Size) -> Kind {
+  guess_of("{usual}\n".repeat(100 - count) + "{odd}\n".repeat(count))
+}
+
+test guess_among {
+  "19990131", "UNKNOWN", 49 => :yyyymmdd
+  "19990131", "UNKNOWN", 50 => :text
+  "19990131", "", 99        => :yyyymmdd
+  "990131", "NONE", 25      => :yymmdd
+  "990131", "NONE", 26      => :text
+  "0042", "N/A", 25         => :code
+  "0042", "N/A", 26         => :text
+  "0042", "-042", 5         => :code
+  "0042", "-042", 6         => :integer
+  "0042", "1,042", 5        => :code
+  "0042", "1,042", 6        => :integer
+  "0042", "04.2", 9         => :code
+  "0042", "04.2", 10        => :decimal
+  "0042", "04,2", 9         => :code
+  "0042", "04,2", 10        => :decimal_comma
+}
+
 test "one day above 12 in the last row settles the order of day and month" {
   unsure = "01/02/2003\n".repeat(5000)
   expect tally_of(unsure).rival_of(guess_of(unsure)) == :dd_mm_yyyy

@@ -18,7 +18,7 @@ test "codes, flags, times and filler" {
   expect fits(:code, "00042") and not fits(:code, each("-42", "0O42", "4 2"))
   expect fits(:yes_no, each("Y", "n")) and not fits(:yes_no, each("X", "YN"))
   expect fits(:time, each("9:05", "23:59:59"))
-  expect not fits(:time, each("24:00", "12:60", "12:00:60", "1200", "12:00:", "12:00x"))
+  expect not fits(:time, each("24:00", "12:60", "12:00:60", "1200", "12:00:", "12:00x", "12:5"))
   expect not fits(:filler, "x")
 }
 
@@ -41,12 +41,18 @@ test "only a date with separators may have parts of one digit" {
   expect not fits(:yyyymmdd, "1999031") and not fits(:mm_dd_yyyy, "03/07/99")
 }
 
+test "a date's year is from 1800 to 2199, or 9999" {
+  expect fits(:yyyymmdd, each("18000101", "21991231", "99990101"))
+  expect not fits(:yyyymmdd, each("17991231", "22000101", "99981231", "00000000"))
+}
+
 test "a flaw is explained" {
   expect complaint(:yyyymmdd, "19000229") == "isn't a date: that February has no day 29"
   expect complaint(:yyyymmdd, "19991301") == "isn't a date: there's no month 13"
   expect complaint(:yyyymmdd, "02190101") == "isn't a likely date: its year is 219"
   expect complaint(:yyyymmdd, "99991231") == "fits"
   expect complaint(:yyyymmdd, "UNKNOWN") == "isn't a date YYYYMMDD"
+  expect complaint(:time, "24:00") == "isn't a time: no clock shows that"
   expect complaint(:text, "a\tb") == "has a tab in it"
   expect complaint(:text, "a\0b") == "has the control character 0x00 in it"
 }

@@ -137,6 +137,7 @@ test "from any row, each jump key visits just its offenders, in turn" (
 test "with no offenders, it says so until the next key" {
   var editor = Editor.new("a 1\nb 2\n")
   expect editor.press("n").contains("Every row agrees with the layout.")
+  expect editor.press("f").contains("Every row agrees with this field.")
   expect editor.press("j").contains(`Row 2 fits. Here it has "b ".`)
 }
 
