@@ -99,13 +99,16 @@ test "f visits the offenders that one field counts" {
   expect editor.rows_visited("F", 1) == [239] and editor.app.index() == 5
 }
 
+// Each key draws a whole screen, so long lists would make a test slow.
+type Picks = List<u8> where it.size <= 40
+
 const code_and_date = """
   \{"unit": "characters", "allows_short_rows": false, "fields": [
     \{"start": 1, "width": 3, "type": "code"}, \{"start": 4, "width": 8, "type": "yyyymmdd"}]}
   """
 
 test "from any row, each jump key visits just its offenders, in turn" (
-  picks: List<u8>,
+  picks: Picks,
   start: u8,
   key_pick: u8,
 ) {
@@ -201,7 +204,7 @@ test "saving asks before it replaces someone else's file, but not its own" {
   expect editor.press("lbs\r").contains("Saved the layout.")
 }
 
-test "after any edits, the layout reopens as it was left" (choices: List<u8>) {
+test "after any edits, the layout reopens as it was left" (choices: Picks) {
   edits = ["l", "\t", "b", "x", "<", ">", "w", "u", "ré,\"\r{escape}", "t{down}\r", "t{up}\r"]
   original = "007é 19990131\n012B 19990231\n\n345C 20040229 x\n678D 2\n"
   var editor = Editor.new(original)
