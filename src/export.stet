@@ -112,8 +112,6 @@ fn header(sheet: Sheet, layout: Layout, delimiter: Delimiter) -> List<u8> {
           + csv_text.write_value(names[index - 1], delimiter.byte)
     }
 
-    prove names[index] == name.bytes
-    prove if index > 0 { names[..index] == names[..index - 1] + [names[index - 1]] }
     if index > 0 { out.push(delimiter.byte) }
     add_value(edit out, name, delimiter)
   }

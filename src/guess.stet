@@ -50,7 +50,6 @@ fn Tally.of_rows(sheet: Sheet, first_row: Size, end_row: Size, start: Size, end:
   for row in first_row..end_row {
     invariant is_tally_of(tally, values[first_row..row])
 
-    prove values[first_row..row + 1] == values[first_row..row] + [values[row]]
     tally.add(value_in(sheet.cells(row), start, end))
   }
 

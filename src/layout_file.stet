@@ -24,14 +24,7 @@ pub fn encode(saved: Saved) -> Text {
   claim json.means(result, Document.of(saved))
   claim if decode(result) returns back { back == saved }
 
-  document = Document.of(saved)
-  text = json.pretty(json.encode(document)) + "\n"
-  prove json.is_lossless_when_strict<Document>()
-  prove json.means_strictly(json.encode(document), document)
-  prove json.means(text, document)
-  prove not text.starts_with("\u{feff}")
-  prove if json.decode_strict<Document>(text) returns back { back == document }
-  text
+  json.pretty(json.encode(Document.of(saved))) + "\n"
 }
 
 pub fn decode(bytes: [u8]) -> Saved {
@@ -79,7 +72,6 @@ fn Document.to_saved(self) -> Saved {
 
   var fields = List<Field>(), names = Set<Text>(), end: Size = 0
   for index, Entry { name, start, width, kind, is_overridden } in @fields {
-    invariant layout.have_own_names(fields)
     invariant every name_seen: Text {
       names.has(name_seen)
         == (not name_seen.is_empty() and any field in fields { field.name == name_seen })

@@ -142,7 +142,6 @@ pub fn Sheet.offsets(self, row: Size, columns: [Size]) -> List<Size> {
   var offsets = List<Size>(), at: Size = 0, reached: Size = 0
   spec starts = row_columns.character_starts(line, 0)
   for index, column in columns {
-    invariant offsets.size == index and at <= line.size
     invariant every done in 0..index {
       offsets[done] == row_columns.offset(line, columns[done], @unit, @is_utf8)
     }

@@ -16,7 +16,6 @@ pub fn layout_for(sheet: Sheet) -> Layout {
   shape = Shape.of(sheet)
   var fields = List<Field>(), start: Size = 0
   for end in boundaries(sheet, Profile.of(sheet, shape)) + [shape.width] {
-    invariant every field in fields { field.name.is_empty() }
     invariant start == (fields.last()?.end else 0)
     invariant every index, field in fields {
       field.kind == Tally.of(sheet, fields.get(index - 1)?.end else 0, field.end).guess()

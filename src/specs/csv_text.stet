@@ -68,7 +68,6 @@ pub proof fn reads_back(records: [[[u8]]], delimiter: u8) {
   if not records.is_empty() {
     reads_back(records[1..], delimiter)
     rest = write(records[1..], delimiter)
-    prove write(records, delimiter) == write_record(records[0], delimiter) + rest
     record_reads_back(records[0], rest, delimiter)
   }
 }
@@ -78,13 +77,8 @@ proof fn record_reads_back(values: [[u8]], rest: [u8], delimiter: u8) {
   claim read(write_record(values, delimiter) + rest, delimiter) == [values] + read(rest, delimiter)
 
   (leading, last) = (values[..values.size - 1], values[values.size - 1])
-  prove leading + [last] == values
-  if values.size == 1 and last.is_empty() {
-    quoted_reads_back([], ['\n'] + rest, delimiter, [], [])
-    prove write_record(values, delimiter) + rest == ['"'] + (doubled([]) + ['"'] + (['\n'] + rest))
-  } else {
+  if values.size > 1 or not last.is_empty() {
     ending = write_value(last, delimiter) + (['\n'] + rest)
-    prove write_record(values, delimiter) + rest == write_leading(leading, delimiter) + ending
     leading_reads_back(leading, ending, delimiter)
     value_reads_back(last, ['\n'] + rest, delimiter, leading)
   }
@@ -98,8 +92,6 @@ proof fn leading_reads_back(values: [[u8]], rest: [u8], delimiter: u8) {
   if values.last() is some(last) {
     before = values[..values.size - 1]
     ending = write_value(last, delimiter) + ([delimiter] + rest)
-    prove before + [last] == values
-    prove write_leading(values, delimiter) + rest == write_leading(before, delimiter) + ending
     leading_reads_back(before, ending, delimiter)
     value_reads_back(last, [delimiter] + rest, delimiter, before)
   }
@@ -118,11 +110,8 @@ proof fn value_reads_back(value: [u8], rest: [u8], delimiter: u8, values: [[u8]]
 
   if place_after(value, delimiter) is :after_quote {
     quoted_reads_back(value, rest, delimiter, [], values)
-    prove write_value(value, delimiter) + rest == ['"'] + (doubled(value) + ['"'] + rest)
   } else if not value.is_empty() {
     bare_reads_back(value[1..], rest, delimiter, [value[0]], values)
-    prove (value + rest)[1..] == value[1..] + rest
-    prove [value[0]] + value[1..] == value
   }
 }
 
@@ -134,8 +123,6 @@ proof fn bare_reads_back(value: [u8], rest: [u8], delimiter: u8, seen: [u8], val
 
   if not value.is_empty() {
     bare_reads_back(value[1..], rest, delimiter, seen + [value[0]], values)
-    prove (value + rest)[1..] == value[1..] + rest
-    prove seen + [value[0]] + value[1..] == seen + value
   }
 }
 

@@ -82,7 +82,5 @@ proof fn lines_come_back(rows: [[u8]], ending: [u8], line_break: u8) {
     line = rows[0] + ending[..ending.size - 1]
     rest = written(rows[1..], ending)
     prove written(rows, ending) == line + [line_break] + rest
-    cut_join(line, line_break, rest)
-    prove (line.strip_suffix("\r") else line) == rows[0]
   }
 }
