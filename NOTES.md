@@ -20,6 +20,10 @@
 Rows and columns
 - Rows end in LF or CR LF, or in CR if the file has more than twice as many CRs as LFs. An empty
   line is a row. A UTF-8 byte-order mark isn't part of the first row, and isn't exported.
+- Where the columns of a UTF-8 file are bytes, a character is shown and exported whole, in the field
+  that it starts in. Counts and guesses go by the bytes in each field's columns.
+- `--row-length` may cut a character in two. Each of its bytes then stays in its own row, and an
+  export says that it isn't all UTF-8.
 - An empty file is refused, and so is one with a UTF-16 byte-order mark. EBCDIC isn't decoded.
 - The layout's width starts as the commonest row width. Short rows start out allowed only if many
   rows differ in width and hardly any ends in a space.
@@ -49,4 +53,5 @@ Editing and saving
   replaces its output without asking. Neither exports over the layout's file.
 - If `--layout` names a file that isn't there, the editor starts from suggestions and saves there.
 - Quitting, or a first Ctrl-C, asks about unsaved changes. A signal or a closed terminal loses them.
-- An export has a header, ends its lines in LF, and quotes as RFC 4180 says.
+- An export has a header, ends its lines in LF, and quotes as RFC 4180 says. If it has one column,
+  a blank row is written as `""`, so that no reader skips it.

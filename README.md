@@ -51,22 +51,42 @@ The file is held in memory. With a million rows of 75 columns, it takes about tw
 to open, and up to a second for each edit.
 
 ## How sure it is
-Proved:
-- One function writes files, and it replaces one only after the system has said that it isn't the
-  original. That it's given the file you opened is only tested.
-- Splitting text into rows leaves out nothing but CRs and LFs. Loading those rows, after any
-  byte-order mark, is only tested.
-- After its header, an export has every loaded row, in order, with every byte that isn't a space, a
-  quote or the delimiter. That those three survive inside values, and that each value is in the
-  right column, is only tested.
-- The offenders and each field's count come from checking every row, and are never left over from an
-  earlier layout. A row that's too long is always an offender, and so is one that's too short unless
-  you allow that. Whether a value fits its type is only tested.
-- The search for the next offender passes over none of the rows that it's given. Picking out one
-  field's rows, and moving the cursor, are only tested.
-- A field is guessed to be a date if more than half of its values fit one pattern of over six
-  characters, and never unless more than half fit. Counting those values is only tested.
-- Fields never overlap, leave a gap or become empty.
+Each of these is proved, up to where it says that it stops.
 
-Only tested: the suggested boundaries, which are rules of thumb; the other guesses; that a saved
-layout comes back the same; that a crash or a full disk never leaves half an export; and the screen.
+- **Your original.** One function writes files, and it replaces one only after the system has said
+  that it isn't the file you opened. That the system sees through links is only tested.
+- **Rows and columns.** The rows are exactly your file's, each once and in order, empty ones too,
+  for any line ending or row length. Their columns are characters or bytes, as the unit says.
+  Guessing the unit is only tested.
+- **Exports.** When an export succeeds, a strict CSV reader gets back from the saved bytes a header
+  and then every row, in order. Each value is in its own column, and has all of its bytes but the
+  spaces at its ends, so leading zeros stay. That reader is defined in src/specs, and two real ones
+  are only tested. So are the file's name, the choice of delimiter and the default field names.
+- **Offenders and counts.** The offenders are just the rows that are too long, are empty, are too
+  short where that isn't allowed, or have a value that doesn't fit its field's type. They and each
+  field's count come from every row, and are never left over from an earlier layout. Which values
+  fit text, a code and filler is proved. For dates, times, numbers and Y/N, it's only tested.
+- **Jumps.** A jump passes over no offender of the layout, or of the field if that's what you asked
+  for, and lands on a field that the row breaks. It reports that there are none only if that's so.
+  Which key makes which jump, and the words that explain it, are only tested.
+- **Guesses.** Each guess comes from counting every row, in the columns that its field has now. An
+  edit guesses again just for fields whose columns changed and whose type you didn't choose. A
+  reopened layout keeps the types that were saved.
+- **Dates.** Of the values that aren't blank, if more than half fit one pattern of date, or three
+  quarters for six digits, the guess is a date. It's never a date unless more than half fit.
+- **Codes.** Digits with a leading zero, in any one row, keep a field from being guessed a number,
+  so long as at most 5% of its values have a sign or a comma, and under 10% have a point or a comma.
+  If three quarters are digits too, it's guessed to be a code or a date.
+- **Boundaries.** Each column of the layout is in exactly one field, no field is empty, and you
+  can't give two the same name. Adding or nudging a boundary, or removing one between two fields,
+  moves no other. Undo brings back the layout before the last edit.
+- **Saved layouts.** What's saved holds the whole layout, with its unit and row length, and can't be
+  read back as a different one. A layout that's opened is used as it is, with that unit and row
+  length unless you give others. That the JSON reader accepts what was saved is only tested.
+
+Only tested: the suggested boundaries, which are rules of thumb; the other guesses; that each key
+and option reaches the right command; that a crash or a full disk never leaves half an export; and
+the screen.
+
+The proofs are about calls that finish. Indexes and arithmetic that aren't proved safe are checked
+as the program runs, so a slip there would be reported, and wouldn't give a wrong answer.
