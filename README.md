@@ -60,8 +60,9 @@ Each of these is proved, up to where it says that it stops.
   Guessing the unit is only tested.
 - **Exports.** When an export succeeds, a strict CSV reader gets back from the saved bytes a header
   and then every row, in order. Each value is in its own column, and has all of its bytes but the
-  spaces at its ends, so leading zeros stay. That reader is defined in src/specs, and two real ones
-  are only tested. So are the file's name, the choice of delimiter and the default field names.
+  spaces at its ends, so leading zeros stay. That reader is defined in src/specs. That real CSV
+  libraries agree with it is only tested, as are the file's name, the choice of delimiter and the
+  default field names.
 - **Offenders and counts.** The offenders are just the rows that are too long, are empty, are too
   short where that isn't allowed, or have a value that doesn't fit its field's type. They and each
   field's count come from every row, and are never left over from an earlier layout. Which values
