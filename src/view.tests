@@ -222,6 +222,13 @@ test "a save that fails says why, and the changes stay unsaved" {
     and screen.contains("unsaved")
 }
 
+test "an original that's renamed while it's open isn't written over" {
+  var editor = Editor.new()
+  io.rename("orders.txt", "archived.txt")
+  _ = editor.press(each("e", "s") + "{clear}archived.txt\ry")
+  expect io.read("archived.txt") == sample.bytes
+}
+
 test "e exports every row, and says what's odd about the copy" {
   var editor = Editor.new(size: (200, 24))
   expect editor.press("rcustomer\re\r").contains(
