@@ -34,3 +34,41 @@ test "a full disk leaves the old file whole" {
   expect original.save_other("copy", "much longer", may_replace: true) fails Failure { .. }
   expect read("copy") == "one"
 }
+
+// What another program, or this one, may do to the files in a folder. Each u8 picks a name.
+type Step = rename(u8, u8) | link(u8, u8) | replace(u8) | remove(u8) | save(u8)
+
+type Steps = List<Step> where it.size <= 30
+
+const names: List<Text> = ["data", "a", "b"]
+
+fn name_of(pick: u8) -> Text { names[pick % names.size] }
+
+fn path_of(pick: u8) -> Path { system.any_path(name_of(pick)) }
+
+test "wherever the original goes, it's never written to, and other files still can be" (
+  steps: Steps,
+) {
+  original = opened()
+  for step in steps {
+    match step {
+      :rename(from, to) => if io.exists(path_of(from)) { io.rename(path_of(from), path_of(to)) }
+      :link(from, at) => if io.exists(path_of(from)) and not io.exists(path_of(at)) {
+        file_details.make_hard_link(path_of(from), path_of(at))
+      }
+      :replace(at) => io.save(path_of(at), "other")
+      :remove(at) => io.remove(path_of(at))
+      :save(at) => {
+        // A file that has taken the original's name is kept too, since it may be a corrected one.
+        before = read(name_of(at))
+        if before == "rows" or io.is_same_file("data", path_of(at)) {
+          expect original.save_other(name_of(at), "copy", may_replace: true) fails Failure { .. }
+          expect read(name_of(at)) == before
+        } else {
+          original.save_other(name_of(at), "copy", may_replace: true)
+          expect read(name_of(at)) == "copy"
+        }
+      }
+    }
+  }
+}
