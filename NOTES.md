@@ -51,6 +51,8 @@ Editing and saving
 - No two fields have the same name. A default name gets a `_` if the user has taken it.
 - The editor asks before it replaces any file but the layout that it opened or saved. `--export`
   replaces its output without asking. Neither exports over the layout's file.
+- The original is read once. If it's renamed or replaced after that, nothing is saved over either it
+  or the file that took its name.
 - If `--layout` names a file that isn't there, the editor starts from suggestions and saves there.
 - Quitting, or a first Ctrl-C, asks about unsaved changes. A signal or a closed terminal loses them.
 - An export has a header, ends its lines in LF, and quotes as RFC 4180 says. If it has one column,

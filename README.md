@@ -54,7 +54,8 @@ to open, and up to a second for each edit.
 Each of these is proved, up to where it says that it stops.
 
 - **Your original.** One function writes files, and it replaces one only after the system has said
-  that it isn't the file you opened. That the system sees through links is only tested.
+  that it's neither the file you opened, even under a new name, nor one that has taken its name.
+  That the system sees through links and renames is only tested.
 - **Rows and columns.** The rows are exactly your file's, each once and in order, empty ones too,
   for any line ending or row length. Their columns are characters or bytes, as the unit says.
   Guessing the unit is only tested.

@@ -86,7 +86,7 @@ fn main() -> u8 {
     row_length: options.row_length,
   }
 
-  (opened, draft) = workspace.open(options.file?.path(), choices) catch e {
+  (opened, draft, _hold) = workspace.open(options.file?.path(), choices) catch e {
     return report(e.message)
   }
 

@@ -1,7 +1,7 @@
 // Every read and write of a file. The user types where to save, so the limits in package.stet can't
 // keep the program off the original, and this module does.
 import io
-import system
+import system { Stat }
 
 // A message for the user.
 pub data Failure { message: Text }
@@ -9,13 +9,27 @@ pub data Failure { message: Text }
 // There's already a file with the name, and it wasn't to be replaced.
 pub data Exists {}
 
-// The file that's being examined. The built-in sample has no path.
-pub type Original { pub readonly path: Path? }
+// The file that's being examined. The built-in sample has no source.
+pub type Original { pub readonly source: Source? }
 
-pub fn Original.built_in() -> Original { Original { path: none } }
+// `stat` identifies the file that was read, under any name.
+pub data Source { path: Path, stat: Stat }
 
-pub fn Original.open(path: Path) -> (Original, List<u8>) {
-  (Original { path }, io.read(path) catch e { fail failure(e) })
+// Keep this for as long as the Original. While the file is open, the system can't give its identity
+// to a new one, which would then be refused as the original.
+pub type Hold { file: io.File? }
+
+pub fn Hold.of_nothing() -> Hold { Hold { file: none } }
+
+pub fn Original.built_in() -> Original { Original { source: none } }
+
+pub fn Original.open(path: Path) -> (Original, List<u8>, Hold) {
+  {
+    file = io.open(path)
+    (Original { source: Source { path, stat: file.stat() } }, file.read_all(), Hold { file })
+  } catch e {
+    fail failure(e)
+  }
 }
 
 // Returns none if there's no such file.
@@ -32,11 +46,14 @@ pub fn is_same_file(first: Str, second: Str) -> Bool {
 
 // Writes another file, whole or not at all.
 pub fn Original.save_other(self, name: Str, bytes: [u8], may_replace: Bool) {
-  // Nothing is written until the system has said that the name doesn't lead to the original, as it
-  // could by another spelling or a link.
+  // Nothing is replaced until the system has said that the name leads neither to the file that was
+  // read, wherever that is now, nor to one that has taken its place.
   claim before io.save(target, _, _) {
-    if @path is some(original) {
-      io.is_same_file(first: original, second: target) returned false
+    if @source is some(source) {
+      io.is_same_file(first: source.path, second: target) returned false
+        and any io.stat(asked) returned found {
+          asked == target and if found is some(other) { not other.is_same_file(source.stat) }
+        }
     }
   }
 
@@ -51,8 +68,11 @@ pub fn Original.save_other(self, name: Str, bytes: [u8], may_replace: Bool) {
 
   target = system.any_path(name)
   {
-    if @path is some(original) and io.is_same_file(original, target) {
-      fail Failure { message: "{name} is your original file, which is never changed" }
+    if @source is some(source) {
+      was_read = io.stat(target) is some(found) and found.is_same_file(source.stat)
+      if was_read or io.is_same_file(source.path, target) {
+        fail Failure { message: "{name} is your original file, which is never changed" }
+      }
     }
 
     if may_replace { io.save(target, bytes) } else { io.save_new(target, bytes) }

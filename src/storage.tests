@@ -3,13 +3,14 @@ import system { FakeDisk }
 
 with Fs, Disk, FileInfo, FileControl = FakeDisk.new()
 
-fn opened() -> Original {
+fn opened() -> (Original, Hold) {
   io.save("data", "rows")
-  Original.open("data").0
+  (original, _, hold) = Original.open("data")
+  (original, hold)
 }
 
 test "the original isn't written to by any name" {
-  original = opened()
+  (original, _hold) = opened()
   io.make_folders("folder")
   file_details.make_symlink("data", "shortcut")
   name = each("data", "./data", "folder/../data", "shortcut")
@@ -18,7 +19,7 @@ test "the original isn't written to by any name" {
 }
 
 test "another file is replaced only if that's allowed" {
-  original = opened()
+  (original, _hold) = opened()
   original.save_other("copy", "one", may_replace: false)
   expect original.save_other("copy", "two", may_replace: false) fails Exists {}
   expect read("copy") == "one"
@@ -28,7 +29,7 @@ test "another file is replaced only if that's allowed" {
 }
 
 test "a full disk leaves the old file whole" {
-  original = opened()
+  (original, _hold) = opened()
   original.save_other("copy", "one", may_replace: false)
   Fs.free_bytes = 5
   expect original.save_other("copy", "much longer", may_replace: true) fails Failure { .. }
@@ -49,7 +50,7 @@ fn path_of(pick: u8) -> Path { system.any_path(name_of(pick)) }
 test "wherever the original goes, it's never written to, and other files still can be" (
   steps: Steps,
 ) {
-  original = opened()
+  (original, _hold) = opened()
   for step in steps {
     match step {
       :rename(from, to) => if io.exists(path_of(from)) { io.rename(path_of(from), path_of(to)) }

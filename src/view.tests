@@ -17,7 +17,7 @@ type Editor { app: App, session: ui.Session }
 
 fn Editor.new(bytes: [u8] = sample.bytes, size: (Int, Int) = (80, 24)) -> Editor {
   io.save("orders.txt", bytes)
-  (opened, draft) = workspace.open("orders.txt", workspace.Choices {})
+  (opened, draft, _hold) = workspace.open("orders.txt", workspace.Choices {})
   Editor { app: App.new(opened, draft), session: ui.Session.new(size) }
 }
 

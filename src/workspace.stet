@@ -8,7 +8,7 @@ import ./sample
 import ./sheet { RowLength, Sheet, Unit }
 import ./specs/csv_text
 import ./specs/file_rows
-import ./storage { Failure, Original }
+import ./storage { Failure, Hold, Original }
 import ./suggest
 
 pub type Workspace {
@@ -31,13 +31,18 @@ pub data Choices {
 }
 
 // With no path, this opens the sample.
-pub fn open(path: Path?, choices: Choices) -> (Workspace, Draft) {
+pub fn open(path: Path?, choices: Choices) -> (Workspace, Draft, Hold) {
   // The rows are those of the file that was named, and that's the file that writes are kept off.
   claim if succeeds and path is some(file) {
     sheet = result.1.sheet.value
-    result.0.original.path == file and any io.read(from, _) returned contents {
-      from == file and sheet.all_lines() == file_rows.of(contents, sheet.row_length)
-    }
+    result.0.original.source is some(source)
+      and source.path == file
+      and io.open(file) returned _
+      and io.open.calls.size == 1
+      and io.File.stat returned source.stat
+      and any io.File.read_all(_, _) returned contents {
+        sheet.all_lines() == file_rows.of(contents, sheet.row_length)
+      }
   }
 
   // A saved layout is used as it is, with its unit and row length unless others were given.
@@ -53,10 +58,10 @@ pub fn open(path: Path?, choices: Choices) -> (Workspace, Draft) {
     }
   }
 
-  (original, bytes) = if path is some(file) {
+  (original, bytes, hold) = if path is some(file) {
     Original.open(file)
   } else {
-    (Original.built_in(), copy sample.bytes)
+    (Original.built_in(), copy sample.bytes, Hold.of_nothing())
   }
 
   name = path?.display() else sample.name
@@ -78,7 +83,7 @@ pub fn open(path: Path?, choices: Choices) -> (Workspace, Draft) {
     baseline: Frozen.of(layout),
   }
 
-  (workspace, Draft.new(sheet, layout))
+  (workspace, Draft.new(sheet, layout), hold)
 }
 
 fn read_layout(name: Str) -> Saved? {
