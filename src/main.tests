@@ -105,6 +105,15 @@ test "a layout reopens in the unit that it was saved in, unless --unit is given"
   })
 }
 
+test "a trimmed file is cut in the unit that it was padded by" with scenarios {
+  with_machine(() => {
+    others = "ANN     CLOSED  RENO\nBOB     ACTIVE  PHILADELPHIA\nCY      CLOSED  PASADENA\n"
+    scenarios.write_file("trimmed", "ZOË    ACTIVE  TULSA\n" + others.repeat(10))
+    press(start("trimmed"), "s\r", "Saved")
+    expect first_exported("trimmed") == "ZOË,ACTIVE,TULSA"
+  })
+}
+
 test "a layout reopens with its row length, unless --row-length is given" with scenarios {
   with_machine(() => {
     scenarios.write_file("tape", "01AB02CD03EF")
