@@ -52,3 +52,39 @@ test "any bytes have one cell for each column" (
     expect sheet.excerpt(row, 0, sheet.width(row)) == sheet.line(row)
   }
 }
+
+// What follows the names in a file, and shows where their field ends.
+type Follower = words | codes | amounts
+
+data Person { name: u8, number: u8, note_size: u8 }
+
+type People = List<Person> where it.size <= 40
+
+fn padded(text: Str, width: Size, unit: Unit) -> Text {
+  text + " ".repeat(width - if unit is :bytes { text.size } else { text.char_count() })
+}
+
+test "the guess is the unit that a file was padded by, even without its trailing spaces" (
+  people: People,
+  unit: Unit,
+  follower: Follower,
+  is_trimmed: Bool,
+) {
+  names = ["ANN", "ZOË", "BO LEE", "JOSÉ DÍAZ", "ANDERSON", "東京"]
+
+  // There's always an accent, and two plain rows whose notes differ in length.
+  known = List.filled_by(3, at => Person { name: u8(at), number: 7, note_size: u8(4 - at) })
+  lines = (known + people).map(person => {
+    next = match follower {
+      :words => ["ACTIVE", "CLOSED", "HELD  "][person.number % 3]
+      :codes => Int(person.number).zero_pad(6)
+      :amounts => "{person.number}.50".pad_start(6)
+    }
+
+    note = "X".repeat(person.note_size % 12).pad_end(12)
+    line = "{padded(names[person.name % names.size], 14, unit)}{next} {note}"
+    if is_trimmed { Text(line.trim_end()) } else { line }
+  })
+
+  expect sheet_of(lines.join("\n")).unit == unit
+}
