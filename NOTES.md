@@ -20,6 +20,8 @@
 Rows and columns
 - Rows end in LF or CR LF, or in CR if the file has more than twice as many CRs as LFs. An empty
   line is a row. A UTF-8 byte-order mark isn't part of the first row, and isn't exported.
+- The unit that's guessed is the one in which more rows have their ends, their padding and their
+  numbers in the same columns. A tie goes to characters, as it does in any ASCII file.
 - Where the columns of a UTF-8 file are bytes, a character is shown and exported whole, in the field
   that it starts in. Counts and guesses go by the bytes in each field's columns.
 - `--row-length` may cut a character in two. Each of its bytes then stays in its own row, and an

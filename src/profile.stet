@@ -62,9 +62,6 @@ type Profile {
   columns: List<Column>,
 }
 
-// No mainframe record is longer. A file with no line breaks would otherwise take gigabytes here.
-const max_profiled_columns = 32_760
-
 fn Profile.of(sheet: Sheet, shape: Shape) -> Profile {
   var rows = List<Size>()
   for row in 0..sheet.row_count() {
@@ -76,7 +73,7 @@ fn Profile.of(sheet: Sheet, shape: Shape) -> Profile {
   columns = parallel.fold(
     rows.size,
     16,
-    List.filled(min(shape.width, max_profiled_columns), Column {}),
+    List.filled(min(shape.width, max_measured_columns), Column {}),
     (edit counts, at) => {
       above = if at > 0 { sheet.cells(rows[at - 1]) } else { "".bytes }
       count_row(edit counts, sheet.cells(rows[at]), above)

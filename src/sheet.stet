@@ -1,4 +1,5 @@
 // A file as rows and columns. It takes any bytes, and keeps them as they are.
+import parallel
 import ./specs/file_rows
 import ./specs/row_columns
 
@@ -41,7 +42,7 @@ spec fn is_measured(row: Row, bytes: [u8], narrowed: [u8], unit: Unit) -> Bool {
 
 const byte_order_mark = "\u{feff}"
 
-// With no `unit`, this picks the one that gives more rows the same width.
+// With no `unit`, this picks the one that lines the rows up better.
 pub fn Sheet.new(take bytes: List<u8>, unit: Unit? = none, row_length: RowLength? = none) -> Sheet {
   // The rows are the file's, each once and in order.
   claim result.all_lines() == file_rows.of(old bytes, row_length)
@@ -240,17 +241,43 @@ spec fn is_covered(spans: [Span], at: Int) -> Bool {
 
 fn likelier_unit(bytes: [u8], spans: [Span]) -> Unit {
   if bytes.is_ascii() { return :characters }
-  by_bytes = most_alike(spans.map(span => span.end - span.start))
-  by_characters = most_alike(spans.map(span => character_count(bytes[span.start..span.end])))
-  if by_bytes > by_characters { :bytes } else { :characters }
+  scores = parallel.filled_by(Unit.all.size, at => alignment(bytes, spans, Unit.all[at]))
+  if scores[Int(Unit.bytes)] > scores[Int(Unit.characters)] { :bytes } else { :characters }
 }
 
-// Returns how often the commonest width appears.
-fn most_alike(widths: [Int]) -> Int {
-  var counts = Map<Int, Int>()
-  for width in widths { counts.increment(width) }
-  counts.values().max() else 0
+// No mainframe record is longer. A file with no line breaks would take gigabytes to measure whole.
+pub const max_measured_columns = 32_760
+
+// Counts the pairs of rows that end in the same column, or have padding or a number that does.
+// Widths alone would say nothing about a file that has lost its trailing spaces.
+fn alignment(bytes: [u8], spans: [Span], unit: Unit) -> Int {
+  var pairs = 0, row_ends = Map<Size, Int>()
+  var padding_ends = List.filled(min(bytes.size, max_measured_columns), 0)
+  var number_ends = copy padding_ends
+  for span in spans {
+    line = bytes[span.start..span.end]
+    has_byte_columns = unit is :bytes or line.is_ascii()
+    width = if has_byte_columns { line.size } else { character_count(line) }
+    pairs += count_one(edit row_ends.get_or_insert(width, 0))
+
+    var at: Size = 0
+    for column in 0..min(width, max_measured_columns) {
+      // A single space may be inside a value, as in "JOSÉ DÍAZ".
+      if at >= 2 and line[at] != ' ' and line[at - 1] == ' ' and line[at - 2] == ' ' {
+        pairs += count_one(edit padding_ends[column])
+      } else if at >= 1 and line[at - 1].is_digit() and not line[at].is_digit() {
+        pairs += count_one(edit number_ends[column])
+      }
+
+      at += if has_byte_columns { 1 } else { character_size(line, at) }
+    }
+  }
+
+  pairs
 }
+
+// Adds a row to a count, and returns how many earlier rows it pairs with.
+fn count_one(edit rows: Int) -> Int { replace(edit rows, rows + 1) }
 
 fn is_continuation(byte: u8) -> Bool { 0x80 <= byte < 0xc0 }
 

@@ -5,7 +5,7 @@ import parallel
 import ./guess { Tally }
 import ./kinds { Kind }
 import ./layout { Field, Layout }
-import ./sheet { Sheet }
+import ./sheet { Sheet, max_measured_columns }
 
 pub fn layout_for(sheet: Sheet) -> Layout {
   // Wherever the boundaries are, each type is guessed from its own field's columns.
