@@ -137,6 +137,13 @@ test "from any row, each jump key visits just its offenders, in turn" (
   if expected.last() is some(number) { expect editor.press("").contains("Row {number}") }
 }
 
+test "a header that breaks 200 fields doesn't push the rows off the screen" {
+  var editor = Editor.new("HEADING ".repeat(200) + "\n" + ("0012345 ".repeat(200) + "\n").repeat(9))
+  screen = editor.press("n")
+  expect screen.contains(`Row 1, field_1: "HEADING" isn't a code`)
+  expect screen.contains("  1!┃HEADING │") and screen.contains(" 10 ┃0012345 │")
+}
+
 test "with no offenders, it says so until the next key" {
   var editor = Editor.new("a 1\nb 2\n")
   expect editor.press("n").contains("Every row agrees with the layout.")
