@@ -144,6 +144,23 @@ test "a header that breaks 200 fields doesn't push the rows off the screen" {
   expect screen.contains("  1!┃HEADING │") and screen.contains(" 10 ┃0012345 │")
 }
 
+test "however much is wrong with a row, half of a standard screen still shows rows" (
+  more_fields: u8,
+  name_size: u8,
+  is_too_long: Bool,
+) {
+  count = 1 + Int(more_fields)
+  fields = List.filled_by(count, at => {
+    name = "n{at}".pad_end(4 * Int(name_size), 'x')
+    `{"name": "` + name + `", "start": ` + "{at + 1}" + `, "width": 1, "type": "code"}`
+  })
+
+  layout = `{"unit": "bytes", "allows_short_rows": false, "fields": [` + fields.join(",") + "]}"
+  io.save("orders.txt.layout.json", layout)
+  var editor = Editor.new("X".repeat(count + Int(is_too_long)) + "\n")
+  expect editor.press("nj").contains("  1!") and editor.app.window.rows >= 12
+}
+
 test "with no offenders, it says so until the next key" {
   var editor = Editor.new("a 1\nb 2\n")
   expect editor.press("n").contains("Every row agrees with the layout.")
