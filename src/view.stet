@@ -144,7 +144,9 @@ fn message(app: App) {
   }
 
   // Two rows are enough for most messages, so the grid keeps its height as the cursor moves.
-  ui.row(() => {
+  // A notice is shown whole, since it may end in a warning, and it's gone at the next key.
+  height: ui.Length = if app.notice is none { :at_most(4) } else { :auto }
+  ui.row(height: height, () => {
     ui.canvas(width: :fixed(1), height: :fixed(2), _ => {})
     ui.styled_text([run], width: :fill)
   })

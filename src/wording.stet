@@ -31,7 +31,7 @@ pub fn columns_of(draft: Draft, index: Size) -> Text {
 }
 
 // Says what's wrong with the row, if anything. It explains the problem at the field with this
-// index, or else the row's first, and names the rest.
+// index, or else the row's first, and sums up the rest.
 pub fn row_complaint(draft: Draft, row: Size, index: Size) -> Text? {
   problems = List.filled_by(draft.layout.fields.size + 1, at => {
     review.problem_at(draft.sheet.value, draft.layout, row, at)
@@ -41,18 +41,28 @@ pub fn row_complaint(draft: Draft, row: Size, index: Size) -> Text? {
   problem = try problems[main]
 
   names = draft.layout.names()
-  var others = List<Text>()
+  var flawed = List<Text>(), lengths = List<Text>()
   for at, other in problems {
     match other {
-      some(:flawed(_)) if at != main => others.push(names[at])
-      some(:too_long) if at != main => others.push("too long")
-      some(:too_short) if problem is not :too_short => _ = others.push_unique("too short")
+      some(:flawed(_)) if at != main => flawed.push(names[at])
+      some(:too_long) if at != main => lengths.push("too long")
+      some(:too_short) if problem is not :too_short => _ = lengths.push_unique("too short")
       else => {}
     }
   }
 
+  others = shortened(flawed) + lengths
   also = if others.is_empty() { "" } else { " Also: {others.join(", ")}." }
   "Row {row + 1}{explain(draft, row, main, problem)}.{also}"
+}
+
+const max_named_fields = 4
+
+// A header or a shifted row may break hundreds of fields.
+fn shortened(names: [Text]) -> List<Text> {
+  if names.size <= max_named_fields { return copy names }
+  rest = (names.size - max_named_fields).with_noun("more field", "more fields")
+  names[..max_named_fields] + [rest]
 }
 
 fn explain(draft: Draft, row: Size, index: Size, problem: Problem) -> Text {

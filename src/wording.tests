@@ -26,6 +26,19 @@ test "the problem under the cursor comes first, and the row's others are named" 
     == `Row 11, field_1: "0X" isn't a code: it should be all digits. Also: too short.`
 }
 
+test "a row that breaks many fields has the first few named, and the rest counted" {
+  (count, expected) = each(
+    (5, "field_5, too long."),
+    (6, "field_5, 1 more field, too long."),
+    (200, "field_5, 195 more fields, too long."),
+  )
+
+  draft = draft_of("XX ".repeat(count) + "!\n" + ("07 ".repeat(count) + "\n").repeat(9))
+  expect row_complaint(draft, 0, 0)
+    == `Row 1, field_1: "XX" isn't a code: it should be all digits. `
+      + "Also: field_2, field_3, field_4, {expected}"
+}
+
 test "a field's summary has its counts, and admits a date that could be read either way" {
   draft = draft_of(sample.bytes)
   expect field_summary(draft, 5)
