@@ -1,5 +1,7 @@
+import ./kinds { Kind }
+import ./layout { Field, Layout }
 import ./sample
-import ./sheet { Sheet }
+import ./sheet { Sheet, Unit }
 import ./suggest
 
 fn draft_of(bytes: [u8]) -> Draft {
@@ -37,6 +39,19 @@ test "a row that breaks many fields has the first few named, and the rest counte
   expect row_complaint(draft, 0, 0)
     == `Row 1, field_1: "XX" isn't a code: it should be all digits. `
       + "Also: field_2, field_3, field_4, {expected}"
+}
+
+// One row, in a field of text and then one of this kind.
+fn two_fields(row: Str, unit: Unit, first_width: Size, kind: Kind, width: Size) -> Draft {
+  fields = [Field { end: first_width }, Field { end: first_width + width, kind }]
+  Draft.new(Sheet.new(copy row.bytes, unit), Layout.of(fields) else panic("both have a width"))
+}
+
+test "where a boundary cuts a character, the complaint shows the bytes that are at fault" {
+  expect row_complaint(two_fields("Anné1", :bytes, 4, :integer, 2), 0, 1)
+    == `Row 1, field_2: "\xa91" isn't a whole number.`
+  expect row_complaint(two_fields("Ann 1é", :bytes, 4, :text, 2), 0, 2)
+    == `Row 1 is too long: "\xa9" comes after column 6.`
 }
 
 test "a field's summary has its counts, and admits a date that could be read either way" {
