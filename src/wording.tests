@@ -61,3 +61,25 @@ test "a field's summary has its counts, and admits a date that could be read eit
   expect field_summary(draft, 10) == "overflow · 2 rows go past column 74"
   expect field_summary(draft_of("01/02/2003\n"), 0).contains("date MM/DD/YYYY (or DD/MM/YYYY?)")
 }
+
+type Picks = List<u8> where it.size <= 12
+
+test "what a complaint quotes is really wrong, wherever the boundaries are" (
+  picks: Picks,
+  unit: Unit,
+  widths: (u8, u8),
+  kind: Kind,
+) {
+  pieces = ["7", " ", "Y", "é", "東", "😀"]
+  row = picks.map(pick => pieces[pick % pieces.size]).join("") + "7"
+  draft = two_fields(row, unit, 1 + widths.0 % 6, kind, 1 + widths.1 % 6)
+  for index in 1..=2 {
+    problem = review.problem_at(draft.sheet.value, draft.layout, 0, index) else continue
+    if problem is :too_short { continue }
+
+    complaint = row_complaint(draft, 0, index) else panic("it has a problem")
+    quoted = complaint.split('"').list()[1]
+    expect not quoted.is_empty()
+    if problem is :flawed(_) { expect kind.flaw(quoted) is not none }
+  }
+}
