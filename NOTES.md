@@ -23,7 +23,8 @@ Rows and columns
 - The unit that's guessed is the one in which more rows have their ends, their padding and their
   numbers in the same columns. A tie goes to characters, as it does in any ASCII file.
 - Where the columns of a UTF-8 file are bytes, a character is shown and exported whole, in the field
-  that it starts in. Counts and guesses go by the bytes in each field's columns.
+  that it starts in. Counts and guesses go by the bytes in each field's columns, so the next field
+  may disagree, and the message then shows its share of the character, as in `"\xa912"`.
 - `--row-length` may cut a character in two. Each of its bytes then stays in its own row, and an
   export says that it isn't all UTF-8.
 - An empty file is refused, and so is one with a UTF-16 byte-order mark. EBCDIC isn't decoded.

@@ -3,6 +3,7 @@ import ./draft { Draft }
 import ./glyphs
 import ./kinds
 import ./review { Problem }
+import ./sheet { Sheet }
 
 // The count comes early, so that it's still there if a narrow screen cuts the line.
 pub fn field_summary(draft: Draft, index: Size) -> Text {
@@ -72,15 +73,24 @@ fn explain(draft: Draft, row: Size, index: Size, problem: Problem) -> Text {
     :too_short if width == 0 => " is empty"
     :too_short => " is too short: it has {width} of the {layout.width()} columns"
     :too_long => {
-      extra = glyphs.quoted(sheet.excerpt(row, layout.width(), width))
+      extra = glyphs.quoted(judged(sheet.value, row, layout.width(), width))
       " is too long: {extra} comes after column {layout.width()}"
     }
     :flawed(flaw) => {
       field = layout.fields[index]
-      value = kinds.without_padding(sheet.excerpt(row, layout.start(index), field.end))
+      value = kinds.without_padding(judged(sheet.value, row, layout.start(index), field.end))
       ", {layout.names()[index]}: {glyphs.quoted(value)} {field.kind.explain(flaw)}"
     }
   }
+}
+
+// What's in these columns. Where they're bytes, that includes the end of a character that starts
+// before them, which an excerpt leaves out but a row is judged by.
+fn judged(sheet: Sheet, row: Size, start: Size, end: Size) -> [u8] {
+  require start < sheet.width(row)
+
+  if sheet.unit is :characters { return sheet.excerpt(row, start, end) }
+  sheet.excerpt(row, 0, end)[start..]
 }
 
 // The row's value in one field, exactly.
