@@ -51,7 +51,7 @@ pub fn App.new(take workspace: Workspace, take draft: Draft) -> App {
   } else if draft.sheet.row_count() == 1 {
     "This file is one row. If it should be many, reopen it with --row-length BYTES."
   } else {
-    "These boundaries and types are suggestions. Press n to see the first row that breaks them."
+    "These boundaries and types are suggestions. Press n to see the next row that breaks them."
   }
 
   App { workspace, draft, notice: Notice { text } }
