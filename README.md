@@ -81,7 +81,8 @@ Each of these is proved, up to where it says that it stops.
   If three quarters are digits too, it's guessed to be a code or a date.
 - **Boundaries.** Each column of the layout is in exactly one field, no field is empty, and you
   can't give two the same name. Adding or nudging a boundary, or removing one between two fields,
-  moves no other. Undo brings back the layout before the last edit.
+  moves no other. Fields keep their names and the types that you chose, and two that are joined keep
+  the first one's. Undo brings back the layout before the last edit.
 - **Saved layouts.** What's saved holds the whole layout, with its unit and row length, and can't be
   read back as a different one. A layout that's opened is used as it is, with that unit and row
   length unless you give others. That the JSON reader accepts what was saved is only tested.

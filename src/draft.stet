@@ -47,6 +47,9 @@ pub fn Draft.change(edit self, apply: fn(edit Layout) fails Refusal) {
   claim @sheet == old @sheet
   claim if fails { self == old self }
 
+  // Whatever it changes, the next undo takes back.
+  claim self == old self or @earlier == old @earlier + [Frozen.of(old @layout)]
+
   // No guess is left over from other columns.
   claim every index, field in @layout.fields {
     field.is_overridden

@@ -76,6 +76,13 @@ pub fn Layout.index_at(self, column: Size) -> Size {
 
 spec fn ends(fields: [Field]) -> [Int] { fields.map(field => Int(field.end)) }
 
+// Whether a field still has its type, and any name that it was given.
+spec fn is_kept(before: Field, after: Field) -> Bool {
+  after.kind == before.kind
+    and after.is_overridden == before.is_overridden
+    and (before.name.is_empty() or after.name == before.name)
+}
+
 // Whether a field ends just before this column.
 spec fn Layout.has_end(self, column: Int) -> Bool {
   any field in @fields { field.end == column }
@@ -92,6 +99,11 @@ pub fn Layout.add_boundary(edit self, column: Size) {
     ends(@fields) == ends(old @fields)[..at] + [column] + ends(old @fields)[at..]
   }
 
+  claim if succeeds {
+    split = (old self).index_at(column)
+    every index, field in old @fields { is_kept(field, @fields[index + Int(index > split)]) }
+  }
+
   index = @index_at(column)
   if @start(index) == column { fail Refusal.boundary_exists }
   if index == @fields.size { return @fields.push(Field { end: column }) }
@@ -105,6 +117,13 @@ pub fn Layout.remove_boundary(edit self, boundary: Size, widest: Size) {
   claim if fails { self == old self }
   claim if 0 < boundary < old @fields.size {
     succeeds and ends(@fields) == ends(old @fields).without(boundary - 1)
+  }
+
+  // A joined field has the first one's type, and its name if it had one.
+  claim if succeeds {
+    every index, field in old @fields {
+      index == boundary or is_kept(field, @fields[index - Int(index > boundary)])
+    }
   }
 
   if boundary == 0 { fail Refusal.start_of_row }
@@ -130,6 +149,8 @@ pub fn Layout.nudge(edit self, boundary: Size, direction: Direction, widest: Siz
     moved = (old @fields)[boundary - 1].end + direction.step
     ends(@fields) == ends(old @fields).with_item_at(boundary - 1, moved)
   }
+
+  claim every index, field in old @fields { is_kept(field, @fields[index]) }
 
   if boundary == 0 { fail Refusal.start_of_row }
   column = @start(boundary) + direction.step
