@@ -1,6 +1,14 @@
 # Notes
 
 ## Open questions about the spec
+- **Should a layout that was made on an ASCII file settle the unit?** Today it's saved as
+  characters. If a later file has accents and is padded by bytes, those rows are cut in the wrong
+  places until you give `--unit bytes`, and where short rows are allowed, nothing may warn you. The
+  alternative is to save no unit for such a file, and guess it for each later one.
+- **Are zero-padded digits still codes if some have signs or fractions?** Past the limits under
+  "Types" we call them numbers, so a code such as 001.10 is a decimal. An export keeps the zeros.
+- **Which encoding should an export's header have?** It's UTF-8, even above rows in Latin-1, so a name
+  such as Größe gives a file of two encodings. The alternative is to refuse or convert such names.
 - **Does removing a value's padding "shorten a row"?** We say no. An export drops the spaces at both
   ends of each value, and nothing else.
 - **Does a blank value disagree with its field?** We say no, since old exports use blanks for
@@ -36,6 +44,9 @@ Rows and columns
 - A header or trailer line is a row like any other, so it's usually an offender.
 - Boundaries are suggested from all the rows of the right width, in the first 32,760 columns. The
   rest of a longer row goes in the last field.
+- A date of six digits, or one like 3/7/1999, isn't told apart from digits that touch it. A date
+  that's mostly blank may be joined to a neighbor that's mostly blank. Either may then be guessed as
+  text or a code, until the user adds the boundary.
 
 Types
 - A date is guessed if more than half of the values that aren't blank fit one pattern. Six-digit
@@ -50,12 +61,14 @@ Types
 
 Editing and saving
 - Jumps wrap around the ends of the file.
+- The message about an offender explains one problem, names up to four other fields that the row
+  breaks, and counts the rest.
 - Joining two fields keeps the first one's name, or the second's if the first has none.
 - No two fields have the same name. A default name gets a `_` if the user has taken it.
 - The editor asks before it replaces any file but the layout that it opened or saved. `--export`
   replaces its output without asking. Neither exports over the layout's file.
 - The original is read once. If it's renamed or replaced after that, nothing is saved over either it
-  or the file that took its name.
+  or the file that took its name. If it comes through a pipe, the file behind that isn't protected.
 - If `--layout` names a file that isn't there, the editor starts from suggestions and saves there.
 - Quitting, or a first Ctrl-C, asks about unsaved changes. A signal or a closed terminal loses them.
 - An export has a header, ends its lines in LF, and quotes as RFC 4180 says. If it has one column,

@@ -85,7 +85,8 @@ Each of these is proved, up to where it says that it stops.
   the first one's. Undo brings back the layout before the last edit.
 - **Saved layouts.** What's saved holds the whole layout, with its unit and row length, and can't be
   read back as a different one. A layout that's opened is used as it is, with that unit and row
-  length unless you give others. That the JSON reader accepts what was saved is only tested.
+  length unless you give others. Finding and reading its file, and that the JSON reader accepts what
+  was saved, are only tested.
 
 Only tested: the suggested boundaries, which are rules of thumb; the other guesses; that each key
 and option reaches the right command; that a crash or a full disk never leaves half an export; and
