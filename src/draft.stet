@@ -106,9 +106,14 @@ pub fn Draft.override_kind(edit self, index: Size, kind: Kind?) {
   claim @layout.fields[index].is_overridden == (kind is not none)
 
   guessed = @tallies.value[index].guess()
+  spec tally = @tallies.value[index]
   @change((edit next) => next.set_kind(index, kind else guessed, kind is not none)) catch _ {
     panic("a type is never refused")
   }
+
+  // The field has the same columns, so it has the same tally and isn't guessed again.
+  prove @layout.fields[index].kind == (kind else guessed)
+  prove @tallies.value[index] == tally
 }
 
 // Returns false if there's nothing to undo.
