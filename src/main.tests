@@ -114,6 +114,41 @@ test "a trimmed file is cut in the unit that it was padded by" with scenarios {
   })
 }
 
+// January's rows are all ASCII. A later month has an accent in row 2, with these spaces after it.
+const january = """
+  0001SMITH       ACTIVE
+  0002JONES       CLOSED
+  0003BROWN       NEW
+  0004LEE         ACTIVE
+
+  """
+
+fn later_month(spaces: Size) -> Text {
+  january.replace("JONES       CLOSED", "MUÑOZ{" ".repeat(spaces)}NEW")
+}
+
+fn text_of(name: Str) -> Text { scenarios.read_file(name) else panic("there's no {name}") }
+
+// February is padded by bytes, and March by characters. The layout L was saved from January.
+fn with_months(scene: fn()) {
+  with_machine(() => {
+    scenarios.write_file("jan", january)
+    scenarios.write_file("feb", later_month(6))
+    scenarios.write_file("mar", later_month(7))
+    press(start("jan --layout L"), "ws\r", "Saved")
+    scene()
+  })
+}
+
+test "a layout from a plain file cuts a later one by the unit that it's padded by" with scenarios {
+  with_months(() => {
+    before = text_of("L")
+    expect run_command("{each("feb", "mar")} --layout L --export o.csv").exit_code == 0
+    expect text_of("o.csv").lines()[2] == "0002,MUÑOZ,NEW"
+    expect text_of("L") == before
+  })
+}
+
 test "a layout reopens with its row length, unless --row-length is given" with scenarios {
   with_machine(() => {
     scenarios.write_file("tape", "01AB02CD03EF")
