@@ -1,10 +1,6 @@
 # Notes
 
 ## Open questions about the spec
-- **Should a layout that was made on an ASCII file settle the unit?** Today it's saved as
-  characters. If a later file has accents and is padded by bytes, those rows are cut in the wrong
-  places until you give `--unit bytes`, and where short rows are allowed, nothing may warn you. The
-  alternative is to save no unit for such a file, and guess it for each later one.
 - **Are zero-padded digits still codes if some have signs or fractions?** Past the limits under
   "Types" we call them numbers, so a code such as 001.10 is a decimal. An export keeps the zeros.
 - **Which encoding should an export's header have?** It's UTF-8, even above rows in Latin-1, so a name
@@ -22,14 +18,17 @@
 4. Counts and guesses rest on my whole file, and jumping from offender to offender misses none.
 5. A few broken values don't make my date column pass as plain text.
 6. However I move the boundaries, each column of the layout is in exactly one field.
-7. A layout that I save comes back as I left it.
+7. A layout that I save comes back as I left it, with its unit open or settled.
+8. A saved layout has a unit only if I gave it, or it was in use on a file where it makes a
+   difference, or it came from the layout that I opened.
 
 ## Other rules
 Rows and columns
 - Rows end in LF or CR LF, or in CR if the file has more than twice as many CRs as LFs. An empty
   line is a row. A UTF-8 byte-order mark isn't part of the first row, and isn't exported.
 - The unit that's guessed is the one in which more rows have their ends, their padding and their
-  numbers in the same columns. A tie goes to characters, as it does in any ASCII file.
+  numbers in the same columns. A tie goes to characters.
+- A byte-order mark, or a character that `--row-length` cuts in two, doesn't settle a layout's unit.
 - Where the columns of a UTF-8 file are bytes, a character is shown and exported whole, in the field
   that it starts in. Counts and guesses go by the bytes in each field's columns, so the next field
   may disagree, and the message then shows its share of the character, as in `"\xa912"`.

@@ -24,8 +24,13 @@ exports a delimited copy. It never changes your file.
 
 A layout is saved as JSON in FILE.layout.json, and opens with its file from then on. `--layout OTHER`
 uses another one, such as last month's, and `--fresh` starts from suggestions again. For a file with
-no line breaks, give `--row-length BYTES`. In UTF-8 text, a column is a character or a byte,
-whichever lines more rows up, and `--unit characters` or `--unit bytes` settles it.
+no line breaks, give `--row-length BYTES`.
+
+In UTF-8 text, a column is a character or a byte. That unit is guessed, as whichever lines more rows
+up. The guess can be wrong, and `--unit characters` or `--unit bytes` outranks both it and a layout.
+Saving records the unit in use, unless no row has a character of several bytes, and neither `--unit`
+nor the layout that you opened gave one. Then the layout leaves its unit open: its JSON has no
+`unit`, and that's guessed for each file that you use it on.
 
 | Key | What it does |
 |-|-|
@@ -83,10 +88,11 @@ Each of these is proved, up to where it says that it stops.
   can't give two the same name. Adding or nudging a boundary, or removing one between two fields,
   moves no other. Fields keep their names and the types that you chose, and two that are joined keep
   the first one's. Undo brings back the layout before the last edit.
-- **Saved layouts.** What's saved holds the whole layout, with its unit and row length, and can't be
-  read back as a different one. A layout that's opened is used as it is, with that unit and row
-  length unless you give others. Finding and reading its file, and that the JSON reader accepts what
-  was saved, are only tested.
+- **Saved layouts.** What's saved holds the whole layout and its row length, and can't be read back
+  as a different one. It holds the unit in use, or leaves it open, just as "Running it" says. A
+  layout that's opened is used as it is, with its unit and row length unless you give others, and an
+  open unit is left to the guess. Finding and reading its file, and that the JSON reader accepts
+  what was saved, are only tested.
 
 Only tested: the suggested boundaries, which are rules of thumb; the other guesses; that each key
 and option reaches the right command; that a crash or a full disk never leaves half an export; and

@@ -4,10 +4,11 @@ import ./kinds { Kind }
 import ./layout { Field, Layout }
 import ./sheet { RowLength, Unit }
 
-// A layout, and how to find the rows and columns that it applies to.
-pub data Saved { layout: Layout, unit: Unit, row_length: RowLength? }
+// A layout, and how to find the rows and columns that it applies to. With no unit, that's left
+// open, to be guessed for each file.
+pub data Saved { layout: Layout, unit: Unit?, row_length: RowLength? }
 
-data Document { unit: Unit, row_length: RowLength?, allows_short_rows: Bool, fields: List<Entry> }
+data Document { unit: Unit?, row_length: RowLength?, allows_short_rows: Bool, fields: List<Entry> }
 data Entry { name: Text = "", start: Size, width: Size, kind: Kind, is_overridden: Bool = false }
 
 Document is Json { is_saved = true }

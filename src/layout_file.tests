@@ -30,7 +30,7 @@ test "a damaged layout is refused, with the reason" {
 test "a layout comes back as it was saved" (
   drawn: List<(u8, Text, Kind, Bool)>,
   allows_short_rows: Bool,
-  unit: Unit,
+  unit: Unit?,
   row_length: RowLength?,
 ) {
   var layout = Layout.of([Field { end: 1 }], allows_short_rows) else panic("it has a field")

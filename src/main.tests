@@ -149,6 +149,35 @@ test "a layout from a plain file cuts a later one by the unit that it's padded b
   })
 }
 
+test "a layout that leaves its unit open is saved again as it was" with scenarios {
+  with_months(() => {
+    before = text_of("L")
+    expect not before.contains("unit")
+
+    editor = start("jan --layout L")
+    expect not screen(editor).contains("unsaved") and not screen(editor).contains("unit")
+    press(editor, "s\r", "Saved")
+    expect text_of("L") == before
+  })
+}
+
+test "--unit outranks the guess, and once it's saved, a plain file doesn't undo it" with scenarios {
+  with_months(() => {
+    expect run_command("feb --layout L --unit characters --export o.csv")
+      == CommandResult { exit_code: 0, stderr: "Exported 4 rows to o.csv.\n" }
+    expect text_of("o.csv").lines()[2] == "0002,MUÑOZ      N,EW"
+
+    for arguments in ["jan --layout L --unit characters", "jan --layout L"] {
+      press(start(arguments), "s\r", "Saved")
+      expect text_of("L").contains(`"unit": "characters"`)
+    }
+
+    expect run_command("feb --layout L --export p.csv")
+      == CommandResult { exit_code: 0, stderr: "Exported 4 rows to p.csv.\n" }
+    expect text_of("p.csv") == text_of("o.csv")
+  })
+}
+
 test "a layout reopens with its row length, unless --row-length is given" with scenarios {
   with_machine(() => {
     scenarios.write_file("tape", "01AB02CD03EF")

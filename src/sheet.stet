@@ -25,6 +25,8 @@ pub type Sheet {
   // The number of columns in the longest row.
   pub readonly widest: Size,
   pub readonly is_utf8: Bool,
+  // Whether any row has a UTF-8 character of several bytes. If not, it gives no sign of its unit.
+  pub readonly has_multibyte: Bool,
 }
   // What's kept about each row is true of its bytes.
   claim every row in @rows {
@@ -49,6 +51,8 @@ pub fn Sheet.new(take bytes: List<u8>, unit: Unit? = none, row_length: RowLength
   claim result.row_length == row_length
   claim if unit is some(given) { result.unit == given }
   claim result.is_utf8 == (file_rows.without_mark(old bytes).utf8() is not none)
+  claim result.has_multibyte
+    == any line in result.all_lines() { row_columns.character_starts(line, 0).size < line.size }
 
   if bytes.starts_with(byte_order_mark) { bytes.remove_range(0, byte_order_mark.size) }
   spans = if row_length is some(length) {
@@ -75,7 +79,9 @@ pub fn Sheet.new(take bytes: List<u8>, unit: Unit? = none, row_length: RowLength
   }
 
   is_utf8 = bytes.utf8() is not none
-  Sheet { bytes, rows, narrowed, unit: chosen, row_length, widest, is_utf8 }
+  has_multibyte =
+    spans.any(span => character_count(bytes[span.start..span.end]) < span.end - span.start)
+  Sheet { bytes, rows, narrowed, unit: chosen, row_length, widest, is_utf8, has_multibyte }
 }
 
 pub fn Sheet.row_count(self) -> Size { @rows.size }

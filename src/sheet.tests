@@ -30,6 +30,13 @@ test "a byte that isn't UTF-8 is one column" {
   expect not sheet.is_utf8 and sheet.width(0) == 5 and sheet.excerpt(0, 4, 5) == "1"
 }
 
+test "a character counts as several bytes only if it's whole, and in a row" {
+  unit = each(Unit.all)
+  expect Sheet.new(concat(["a\n", [0xeb], "\në"]), unit).has_multibyte
+  expect not Sheet.new(concat(["\u{feff}Zo", [0xeb]]), unit).has_multibyte
+  expect not Sheet.new(copy "aëb".bytes, unit, row_length: 2).has_multibyte
+}
+
 test "a column inside a character doesn't split it" {
   sheet = Sheet.new(copy "aéb".bytes, unit: :bytes)
   expect sheet.excerpt(0, 0, 2) == "aé" and sheet.excerpt(0, 2, 9) == "b"

@@ -20,6 +20,8 @@ pub type Workspace {
   pub readonly has_layout_file: Bool,
   // The layout as it was last opened or saved.
   baseline: Frozen<Layout>,
+  // Whether the unit is from --unit or the layout's file. If not, it's a guess about these rows.
+  is_unit_settled: Bool,
 }
 
 // `unit` and `row_length` override a saved layout's.
@@ -45,17 +47,25 @@ pub fn open(path: Path?, choices: Choices) -> (Workspace, Draft, Hold) {
       }
   }
 
-  // A saved layout is used as it is, with its unit and row length unless others were given.
+  // A saved layout is used as it is, with its unit and row length unless others were given. Where
+  // there's no unit, the sheet is left to guess one.
   claim if succeeds and not choices.ignores_saved_layout {
     sheet = result.1.sheet.value
     any read_layout(from) returned found {
       from == result.0.layout_name
         and if found is some(saved) {
           result.1.layout == saved.layout
-            and sheet.unit == (choices.unit else saved.unit)
             and sheet.row_length == (choices.row_length else saved.row_length)
         }
+        and is_read_in(choices.unit else found?.unit, result.0, sheet)
+        and any Sheet.new(_, unit, _) returned made {
+          made == sheet and unit == (choices.unit else found?.unit)
+        }
     }
+  }
+
+  claim if succeeds and choices.ignores_saved_layout {
+    is_read_in(choices.unit, result.0, result.1.sheet.value)
   }
 
   (original, bytes, hold) = if path is some(file) {
@@ -71,7 +81,8 @@ pub fn open(path: Path?, choices: Choices) -> (Workspace, Draft, Hold) {
 
   layout_name = choices.layout_name else "{name}.layout.json"
   saved = if choices.ignores_saved_layout { none } else { read_layout(layout_name) }
-  sheet = Sheet.new(bytes, choices.unit else saved?.unit, choices.row_length else saved?.row_length)
+  unit = choices.unit else saved?.unit
+  sheet = Sheet.new(bytes, unit, choices.row_length else saved?.row_length)
   if sheet.row_count() == 0 { fail Failure { message: "{name} is empty" } }
 
   layout = saved?.layout else suggest.layout_for(sheet)
@@ -81,9 +92,15 @@ pub fn open(path: Path?, choices: Choices) -> (Workspace, Draft, Hold) {
     layout_name,
     has_layout_file: saved is not none,
     baseline: Frozen.of(layout),
+    is_unit_settled: unit is not none,
   }
 
   (workspace, Draft.new(sheet, layout), hold)
+}
+
+// Whether the sheet has the unit that was asked for, and it counts as settled only if there is one.
+spec fn is_read_in(asked: Unit?, workspace: Workspace, sheet: Sheet) -> Bool {
+  asked == if workspace.is_unit_settled { some(sheet.unit) } else { none }
 }
 
 fn read_layout(name: Str) -> Saved? {
@@ -100,26 +117,32 @@ pub fn Workspace.is_unsaved(self, draft: Draft) -> Bool { draft.layout != @basel
 pub fn Workspace.save_layout(edit self, draft: Draft, name: Str, may_replace: Bool) -> Text {
   claim @original == old @original
   claim before Original.save_other(original, _, _, _) { original == old @original }
+
+  // The unit is left open just if nothing has settled it, and these rows give no sign of it.
   claim if succeeds {
     sheet = draft.sheet.value
-    any Original.save_other(_, to, bytes, _) returned _ {
-      to == name
-        and bytes
-          == layout_file.encode(Saved {
-            layout: draft.layout,
-            unit: sheet.unit,
-            row_length: sheet.row_length,
-          }).bytes
-    }
+    is_open = not old @is_unit_settled and not sheet.has_multibyte
+    @is_unit_settled != is_open
+      and any Original.save_other(_, to, bytes, _) returned _ {
+        to == name
+          and bytes
+            == layout_file.encode(Saved {
+              layout: draft.layout,
+              unit: if is_open { none } else { sheet.unit },
+              row_length: sheet.row_length,
+            }).bytes
+      }
   }
 
   // Changes count as unsaved until they've been saved.
   claim if succeeds { not @is_unsaved(draft) } else { self == old self }
 
-  saved = Saved { layout: draft.layout, unit: draft.sheet.unit, row_length: draft.sheet.row_length }
+  unit: Unit? = if @is_unit_settled or draft.sheet.has_multibyte { draft.sheet.unit } else { none }
+  saved = Saved { layout: draft.layout, unit, row_length: draft.sheet.row_length }
   is_own = @has_layout_file and name == @layout_name
   @original.save_other(name, layout_file.encode(saved), may_replace or is_own)
   (@layout_name, @has_layout_file, @baseline) = (name, true, Frozen.of(draft.layout))
+  @is_unit_settled = unit is not none
 
   if name == "{@name}.layout.json" {
     "Saved the layout as {name}. It will open with this file."
