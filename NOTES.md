@@ -29,6 +29,8 @@ Rows and columns
 - The unit that's guessed is the one in which more rows have their ends, their padding and their
   numbers in the same columns. A tie goes to characters.
 - A byte-order mark, or a character that `--row-length` cuts in two, doesn't settle a layout's unit.
+- Messages name a guessed unit only while a saved layout leaves it open: not over suggestions, and
+  not once saving has settled it. A unit that's guessed or given isn't an unsaved change.
 - Where the columns of a UTF-8 file are bytes, a character is shown and exported whole, in the field
   that it starts in. Counts and guesses go by the bytes in each field's columns, so the next field
   may disagree, and the message then shows its share of the character, as in `"\xa912"`.

@@ -30,7 +30,8 @@ In UTF-8 text, a column is a character or a byte. That unit is guessed, as which
 up. The guess can be wrong, and `--unit characters` or `--unit bytes` outranks both it and a layout.
 Saving records the unit in use, unless no row has a character of several bytes, and neither `--unit`
 nor the layout that you opened gave one. Then the layout leaves its unit open: its JSON has no
-`unit`, and that's guessed for each file that you use it on.
+`unit`, and that's guessed for each file that you use it on. If the file has such a character, the
+opening message and an export's message say which unit was guessed.
 
 | Key | What it does |
 |-|-|

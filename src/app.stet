@@ -47,7 +47,7 @@ pub fn App.new(take workspace: Workspace, take draft: Draft) -> App {
   require draft.sheet.row_count() > 0
 
   text = if workspace.has_layout_file {
-    "Opened the layout in {workspace.layout_name}."
+    "Opened the layout in {workspace.layout_name}.{workspace.unit_warning(draft)}"
   } else if draft.sheet.row_count() == 1 {
     "This file is one row. If it should be many, reopen it with --row-length BYTES."
   } else {

@@ -141,9 +141,14 @@ fn with_months(scene: fn()) {
 }
 
 test "a layout from a plain file cuts a later one by the unit that it's padded by" with scenarios {
+  (month, unit) = each(("feb", "bytes"), ("mar", "characters"))
   with_months(() => {
     before = text_of("L")
-    expect run_command("{each("feb", "mar")} --layout L --export o.csv").exit_code == 0
+    expect run_command("{month} --layout L --export o.csv") == CommandResult {
+      exit_code: 0,
+      stderr: "Exported 4 rows to o.csv. The unit was guessed to be {unit}; --unit changes it.\n",
+    }
+
     expect text_of("o.csv").lines()[2] == "0002,MUÑOZ,NEW"
     expect text_of("L") == before
   })
@@ -158,6 +163,21 @@ test "a layout that leaves its unit open is saved again as it was" with scenario
     expect not screen(editor).contains("unsaved") and not screen(editor).contains("unit")
     press(editor, "s\r", "Saved")
     expect text_of("L") == before
+    expect run_command("jan --layout L --export o.csv").stderr == "Exported 4 rows to o.csv.\n"
+  })
+}
+
+test "the editor says which unit it guessed for a layout, until saving settles it" with scenarios {
+  with_months(() => {
+    editor = start("feb --layout L")
+    press(editor, "", "in L. The unit was guessed to be bytes; --unit changes it.")
+    press(editor, "e\r", "to feb.csv. The unit was guessed to be bytes")
+    press(editor, "s\r", "Saved")
+    expect text_of("L").contains(`"unit": "bytes"`)
+
+    press(editor, "e\ry", "Exported")
+    expect not screen(editor).contains("unit")
+    expect not screen(start("feb --layout L")).contains("unit")
   })
 }
 

@@ -113,6 +113,12 @@ fn read_layout(name: Str) -> Saved? {
 
 pub fn Workspace.is_unsaved(self, draft: Draft) -> Bool { draft.layout != @baseline.value }
 
+// A sentence to end a message with, if a saved layout left the unit to a guess that matters here.
+pub fn Workspace.unit_warning(self, draft: Draft) -> Text {
+  if not @has_layout_file or @is_unit_settled or not draft.sheet.has_multibyte { return "" }
+  " The unit was guessed to be {draft.sheet.unit.name}; --unit changes it."
+}
+
 // The file that the layout came from is replaced without asking. Returns a message for the user.
 pub fn Workspace.save_layout(edit self, draft: Draft, name: Str, may_replace: Bool) -> Text {
   claim @original == old @original
@@ -190,5 +196,5 @@ pub fn Workspace.export(self, draft: Draft, name: Str, may_replace: Bool) -> Tex
     message.add(" The row length cuts a character in two, so the copy isn't all UTF-8.")
   }
 
-  message
+  message + @unit_warning(draft)
 }
