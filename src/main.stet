@@ -62,6 +62,15 @@ fn report(message: Str) -> u8 {
 
 // Suggestions that nobody has looked at aren't trusted with an export.
 fn export_only(opened: Workspace, draft: Draft, name: Str) -> u8 {
+  // Nobody is asked, and any file could be behind a pipe. So unless the rows are from a regular
+  // file, nothing is replaced until the system has said that there are no contents to lose.
+  claim before io.save(target, _, _) {
+    (opened.original.source is some(source) and source.stat.kind is :file)
+      or any io.stat(asked) returned found {
+        asked == target and if found is some(other) { other.kind is not :file or other.size == 0 }
+      }
+  }
+
   if not opened.has_layout_file {
     return report("--export needs a saved layout, such as {opened.layout_name}")
   }

@@ -12,7 +12,7 @@ import ./storage { Failure, Hold, Original }
 import ./suggest
 
 pub type Workspace {
-  original: Original,
+  pub readonly original: Original,
   pub readonly name: Text,
   // Where the layout is kept, or would be.
   pub readonly layout_name: Text,
