@@ -12,7 +12,8 @@
 - **Is "the next offender" the field's or the file's?** There's a key for each.
 
 ## Rules that must always hold
-1. My original file is never changed.
+1. My original file is never changed. `--export` never replaces it, however its rows reached the
+   program.
 2. An export has every one of my rows, in order, and loses nothing from a row but its padding.
 3. My codes keep their leading zeros.
 4. Counts and guesses rest on my whole file, and jumping from offender to offender misses none.
@@ -67,9 +68,12 @@ Editing and saving
 - Joining two fields keeps the first one's name, or the second's if the first has none.
 - No two fields have the same name. A default name gets a `_` if the user has taken it.
 - The editor asks before it replaces any file but the layout that it opened or saved. `--export`
-  replaces its output without asking. Neither exports over the layout's file.
+  never asks. Neither exports over the layout's file.
+- The sample isn't a regular file, so `--export` treats it as it does a pipe. Adding to a file by
+  `--export /dev/stdout >> FILE` counts as replacing it.
 - The original is read once. If it's renamed or replaced after that, nothing is saved over either it
-  or the file that took its name. If it comes through a pipe, the file behind that isn't protected.
+  or the file that took its name. If the rows are read from a copy, such as the temporary file that
+  a shell makes for a long `<<<`, that copy is the original.
 - If `--layout` names a file that isn't there, the editor starts from suggestions and saves there.
 - Quitting, or a first Ctrl-C, asks about unsaved changes. A signal or a closed terminal loses them.
 - An export has a header, ends its lines in LF, and quotes as RFC 4180 says. If it has one column,

@@ -53,6 +53,11 @@ and are otherwise copied byte for byte, in the original's encoding, so leading z
 values stay. If any row is too long, the rest of it goes in a last column, `overflow`. A spreadsheet
 may still drop the zeros unless you import those columns as text.
 
+`--export` replaces its output without asking. But nobody can tell which file is behind a pipe, so
+when the rows come from anything but a regular file, it refuses to replace a regular file that has
+anything in it. Remove that file, or choose another name. The editor only asks before it replaces a
+file, so if you pipe your original in and then agree to replace it, it's lost.
+
 The file is held in memory. With a million rows of 75 columns, it takes about two seconds and 200 MB
 to open, and up to a second for each edit.
 
@@ -61,7 +66,9 @@ Each of these is proved, up to where it says that it stops.
 
 - **Your original.** One function writes files, and it replaces one only after the system has said
   that it's neither the file you opened, even under a new name, nor one that has taken its name.
-  That the system sees through links and renames is only tested.
+  If the rows aren't from a regular file, `--export` replaces a file only after the system has said
+  that it's empty or isn't a regular file either. That the system sees through links and renames,
+  and tells a pipe from a file, is only tested.
 - **Rows and columns.** The rows are exactly your file's, each once and in order, empty ones too,
   for any line ending or row length. Their columns are characters or bytes, as the unit says.
   Guessing the unit is only tested.

@@ -4,7 +4,7 @@ import ./draft { Draft }
 import ./kinds { Kind }
 import ./layout { Direction, Field, Layout, Refusal }
 import ./review
-import ./storage
+import ./storage { Consent }
 import ./workspace { Workspace }
 
 pub type App {
@@ -249,13 +249,13 @@ pub fn App.ask_where(edit self, output: Output) {
 }
 
 // Writes to the name that was typed. After a failure, the prompt is open for another name.
-pub fn App.write(edit self, output: Output, may_replace: Bool) {
+pub fn App.write(edit self, output: Output, consent: Consent) {
   @mode = :asking_where(output)
   if @typed.is_blank() { return }
   text = {
     match output {
-      :layout => @workspace.save_layout(@draft, @typed, may_replace)
-      :export => @workspace.export(@draft, @typed, may_replace)
+      :layout => @workspace.save_layout(@draft, @typed, consent)
+      :export => @workspace.export(@draft, @typed, consent)
     }
   } catch e {
     match e {

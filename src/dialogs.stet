@@ -39,7 +39,7 @@ pub fn confirm_replace(edit app: App, output: Output) {
   ui.dialog("replace", "Replace this file?", () => {
     ui.text("{app.typed} already exists.")
     ui.label("y replaces it · n goes back", style: muted)
-    if ui.is_pressed(:char('y')) { app.write(output, may_replace: true) }
+    if ui.is_pressed(:char('y')) { app.write(output, consent: :given) }
     if ui.is_pressed(:char('n')) or ui.is_pressed(:escape) { app.mode = :asking_where(output) }
   })
 }

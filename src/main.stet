@@ -75,7 +75,7 @@ fn export_only(opened: Workspace, draft: Draft, name: Str) -> u8 {
     return report("--export needs a saved layout, such as {opened.layout_name}")
   }
 
-  message = opened.export(draft, name, may_replace: true) catch e {
+  message = opened.export(draft, name, consent: :assumed) catch e {
     return match e {
       storage.Failure(failure) => report(failure.message)
       storage.Exists(_) => report("{name} already exists")

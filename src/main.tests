@@ -249,6 +249,23 @@ test "--export uses the saved layout, and writes over neither it nor the origina
   })
 }
 
+// The simulated disk has no pipes, so a device stands in here. test/piped.py has a real one.
+test "with rows from no regular file, --export refuses what the editor asks about" with scenarios {
+  with_months(() => {
+    scenarios.write_file("/dev/tape", january)
+    expect run_command("/dev/tape --layout L --export jan") == CommandResult {
+      exit_code: 1,
+      stderr: "fixwidth: jan isn't empty, and the rows didn't come from a regular file, so there's "
+        + "no telling whether it's your original. Remove it or choose another name\n",
+    }
+
+    editor = start("/dev/tape --layout L")
+    press(editor, "e\x15jan\r", "Replace this file?")
+    expect text_of("jan") == january
+    press(editor, "y", "Exported 4 rows to jan.")
+  })
+}
+
 test "whatever fails, an export is whole or isn't there" with scenarios {
   with_machine(() => {
     layout = `{"unit": "bytes", "allows_short_rows": false, "fields": [{"start": 1, "width": 3, "type": "code"}]}`

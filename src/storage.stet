@@ -9,6 +9,9 @@ pub data Failure { message: Text }
 // There's already a file with the name, and it wasn't to be replaced.
 pub data Exists {}
 
+// Whether the user lets a save replace a file. It's assumed where there's nobody to ask.
+pub type Consent = withheld | given | assumed
+
 // The file that's being examined. The built-in sample has no source.
 pub type Original { pub readonly source: Source? }
 
@@ -45,7 +48,7 @@ pub fn is_same_file(first: Str, second: Str) -> Bool {
 }
 
 // Writes another file, whole or not at all.
-pub fn Original.save_other(self, name: Str, bytes: [u8], may_replace: Bool) {
+pub fn Original.save_other(self, name: Str, bytes: [u8], consent: Consent) {
   // Nothing is replaced until the system has said that the name leads neither to the file that was
   // read, wherever that is now, nor to one that has taken its place.
   claim before io.save(target, _, _) {
@@ -57,7 +60,14 @@ pub fn Original.save_other(self, name: Str, bytes: [u8], may_replace: Bool) {
     }
   }
 
-  claim if not may_replace { io.save never called }
+  // Any file could be behind a pipe, so then no contents are replaced without asking.
+  claim before io.save(target, _, _) {
+    if consent is :assumed and @source?.stat.kind != :file {
+      any io.stat(asked) returned found { asked == target and not has_contents(found) }
+    }
+  }
+
+  claim if consent is :withheld { io.save never called }
   claim never uses files except [files.read, io.save, io.save_new]
 
   // It only succeeds once these very bytes are saved.
@@ -75,11 +85,22 @@ pub fn Original.save_other(self, name: Str, bytes: [u8], may_replace: Bool) {
       }
     }
 
-    if may_replace { io.save(target, bytes) } else { io.save_new(target, bytes) }
+    if consent is :assumed and @source?.stat.kind != :file and has_contents(io.stat(target)) {
+      fail Failure {
+        message: "{name} isn't empty, and the rows didn't come from a regular file, so there's no "
+          + "telling whether it's your original. Remove it or choose another name",
+      }
+    }
+
+    if consent is :withheld { io.save_new(target, bytes) } else { io.save(target, bytes) }
   } catch io.Error(e) {
     if e.reason is :exists { fail Exists {} }
     fail failure(e)
   }
+}
+
+fn has_contents(found: Stat?) -> Bool {
+  found is some(stat) and stat.kind is :file and stat.size != 0
 }
 
 fn failure(error: io.Error) -> Failure { Failure { message: error.unquoted() } }

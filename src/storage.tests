@@ -14,25 +14,39 @@ test "the original isn't written to by any name" {
   io.make_folders("folder")
   file_details.make_symlink("data", "shortcut")
   name = each("data", "./data", "folder/../data", "shortcut")
-  expect original.save_other(name, "copy", each(true, false)) fails Failure { .. }
+  expect original.save_other(name, "copy", each(Consent.all)) fails Failure { .. }
   expect read("data") == "rows"
 }
 
 test "another file is replaced only if that's allowed" {
   (original, _hold) = opened()
-  original.save_other("copy", "one", may_replace: false)
-  expect original.save_other("copy", "two", may_replace: false) fails Exists {}
+  original.save_other("copy", "one", consent: :withheld)
+  expect original.save_other("copy", "two", consent: :withheld) fails Exists {}
   expect read("copy") == "one"
 
-  original.save_other("copy", "two", may_replace: true)
+  original.save_other("copy", "two", consent: :given)
   expect read("copy") == "two" and read("missing") is none
+}
+
+test "unless the rows are a regular file's, a file with contents is replaced only if that's agreed" {
+  Fs.files["/dev/tape"] = copy "rows".bytes
+  original = each(Original.open("/dev/tape").0, Original.built_in())
+  io.save("empty", "")
+  for name in ["new", "empty"] {
+    original.save_other(name, "one", consent: :assumed)
+    expect original.save_other(name, "two", consent: :assumed) fails Failure { .. }
+    expect read(name) == "one"
+
+    original.save_other(name, "two", consent: :given)
+    expect read(name) == "two"
+  }
 }
 
 test "a full disk leaves the old file whole" {
   (original, _hold) = opened()
-  original.save_other("copy", "one", may_replace: false)
+  original.save_other("copy", "one", consent: :withheld)
   Fs.free_bytes = 5
-  expect original.save_other("copy", "much longer", may_replace: true) fails Failure { .. }
+  expect original.save_other("copy", "much longer", consent: :given) fails Failure { .. }
   expect read("copy") == "one"
 }
 
@@ -63,10 +77,10 @@ test "wherever the original goes, it's never written to, and other files still c
         // A file that has taken the original's name is kept too, since it may be a corrected one.
         before = read(name_of(at))
         if before == "rows" or io.is_same_file("data", path_of(at)) {
-          expect original.save_other(name_of(at), "copy", may_replace: true) fails Failure { .. }
+          expect original.save_other(name_of(at), "copy", consent: :given) fails Failure { .. }
           expect read(name_of(at)) == before
         } else {
-          original.save_other(name_of(at), "copy", may_replace: true)
+          original.save_other(name_of(at), "copy", consent: :given)
           expect read(name_of(at)) == "copy"
         }
       }

@@ -35,7 +35,7 @@ pub fn show(edit app: App) {
     }
     :choosing_kind => dialogs.choose_kind(edit app)
     :asking_where(output) => if prompt(edit app, output.question, output.hint) {
-      app.write(output, may_replace: false)
+      app.write(output, consent: :withheld)
     }
     :confirming_replace(output) => dialogs.confirm_replace(edit app, output)
     :confirming_quit => dialogs.confirm_quit(edit app)

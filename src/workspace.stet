@@ -8,7 +8,7 @@ import ./sample
 import ./sheet { RowLength, Sheet, Unit }
 import ./specs/csv_text
 import ./specs/file_rows
-import ./storage { Failure, Hold, Original }
+import ./storage { Consent, Failure, Hold, Original }
 import ./suggest
 
 pub type Workspace {
@@ -120,7 +120,7 @@ pub fn Workspace.unit_warning(self, draft: Draft) -> Text {
 }
 
 // The file that the layout came from is replaced without asking. Returns a message for the user.
-pub fn Workspace.save_layout(edit self, draft: Draft, name: Str, may_replace: Bool) -> Text {
+pub fn Workspace.save_layout(edit self, draft: Draft, name: Str, consent: Consent) -> Text {
   claim @original == old @original
   claim before Original.save_other(original, _, _, _) { original == old @original }
 
@@ -146,7 +146,7 @@ pub fn Workspace.save_layout(edit self, draft: Draft, name: Str, may_replace: Bo
   unit: Unit? = if @is_unit_settled or draft.sheet.has_multibyte { draft.sheet.unit } else { none }
   saved = Saved { layout: draft.layout, unit, row_length: draft.sheet.row_length }
   is_own = @has_layout_file and name == @layout_name
-  @original.save_other(name, layout_file.encode(saved), may_replace or is_own)
+  @original.save_other(name, layout_file.encode(saved), if is_own { :given } else { consent })
   (@layout_name, @has_layout_file, @baseline) = (name, true, Frozen.of(draft.layout))
   @is_unit_settled = unit is not none
 
@@ -158,7 +158,7 @@ pub fn Workspace.save_layout(edit self, draft: Draft, name: Str, may_replace: Bo
 }
 
 // Returns a message for the user, which owns up to everything in the copy that may surprise them.
-pub fn Workspace.export(self, draft: Draft, name: Str, may_replace: Bool) -> Text {
+pub fn Workspace.export(self, draft: Draft, name: Str, consent: Consent) -> Text {
   claim before Original.save_other(original, _, _, _) { original == @original }
 
   // If it says that it has exported, what was saved reads back as every row's values.
@@ -176,7 +176,7 @@ pub fn Workspace.export(self, draft: Draft, name: Str, may_replace: Bool) -> Tex
 
   sheet = draft.sheet
   copied = export.delimited(sheet.value, draft.layout, Delimiter.for_file(name))
-  @original.save_other(name, copied, may_replace)
+  @original.save_other(name, copied, consent)
 
   var message = "Exported {sheet.row_count().with_noun("row", "rows")} to {name}."
   offenders = draft.review.offenders.size

@@ -41,7 +41,7 @@ test "a layout only ever imposes a unit that was given, or used where it made a 
     expect draft.sheet.unit == (settled else alone.sheet.unit)
 
     var editing = copy opened
-    _ = editing.save_layout(draft, "L", may_replace: true)
+    _ = editing.save_layout(draft, "L", consent: :given)
     if session.name is not (:plain | :latin_1) { settled = draft.sheet.unit }
     expect json.parse(io.read("L")).at("unit").opt_text() == settled?.name
   }

@@ -25,7 +25,8 @@ printed = run(f"{PIPED} /dev/stdout")
 assert printed.returncode == 0 and printed.stdout == EXPORT
 
 Path("o.csv").write_bytes(b"earlier")
-for target in ["a.txt", "o.csv", "/dev/stdout >> a.txt"]:
+Path("link").symlink_to("a.txt")
+for target in ["a.txt", "link", "o.csv", "/dev/stdout >> a.txt"]:
     refused = run(f"{PIPED} {target}")
     assert Path("a.txt").read_bytes() == ROWS, f"--export {target} changed the original"
     assert Path("o.csv").read_bytes() == b"earlier", target
