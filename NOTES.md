@@ -3,8 +3,6 @@
 ## Open questions about the spec
 - **Are zero-padded digits still codes if some have signs or fractions?** Past the limits under
   "Types" we call them numbers, so a code such as 001.10 is a decimal. An export keeps the zeros.
-- **Which encoding should an export's header have?** It's UTF-8, even above rows in Latin-1, so a name
-  such as Größe gives a file of two encodings. The alternative is to refuse or convert such names.
 - **Does removing a value's padding "shorten a row"?** We say no. An export drops the spaces at both
   ends of each value, and nothing else.
 - **Does a blank value disagree with its field?** We say no, since old exports use blanks for
@@ -78,3 +76,5 @@ Editing and saving
 - Quitting, or a first Ctrl-C, asks about unsaved changes. A signal or a closed terminal loses them.
 - An export has a header, ends its lines in LF, and quotes as RFC 4180 says. If it has one column,
   a blank row is written as `""`, so that no reader skips it.
+- An export's header is in UTF-8, since the rows' encoding can't be known. If a name in it isn't
+  ASCII and the original isn't all UTF-8, the export's message says that they differ.

@@ -217,6 +217,25 @@ test "an export says so if the row length has cut a character in two" with scena
   })
 }
 
+test "an export says so if its header is in UTF-8 and its rows aren't" with scenarios {
+  not_utf8 = " Like the original, the copy isn't all UTF-8."
+  (letter, name, warning) = each(
+    ([u8(0xdc)], "Größe", "{not_utf8} The header is in UTF-8, unlike the rows."),
+    ([u8(0xdc)], "size", not_utf8),
+    ([u8('U')], "Größe", ""),
+  )
+
+  with_machine(() => {
+    scenarios.write_file("sizes", concat(["0001M", letter, "LLER  12\n0002SMITH   14\n"]))
+    press(start("sizes"), "rid\r\trname\r\tr{name}\rs\r", "Saved")
+    expect not text_of("sizes.layout.json").contains("unit")
+    expect run_command("sizes --export o.csv")
+      == CommandResult { exit_code: 0, stderr: "Exported 2 rows to o.csv.{warning}\n" }
+    expect scenarios.read_file_bytes("o.csv")
+      == concat(["id,name,{name}\n0001,M", letter, "LLER,12\n0002,SMITH,14\n"])
+  })
+}
+
 test "a damaged layout is reported and left alone" with scenarios {
   with_machine(() => {
     scenarios.write_file("people.layout.json", "[")

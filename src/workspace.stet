@@ -192,6 +192,9 @@ pub fn Workspace.export(self, draft: Draft, name: Str, consent: Consent) -> Text
 
   if not sheet.is_utf8 {
     message.add(" Like the original, the copy isn't all UTF-8.")
+    if draft.layout.fields.any(field => not field.name.is_ascii()) {
+      message.add(" The header is in UTF-8, unlike the rows.")
+    }
   } else if sheet.row_length is not none and copied.utf8() is none {
     message.add(" The row length cuts a character in two, so the copy isn't all UTF-8.")
   }
