@@ -1,13 +1,7 @@
 # Notes
 
 ## Open questions about the spec
-- **Are zero-padded digits still codes if some have signs or fractions?** Past the limits under
-  "Types" we call them numbers, so a code such as 001.10 is a decimal. An export keeps the zeros.
-- **Does removing a value's padding "shorten a row"?** We say no. An export drops the spaces at both
-  ends of each value, and nothing else.
-- **Does a blank value disagree with its field?** We say no, since old exports use blanks for
-  "unknown". Blanks are counted apart. A placeholder such as the date 00000000 does disagree.
-- **Is "the next offender" the field's or the file's?** There's a key for each.
+None.
 
 ## Rules that must always hold
 1. My original file is never changed. `--export` never replaces it, however its rows reached the
@@ -53,14 +47,18 @@ Types
   dates, times, Y/N and numbers need three quarters.
 - If two patterns of date tie, month first wins over day first, and the field's line names the other.
 - Digits are a code if any value has a leading zero, unless over 5% of the values have signs or
-  commas. They're a decimal if at least 10% have a fraction.
+  commas. They're a decimal if at least 10% have a fraction. Past those limits, zero-padded digits
+  such as 001.10 are guessed to be numbers, and an export still keeps their zeros.
+- A blank value doesn't disagree with its field, since old exports use blanks for "unknown". Blanks
+  are counted apart. A placeholder such as the date 00000000 does disagree.
 - A date's year has to be from 1800 to 2199, or 9999. Text disagrees only if it has an ASCII control
   character, such as a tab.
 - A guess is made again when its field's columns change. A type that the user chose is kept, and so
   is every type in a layout that's reopened, until the field's columns change.
 
 Editing and saving
-- Jumps wrap around the ends of the file.
+- There's a key for the file's next offender, and another for the field's. Jumps wrap around the
+  ends of the file.
 - The message about an offender explains one problem, names up to four other fields that the row
   breaks, and counts the rest.
 - Joining two fields keeps the first one's name, or the second's if the first has none.
@@ -74,6 +72,8 @@ Editing and saving
   a shell makes for a long `<<<`, that copy is the original.
 - If `--layout` names a file that isn't there, the editor starts from suggestions and saves there.
 - Quitting, or a first Ctrl-C, asks about unsaved changes. A signal or a closed terminal loses them.
+- An export drops the spaces at both ends of each value, and nothing else. That doesn't count as
+  shortening a row.
 - An export has a header, ends its lines in LF, and quotes as RFC 4180 says. If it has one column,
   a blank row is written as `""`, so that no reader skips it.
 - An export's header is in UTF-8, since the rows' encoding can't be known. If a name in it isn't
