@@ -31,7 +31,8 @@ up. The guess can be wrong, and `--unit characters` or `--unit bytes` outranks b
 Saving records the unit in use, unless no row has a character of several bytes, and neither `--unit`
 nor the layout that you opened gave one. Then the layout leaves its unit open: its JSON has no
 `unit`, and that's guessed for each file that you use it on. If the file has such a character, the
-opening message and an export's message say which unit was guessed.
+opening message and an export's message say which unit was guessed. To leave a saved unit open
+again, delete its line from the JSON.
 
 | Key | What it does |
 |-|-|
@@ -51,7 +52,7 @@ The types are text, code (digits), integer, decimal with a point or a comma, Y/N
 An export has commas, or tabs if its name ends in .tsv, or pipes for .psv. Values lose their padding
 and are otherwise copied byte for byte, in the original's encoding, so leading zeros and broken
 values stay. If any row is too long, the rest of it goes in a last column, `overflow`. A spreadsheet
-may still drop the zeros unless you import those columns as text.
+may still drop the zeros unless you import those columns as text. The header is always in UTF-8.
 
 `--export` replaces its output without asking. But nobody can tell which file is behind a pipe, so
 when the rows come from anything but a regular file, it refuses to replace a regular file that has
@@ -103,8 +104,8 @@ Each of these is proved, up to where it says that it stops.
   what was saved, are only tested.
 
 Only tested: the suggested boundaries, which are rules of thumb; the other guesses; that each key
-and option reaches the right command; that a crash or a full disk never leaves half an export; and
-the screen.
+and option reaches the right command; that a crash or a full disk never leaves half an export; the
+messages about a guessed unit and a header's encoding; and the screen.
 
 The proofs are about calls that finish. Indexes and arithmetic that aren't proved safe are checked
 as the program runs, so a slip there would be reported, and wouldn't give a wrong answer.
