@@ -42,6 +42,8 @@ spec fn is_measured(row: Row, bytes: [u8], narrowed: [u8], unit: Unit) -> Bool {
     and (row.width == line.size or appears_at(narrowed, cells, row.narrowed_at))
 }
 
+spec fn is_multibyte(line: [u8]) -> Bool { row_columns.character_starts(line, 0).size < line.size }
+
 const byte_order_mark = "\u{feff}"
 
 // With no `unit`, this picks the one that lines the rows up better.
@@ -51,8 +53,7 @@ pub fn Sheet.new(take bytes: List<u8>, unit: Unit? = none, row_length: RowLength
   claim result.row_length == row_length
   claim if unit is some(given) { result.unit == given }
   claim result.is_utf8 == (file_rows.without_mark(old bytes).utf8() is not none)
-  claim result.has_multibyte
-    == any line in result.all_lines() { row_columns.character_starts(line, 0).size < line.size }
+  claim result.has_multibyte == any line in result.all_lines() { is_multibyte(line) }
 
   if bytes.starts_with(byte_order_mark) { bytes.remove_range(0, byte_order_mark.size) }
   spans = if row_length is some(length) {
@@ -62,7 +63,7 @@ pub fn Sheet.new(take bytes: List<u8>, unit: Unit? = none, row_length: RowLength
   }
 
   chosen = unit else likelier_unit(bytes, spans)
-  var rows = List<Row>(), narrowed = List<u8>(), widest: Size = 0
+  var rows = List<Row>(), narrowed = List<u8>(), widest: Size = 0, has_multibyte = false
   for at, span in spans {
     invariant rows.size == at and every done in 0..at { rows[done].span == spans[done] }
     invariant every row in rows {
@@ -70,17 +71,18 @@ pub fn Sheet.new(take bytes: List<u8>, unit: Unit? = none, row_length: RowLength
     }
 
     invariant widest == 0 or any row in rows { row.width == widest }
+    invariant has_multibyte == any row in rows { is_multibyte(text_in(bytes, row.span)) }
 
     line = bytes[span.start..span.end]
     width = if chosen is :bytes { line.size } else { character_count(line) }
     rows.push(Row { span, width, narrowed_at: narrowed.size })
     if width < line.size { add_first_bytes(edit narrowed, line) }
     widest = max(widest, width)
+    has_multibyte =
+      has_multibyte or (if chosen is :bytes { character_count(line) } else { width }) < line.size
   }
 
   is_utf8 = bytes.utf8() is not none
-  has_multibyte =
-    spans.any(span => character_count(bytes[span.start..span.end]) < span.end - span.start)
   Sheet { bytes, rows, narrowed, unit: chosen, row_length, widest, is_utf8, has_multibyte }
 }
 
