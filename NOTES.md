@@ -6,14 +6,17 @@ None.
 ## Rules that must always hold
 1. My original file is never changed. `--export` never replaces it, however its rows reached the
    program.
-2. An export has every one of my rows, in order, and loses nothing from a row but its padding.
+2. Every row is in exactly one record type. An export has it once, in that type's file and in order,
+   and loses nothing from it but its padding.
 3. My codes keep their leading zeros.
-4. Counts and guesses rest on my whole file, and jumping from offender to offender misses none.
+4. Counts and guesses rest on all of a record type's rows and no others, and jumping from offender
+   to offender misses none, of any type.
 5. A few broken values don't make my date column pass as plain text.
-6. However I move the boundaries, each column of the layout is in exactly one field.
+6. However I move the boundaries, each column of a record type's layout is in exactly one field.
 7. A layout that I save comes back as I left it, with its unit open or settled.
 8. A saved layout has a unit only if I gave it, or it was in use on a file where it makes a
    difference, or it came from the layout that I opened.
+9. Editing one record type's fields never changes another's.
 
 ## Other rules
 Rows and columns
@@ -35,14 +38,33 @@ Rows and columns
 - A row that's too short disagrees with every field that it doesn't finish. An empty row does so even
   where short rows are allowed. A row that's too long counts under "overflow", even if the extra is
   only spaces.
-- A header or trailer line is a row like any other, so it's usually an offender.
+- A header or trailer line is a row like any other, so it's usually an offender until it has a record
+  type of its own.
 - Boundaries are suggested from all the rows of the right width, in the first 32,760 columns. The
   rest of a longer row goes in the last field.
 - A date of six digits, or one like 3/7/1999, isn't told apart from digits that touch it. A date
   that's mostly blank may be joined to a neighbor that's mostly blank. Either may then be guessed as
   text or a code, until the user adds the boundary.
 
-Types
+Record types
+- A row belongs to the earliest-made type whose marker is exactly its value in that type's columns,
+  without padding, or else to `other`. Missing columns count as blank. Boundaries don't matter.
+- A marker is printable ASCII, and not blank. A name has 1 to 20 ASCII letters, digits or
+  underscores, and ignoring case, it's neither `other` nor another type's. Spaces around what's
+  typed are dropped, and a refusal leaves its prompt open.
+- A saved layout is invalid if a type breaks those rules, has no columns, or has a marker that no
+  row could have, since it's padded or wider than its columns.
+- Each type has its own fields, width and short-row setting. The rules here apply to its rows as if
+  they were the whole file, but the unit and the encoding are the whole file's.
+- When `m` or `M` changes another type's rows, it keeps its boundaries, its names and the field
+  types that the user chose. The rest are guessed again, as filler if no rows are left.
+- A type with no rows in this file is saved and exported. It can't be shown, so `M` can't remove it.
+- The top line names the cursor's type, even if there's only `other`. In the overflow, `m` offers
+  the row's overflow as its columns. `]` and `[` keep the cursor's column where they can.
+- Undo leaves the cursor where it is if that's in the type that the edit was made in, and otherwise
+  goes to the row that it was made on. `m` is made in `other`, and `M` in the type that it removes.
+
+Field types
 - A date is guessed if more than half of the values that aren't blank fit one pattern. Six-digit
   dates, times, Y/N and numbers need three quarters.
 - If two patterns of date tie, month first wins over day first, and the field's line names the other.
@@ -54,7 +76,8 @@ Types
 - A date's year has to be from 1800 to 2199, or 9999. Text disagrees only if it has an ASCII control
   character, such as a tab.
 - A guess is made again when its field's columns change. A type that the user chose is kept, and so
-  is every type in a layout that's reopened, until the field's columns change.
+  is every type in a layout that's reopened, until the field's columns or its record type's rows
+  change.
 
 Editing and saving
 - There's a key for the file's next offender, and another for the field's. Jumps wrap around the
@@ -62,7 +85,8 @@ Editing and saving
 - The message about an offender explains one problem, names up to four other fields that the row
   breaks, and counts the rest.
 - Joining two fields keeps the first one's name, or the second's if the first has none.
-- No two fields have the same name. A default name gets a `_` if the user has taken it.
+- No two fields of a record type have the same name. A default name gets a `_` if the user has
+  taken it, and so does an export's `row`.
 - The editor asks before it replaces any file but the layout that it opened or saved. `--export`
   never asks. Neither exports over the layout's file.
 - The sample isn't a regular file, so `--export` treats it as it does a pipe. Adding to a file by
@@ -78,3 +102,9 @@ Editing and saving
   a blank row is written as `""`, so that no reader skips it.
 - An export's header is in UTF-8, since the rows' encoding can't be known. If a name in it isn't
   ASCII and the original isn't all UTF-8, the export's message says that they differ.
+- With record types, an export's name has to end in .csv, .tsv or .psv, in any case. Every type gets
+  a file, in the order made and with `other` last, which starts with the column `row`.
+- Every name is checked before any file is written, and no two may lead to the same file. The editor
+  asks once about all that it would replace, and a yes covers only the files that it named.
+- Each file is written whole or not at all. The first that fails ends the export, and the message
+  says which were written. The file of a type that the layout no longer has is left alone.
