@@ -15,10 +15,14 @@ data Span { start: Size, end: Size }
 // If a row has fewer columns than bytes, its cells are in `Sheet.narrowed`, from `narrowed_at` on.
 data Row { span: Span, width: Size, narrowed_at: Size = 0 }
 
+// A sheet may have only some of its file's rows. It shares the file's bytes, and its unit and
+// encoding are still the whole file's.
 pub type Sheet {
-  bytes: List<u8>,
+  bytes: Frozen<List<u8>>,
   rows: List<Row>,
-  narrowed: List<u8>,
+  narrowed: Frozen<List<u8>>,
+  // For each of the sheet's rows, which row of the file it is.
+  pub readonly origins: List<Size>,
   pub readonly unit: Unit,
   // The bytes in each row, for a file that has no line breaks.
   pub readonly row_length: RowLength?,
@@ -30,9 +34,10 @@ pub type Sheet {
 }
   // What's kept about each row is true of its bytes.
   claim every row in @rows {
-    is_measured(row, @bytes, @narrowed, @unit) and row.width <= @widest
+    is_measured(row, @bytes.value, @narrowed.value, @unit) and row.width <= @widest
   }
   claim @widest == 0 or any row in @rows { row.width == @widest }
+  claim @origins.size == @rows.size
 
 spec fn is_measured(row: Row, bytes: [u8], narrowed: [u8], unit: Unit) -> Bool {
   line = text_in(bytes, row.span)
@@ -50,6 +55,7 @@ const byte_order_mark = "\u{feff}"
 pub fn Sheet.new(take bytes: List<u8>, unit: Unit? = none, row_length: RowLength? = none) -> Sheet {
   // The rows are the file's, each once and in order.
   claim result.all_lines() == file_rows.of(old bytes, row_length)
+  claim result.is_whole()
   claim result.row_length == row_length
   claim if unit is some(given) { result.unit == given }
   claim result.is_utf8 == (file_rows.without_mark(old bytes).utf8() is not none)
@@ -83,7 +89,37 @@ pub fn Sheet.new(take bytes: List<u8>, unit: Unit? = none, row_length: RowLength
   }
 
   is_utf8 = bytes.utf8() is not none
-  Sheet { bytes, rows, narrowed, unit: chosen, row_length, widest, is_utf8, has_multibyte }
+  origins = List.filled_by(rows.size, row => Size(row))
+  Sheet {
+    bytes: Frozen.of(bytes),
+    rows,
+    narrowed: Frozen.of(narrowed),
+    origins,
+    unit: chosen,
+    row_length,
+    widest,
+    is_utf8,
+    has_multibyte,
+  }
+}
+
+pub spec fn Sheet.is_whole(self) -> Bool {
+  every row, origin in @origins { origin == row }
+}
+
+// These rows of a whole file, as a sheet of their own.
+pub fn Sheet.only(self, take origins: List<Size>) -> Sheet {
+  claim result.origins == old origins and result.is_part_of(self)
+
+  rows = origins.map(origin => @rows[origin])
+  Sheet { ..self, rows, origins, widest: rows.map(row => row.width).max() else 0 }
+}
+
+// Whether each row is the one that it's said to be in the file, and is read in the same way.
+pub spec fn Sheet.is_part_of(self, file: Sheet) -> Bool {
+  @unit == file.unit
+    and @is_utf8 == file.is_utf8
+    and every row, origin in @origins { @line_or_empty(row) == file.line_or_empty(origin) }
 }
 
 pub fn Sheet.row_count(self) -> Size { @rows.size }
@@ -99,20 +135,20 @@ pub fn Sheet.line(self, row: Size) -> [u8] {
   claim result == @line_or_empty(row)
 
   span = @rows[row].span
-  @bytes[span.start..span.end]
+  @bytes.value[span.start..span.end]
 }
 
 // `line` for claims, which need it to have a value for any row.
 pub spec fn Sheet.line_or_empty(self, row: Int) -> [u8] {
   span = @rows.get(row)?.span else return []
-  text_in(@bytes, span)
+  text_in(@bytes.value, span)
 }
 
 pub spec fn Sheet.all_lines(self) -> [[u8]] {
   claim result.size == @row_count()
   claim every row in 0..@row_count() { result[row] == @line_or_empty(row) }
 
-  @rows.map(row => text_in(@bytes, row.span))
+  @rows.map(row => text_in(@bytes.value, row.span))
 }
 
 spec fn text_in(bytes: [u8], span: Span) -> [u8] {
@@ -128,7 +164,7 @@ pub fn Sheet.cells(self, row: Size) -> [u8] {
 
   Row { span, width, narrowed_at } = @rows[row]
   proof row_columns.single_bytes_are_columns(@line_or_empty(row), 0)
-  if width == span.end - span.start { @line(row) } else { @narrowed[narrowed_at..][..width] }
+  if width == span.end - span.start { @line(row) } else { @narrowed.value[narrowed_at..][..width] }
 }
 
 pub spec fn Sheet.cells_or_empty(self, row: Int) -> [u8] {

@@ -60,6 +60,14 @@ test "any bytes have one cell for each column" (
   }
 }
 
+test "some of a file's rows make a sheet, with its own width and the file's unit" {
+  file = Sheet.new(copy "HEADER\nZoë 1\n\nAnn 2\n".bytes, each(Unit.all))
+  part = file.only([1, 3])
+  expect part.lines() == ["Zoë 1", "Ann 2"] and part.origins == [1, 3]
+  expect part.unit == file.unit and part.cells(0) == file.cells(1) and part.widest == file.width(1)
+  expect file.only([]).row_count() == 0 and file.only([]).widest == 0
+}
+
 // What follows the names in a file, and shows where their field ends.
 type Follower = words | codes | amounts
 
