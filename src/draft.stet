@@ -30,15 +30,15 @@ spec fn has_field(layout: Layout, start: Size, end: Size) -> Bool {
 }
 
 // The layout keeps its types, so a saved one finds the offenders in a new file too.
-pub fn Draft.new(take sheet: Sheet, take layout: Layout) -> Draft {
-  claim result.sheet.value == old sheet and result.layout == old layout
+pub fn Draft.new(take sheet: Frozen<Sheet>, take layout: Layout) -> Draft {
+  claim result.sheet == old sheet and result.layout == old layout
 
   tallies = List.filled_by(layout.fields.size, index => {
-    Tally.of(sheet, layout.start(index), layout.fields[index].end)
+    Tally.of(sheet.value, layout.start(index), layout.fields[index].end)
   })
 
-  found = Frozen.of(Review.of(sheet, layout))
-  Draft { sheet: Frozen.of(sheet), layout, review: found, tallies: Frozen.of(tallies) }
+  found = Frozen.of(Review.of(sheet.value, layout))
+  Draft { sheet, layout, review: found, tallies: Frozen.of(tallies) }
 }
 
 // Makes an edit that can be undone. A field whose columns have changed gets a new guess, unless the

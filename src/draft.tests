@@ -3,7 +3,8 @@ import ./layout { Direction, Field }
 // It starts as one field of text.
 fn new_draft() -> Draft {
   text = "0719990131\n1220040229\n3120111311\n4519870704x\n9\n"
-  Draft.new(Sheet.new(copy text.bytes), Layout.of([Field { end: 10 }]) else panic("it has a field"))
+  sheet = Frozen.of(Sheet.new(copy text.bytes))
+  Draft.new(sheet, Layout.of([Field { end: 10 }]) else panic("it has a field"))
 }
 
 fn Draft.kinds(self) -> List<Kind> { @layout.fields.map(field => field.kind) }
@@ -46,6 +47,6 @@ test "after any edits, the tallies are those of a fresh start" (steps: List<Step
       expect draft.layout == before
     }
 
-    expect draft.tallies == Draft.new(draft.sheet.value, draft.layout).tallies
+    expect draft.tallies == Draft.new(draft.sheet, draft.layout).tallies
   }
 }

@@ -6,7 +6,7 @@ import ./suggest
 
 fn draft_of(bytes: [u8]) -> Draft {
   sheet = Sheet.new(copy bytes)
-  Draft.new(sheet, suggest.layout_for(sheet))
+  Draft.new(Frozen.of(sheet), suggest.layout_for(sheet))
 }
 
 test "each sort of problem is explained" {
@@ -44,7 +44,8 @@ test "a row that breaks many fields has the first few named, and the rest counte
 // One row, in a field of text and then one of this kind.
 fn two_fields(row: Str, unit: Unit, first_width: Size, kind: Kind, width: Size) -> Draft {
   fields = [Field { end: first_width }, Field { end: first_width + width, kind }]
-  Draft.new(Sheet.new(copy row.bytes, unit), Layout.of(fields) else panic("both have a width"))
+  sheet = Frozen.of(Sheet.new(copy row.bytes, unit))
+  Draft.new(sheet, Layout.of(fields) else panic("both have a width"))
 }
 
 test "where a boundary cuts a character, the complaint shows the bytes that are at fault" {

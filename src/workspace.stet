@@ -95,7 +95,7 @@ pub fn open(path: Path?, choices: Choices) -> (Workspace, Draft, Hold) {
     is_unit_settled: unit is not none,
   }
 
-  (workspace, Draft.new(sheet, layout), hold)
+  (workspace, Draft.new(Frozen.of(sheet), layout), hold)
 }
 
 // Whether the sheet has the unit that was asked for, and it counts as settled only if there is one.

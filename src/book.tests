@@ -1,0 +1,24 @@
+import ./pay
+
+fn pay_book(rows: Str) -> Book { Book.new(Sheet.new(copy rows.bytes), pay.types()) }
+
+// Each type's rows, by their numbers in the file.
+fn Book.numbers(self) -> List<List<Int>> {
+  @drafts.map(draft => draft.sheet.origins.map(row => row + 1))
+}
+
+test "each type has its own rows, which may be none" {
+  expect pay_book(pay.rows).numbers() == [[1], [6], [2, 3, 4, 5]]
+
+  next = pay_book(pay.next_rows)
+  expect next.numbers() == [[], [2, 5], [1, 3, 4]]
+  expect next.type_at(4) == 1 and next.rank_of(4) == 1 and next.rank_of(3) == 2
+}
+
+test "a row is judged by its own type's fields, and counted only there" {
+  expect pay_book(pay.rows).offender_count() == 1
+
+  next = pay_book(pay.next_rows)
+  expect next.drafts.map(draft => draft.review.counts) == [[0, 0, 0, 0], [0, 1, 1], [1, 1, 1, 2, 0]]
+  expect next.offender_count() == 4 and next.offenders_before(3) == 2
+}
