@@ -1,16 +1,18 @@
 // The editor's state, and what each command does to it. It knows nothing about the terminal.
 import unicode
+import ./book { Book }
 import ./draft { Draft }
 import ./kinds { Kind }
 import ./layout { Direction, Field, Layout, Refusal }
 import ./review
+import ./schema
 import ./storage { Consent }
 import ./workspace { Workspace }
 
 pub type App {
   pub readonly workspace: Workspace,
-  pub readonly draft: Draft,
-  // The cursor.
+  pub readonly book: Book,
+  // The cursor. `row` is a row of the whole file, and its record type is the one that's shown.
   pub readonly row: Size = 0,
   pub readonly column: Size = 0,
   // The part of the file that's on the screen.
@@ -40,43 +42,58 @@ pub table Output | question: Str         | hint: Str {
 
 pub data Notice { text: Text, is_failure: Bool = false }
 
-// `left` and `columns` are in places across the grid, as `App.place_of` counts them.
+// `top` counts only the shown type's rows. `left` and `columns` are in places across the grid, as
+// `App.place_of` counts them.
 pub data Window { top: Size = 0, left: Size = 0, rows: Size = 1, columns: Size = 1 }
 
-pub fn App.new(take workspace: Workspace, take draft: Draft) -> App {
-  require draft.sheet.row_count() > 0
+pub fn App.new(take workspace: Workspace, take book: Book) -> App {
+  require book.file.row_count() > 0
 
   text = if workspace.has_layout_file {
-    "Opened the layout in {workspace.layout_name}.{workspace.unit_warning(draft)}"
-  } else if draft.sheet.row_count() == 1 {
+    "Opened the layout in {workspace.layout_name}.{workspace.unit_warning(book)}"
+  } else if book.file.row_count() == 1 {
     "This file is one row. If it should be many, reopen it with --row-length BYTES."
   } else {
     "These boundaries and types are suggestions. Press n to see the next row that breaks them."
   }
 
-  App { workspace, draft, notice: Notice { text } }
+  App { workspace, book, notice: Notice { text } }
 }
 
+// The shown type's rows and layout.
+pub fn App.draft(self) -> read Draft { @book.draft_at(@row) }
+
+// Which of the shown rows the cursor is on.
+pub fn App.rank(self) -> Size { @book.rank_of(@row) }
+
 // The index of the cursor's field, or the number of fields if it's in the overflow.
-pub fn App.index(self) -> Size { @draft.layout.index_at(@column) }
+pub fn App.index(self) -> Size { @draft().layout.index_at(@column) }
 
 // The cursor can always go past the last field, to take hold of the layout's end.
-pub fn App.last_column(self) -> Size { max(@draft.sheet.widest - 1, @draft.layout.width()) }
+pub fn App.last_column(self) -> Size { max(@draft().sheet.widest - 1, @draft().layout.width()) }
 
 // The grid has a line before each field, so a column's place in it is further right than in the
 // row.
-pub fn App.place_of(self, column: Size) -> Size { column + @draft.layout.index_at(column) + 1 }
+pub fn App.place_of(self, column: Size) -> Size { column + @draft().layout.index_at(column) + 1 }
 
-// The cursor stops at the edges of the file.
-pub fn App.move_to(edit self, row: Int, column: Int) {
-  @row = row.clamp(0, @draft.sheet.row_count() - 1)
+// The cursor stops at the edges of the shown rows.
+pub fn App.move_to(edit self, rank: Int, column: Int) {
+  @row = @draft().sheet.origins[rank.clamp(0, @draft().sheet.row_count() - 1)]
   @column = column.clamp(0, @last_column())
 }
 
-pub fn App.move_by(edit self, rows: Int, columns: Int) { @move_to(@row + rows, @column + columns) }
+pub fn App.move_by(edit self, rows: Int, columns: Int) {
+  @move_to(@rank() + rows, @column + columns)
+}
+
+// Moves to a row of any type, which may be narrower.
+fn App.show_row(edit self, row: Size) {
+  @row = row
+  @column = min(@column, @last_column())
+}
 
 pub fn App.move_by_field(edit self, direction: Direction) {
-  stops = @draft.layout.fields.size + Int(@draft.sheet.widest > @draft.layout.width())
+  stops = @draft().layout.fields.size + Int(@draft().sheet.widest > @draft().layout.width())
   @show_field((@index() + direction.step).floor_mod(stops))
 }
 
@@ -84,74 +101,82 @@ pub fn App.move_by_field(edit self, direction: Direction) {
 pub fn App.show_field(edit self, index: Size) {
   claim @index() == index
 
-  @column = @draft.layout.start(index)
-  end = @draft.layout.fields.get(index)?.end else @last_column() + 1
+  @column = @draft().layout.start(index)
+  end = @draft().layout.fields.get(index)?.end else @last_column() + 1
   @window.left = scrolled(@window.left, @window.columns, @place_of(end - 1))
 }
 
 // Which rows a jump stops at.
 pub type Scope = whole_layout | this_field
 
-// Whether a jump that starts in the field with this index should stop at the row.
-spec fn is_stop(draft: Draft, scope: Scope, index: Int, row: Int) -> Bool {
+// Whether a jump from this row, in the field with this index, should stop at `row`.
+spec fn is_stop(book: Book, scope: Scope, from: Int, index: Int, row: Int) -> Bool {
+  (file, types) = (book.file.value, book.schema.types)
   match scope {
-    :whole_layout => review.is_offender(draft.sheet.value, draft.layout, row)
-    :this_field => review.is_wrong_at(draft.sheet.value, draft.layout, row, index)
+    :whole_layout => review.is_offender(file, book.layout_for(row), row)
+    :this_field => review.is_wrong_at(file, book.layout_for(row), row, index)
+      and schema.owner(types, file.cells_or_empty(row))
+        == schema.owner(types, file.cells_or_empty(from))
   }
 }
 
 // Moves to the next row that disagrees, and to the first field in scope that it disagrees with.
 pub fn App.jump(edit self, scope: Scope, direction: Direction) {
-  claim @draft == old @draft
+  claim @book == old @book
 
   // It passes over no offender in the whole file, and lands on a field that the row breaks.
-  claim every row in 0..@draft.sheet.row_count() {
-    if is_stop(@draft, scope, old @index(), row) {
+  claim every row in 0..@book.file.row_count() {
+    if is_stop(@book, scope, old @row, old @index(), row) {
       not review.is_passed(row, old @row, @row, direction)
-        and @row < @draft.sheet.row_count()
-        and review.is_wrong_at(@draft.sheet.value, @draft.layout, @row, @index())
+        and @row < @book.file.row_count()
+        and review.is_wrong_at(@book.file.value, @book.layout_for(@row), @row, @index())
     }
   }
 
-  claim if scope is :this_field { @index() == old @index() }
+  claim if scope is :this_field {
+    @index() == old @index() and @book.type_at(@row) == @book.type_at(old @row)
+  }
 
   // It only says that every row agrees if that's so, and then it stays where it is.
-  claim if any row in 0..@draft.sheet.row_count() { is_stop(@draft, scope, old @index(), row) } {
+  claim if any row in 0..@book.file.row_count() {
+    is_stop(@book, scope, old @row, old @index(), row)
+  } {
     @notice == old @notice
   } else {
     @notice is not none and @row == old @row and @column == old @column
   }
 
-  (first, last) = match scope {
-    :whole_layout => (0, @draft.layout.fields.size)
-    :this_field => (@index(), @index())
+  index = @index()
+  rows = match scope {
+    :whole_layout => @book.offenders()
+    :this_field => @book.offenders_at(@book.type_at(@row), index)
   }
 
-  rows = @draft.review.offenders.filter(row => @first_problem(row, first, last) is not none)
-  row = review.next_among(rows, @row, direction) else {
+  @row = review.next_among(rows, @row, direction) else {
     what = if scope is :this_field { "this field" } else { "the layout" }
     @notice = Notice { text: "Every row agrees with {what}." }
     return
   }
 
-  @row = row
-  @show_field(@first_problem(row, first, last) else panic("it's an offender"))
-  if not @window.top <= row < @window.top + @window.rows {
-    @window.top = max(row - @window.rows / 2, 0)
+  @show_field(
+    if scope is :this_field { index } else { @first_problem() else panic("it's an offender") }
+  )
+  rank = @rank()
+  if not @window.top <= rank < @window.top + @window.rows {
+    @window.top = max(rank - @window.rows / 2, 0)
   }
 }
 
-fn App.first_problem(self, row: Size, first: Size, last: Size) -> Size? {
+fn App.first_problem(self) -> Size? {
   claim if result is some(index) {
-    first <= index <= last and review.is_wrong_at(@draft.sheet.value, @draft.layout, row, index)
+    review.is_wrong_at(@book.file.value, @book.layout_for(@row), @row, index)
   } else {
-    every index in first..=last {
-      not review.is_wrong_at(@draft.sheet.value, @draft.layout, row, index)
-    }
+    not review.is_offender(@book.file.value, @book.layout_for(@row), @row)
   }
 
-  for index in first..=last {
-    if review.disagrees(@draft.sheet.value, @draft.layout, row, index) { return index }
+  layout = @draft().layout
+  for index in 0..=layout.fields.size {
+    if review.disagrees(@book.file.value, layout, @row, index) { return index }
   }
 
   none
@@ -159,7 +184,7 @@ fn App.first_problem(self, row: Size, first: Size, last: Size) -> Size? {
 
 // Makes an edit, or says why it can't and returns false.
 fn App.change(edit self, apply: fn(edit Layout) fails Refusal) -> Bool {
-  @draft.change(apply) catch refusal {
+  @book.change(@row, apply) catch refusal {
     @notice = Notice { text: refusal.message, is_failure: true }
     return false
   }
@@ -173,20 +198,20 @@ pub fn App.add_boundary(edit self) {
 }
 
 pub fn App.remove_boundary(edit self) {
-  (boundary, widest) = (@index(), @draft.sheet.widest)
+  (boundary, widest) = (@index(), @draft().sheet.widest)
   _ = @change((edit next) => next.remove_boundary(boundary, widest))
 }
 
 // The cursor goes with the boundary, so that the next nudge moves the same one.
 pub fn App.nudge(edit self, direction: Direction) {
-  (boundary, widest) = (@index(), @draft.sheet.widest)
+  (boundary, widest) = (@index(), @draft().sheet.widest)
   if @change((edit next) => next.nudge(boundary, direction, widest)) {
-    @column = @draft.layout.start(boundary)
+    @column = @draft().layout.start(boundary)
   }
 }
 
 pub fn App.toggle_short_rows(edit self) {
-  is_allowed = not @draft.layout.allows_short_rows
+  is_allowed = not @draft().layout.allows_short_rows
   _ = @change((edit next) => next.allows_short_rows = is_allowed)
   text = if is_allowed {
     "Short rows are allowed: missing columns count as blank."
@@ -199,7 +224,7 @@ pub fn App.toggle_short_rows(edit self) {
 
 // Returns none in the overflow, and says why.
 fn App.field_to_edit(edit self) -> Field? {
-  if @draft.layout.fields.get(@index()) is some(field) { return field }
+  if @draft().layout.fields.get(@index()) is some(field) { return field }
   @notice = Notice {
     text: "This is past the last field. Press b to end a new field here.",
     is_failure: true,
@@ -228,17 +253,21 @@ pub fn App.start_choosing_kind(edit self) {
 }
 
 pub fn App.finish_choosing_kind(edit self) {
-  @draft.override_kind(@index(), kind_choices[@selected])
+  @book.override_kind(@row, @index(), kind_choices[@selected])
   @mode = :browsing
 }
 
 pub fn App.undo(edit self) {
-  text = if @draft.undo() { "Undone." } else { "There's nothing to undo." }
-  @notice = Notice { text }
-  @move_to(@row, @column)
+  edited = @book.undo() else {
+    @notice = Notice { text: "There's nothing to undo." }
+    return
+  }
+
+  @notice = Notice { text: "Undone." }
+  @show_row(if @book.type_at(@row) == @book.type_at(edited) { @row } else { edited })
 }
 
-pub fn App.is_unsaved(self) -> Bool { @workspace.is_unsaved(@draft) }
+pub fn App.is_unsaved(self) -> Bool { @workspace.is_unsaved(@book) }
 
 pub fn App.ask_where(edit self, output: Output) {
   @mode = :asking_where(output)
@@ -254,8 +283,8 @@ pub fn App.write(edit self, output: Output, consent: Consent) {
   if @typed.is_blank() { return }
   text = {
     match output {
-      :layout => @workspace.save_layout(@draft, @typed, consent)
-      :export => @workspace.export(@draft, @typed, consent)
+      :layout => @workspace.save_layout(@book, @typed, consent)
+      :export => @workspace.export(@book, @typed, consent)
     }
   } catch e {
     match e {
@@ -274,13 +303,13 @@ pub fn App.write(edit self, output: Output, consent: Consent) {
 
 // Scrolls no further than it takes to have the cursor on a screen of this size.
 pub fn App.fit_window(edit self, rows: Size, columns: Size) {
-  top = min(@window.top, max(@draft.sheet.row_count() - rows, 0))
+  top = min(@window.top, max(@draft().sheet.row_count() - rows, 0))
   place = @place_of(@column)
 
   // One more place shows on the cursor's left, which may be its field's boundary.
   left = min(min(@window.left, place - 1), max(@place_of(@last_column()) + 1 - columns, 0))
   @window = Window {
-    top: scrolled(top, rows, @row),
+    top: scrolled(top, rows, @rank()),
     left: scrolled(left, columns, place),
     rows,
     columns,

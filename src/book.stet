@@ -2,14 +2,21 @@
 // the whole file. A draft counts only its own rows, and `Book.rank_of` converts to those.
 import parallel
 import ./draft { Draft }
+import ./kinds { Kind }
+import ./layout { Layout, Refusal }
+import ./review
 import ./schema { RecordType, Schema }
 import ./sheet { Sheet }
+
+// An edit that can be undone: how things were before it, and the row that it was made on.
+data Step { before: Frozen<Schema>, row: Size }
 
 pub type Book {
   pub readonly file: Frozen<Sheet>,
   pub readonly schema: Schema,
   // One for each type, and then `other`'s.
   pub readonly drafts: List<Draft>,
+  earlier: List<Step> = [],
 }
   claim @file.value.is_whole()
 
@@ -103,6 +110,36 @@ pub fn Book.rank_of(self, row: Size) -> Size {
   @draft_at(row).sheet.origins.partition_point(origin => origin < row)
 }
 
+// The layout that the row is judged by.
+pub spec fn Book.layout_for(self, row: Int) -> Layout {
+  @schema.layouts[schema.owner(@schema.types, @file.value.cells_or_empty(row))]
+}
+
+// The offenders of every type, one type after another.
+pub fn Book.offenders(self) -> List<Size> {
+  claim every row in result { review.is_offender(@file.value, @layout_for(row), row) }
+  claim every row in 0..@file.row_count() {
+    not review.is_offender(@file.value, @layout_for(row), row) or result.has(row)
+  }
+
+  @drafts.flat_map(draft => draft.review.offenders.map(rank => draft.sheet.origins[rank]))
+}
+
+// The rows of one type that disagree with one of its fields, or overflow.
+pub fn Book.offenders_at(self, owner: Size, index: Size) -> List<Size> {
+  claim every row in result { row < @file.row_count() }
+  claim every row in 0..@file.row_count() {
+    result.has(row)
+      == (schema.owner(@schema.types, @file.value.cells_or_empty(row)) == owner
+        and review.is_wrong_at(@file.value, @layout_for(row), row, index))
+  }
+
+  draft = @drafts[owner]
+  draft.review.offenders
+    .filter(rank => review.disagrees(draft.sheet.value, draft.layout, rank, index))
+    .map(rank => draft.sheet.origins[rank])
+}
+
 // How many of the rows before this one are offenders, in any type.
 pub fn Book.offenders_before(self, row: Size) -> Int {
   @drafts.sum(draft => {
@@ -111,3 +148,66 @@ pub fn Book.offenders_before(self, row: Size) -> Int {
 }
 
 pub fn Book.offender_count(self) -> Int { @drafts.sum(draft => draft.review.offenders.size) }
+
+// Whether one undo would lead back to `before`, unless nothing has changed.
+spec fn Book.can_undo_to(self, before: Book, row: Size) -> Bool {
+  self == before or @earlier == before.earlier + [Step { before: Frozen.of(before.schema), row }]
+}
+
+// Whether nothing has changed but the layout of the row's type.
+spec fn Book.differs_only_at(self, before: Book, row: Size) -> Bool {
+  edited = schema.owner(@schema.types, @file.value.cells_or_empty(row))
+  @file == before.file
+    and @schema.types == before.schema.types
+    and every index, draft in @drafts { index == edited or draft == before.drafts[index] }
+}
+
+// Edits the layout of the row's type.
+pub fn Book.change(edit self, row: Size, apply: fn(edit Layout) fails Refusal) {
+  claim if fails { self == old self }
+  claim @differs_only_at(old self, row) and @can_undo_to(old self, row)
+
+  var draft = copy @draft_at(row)
+  draft.change(apply)
+  @replace_draft(row, draft)
+}
+
+pub fn Book.override_kind(edit self, row: Size, index: Size, kind: Kind?) {
+  claim @differs_only_at(old self, row) and @can_undo_to(old self, row)
+
+  var draft = copy @draft_at(row)
+  draft.override_kind(index, kind)
+  @replace_draft(row, draft)
+}
+
+fn Book.replace_draft(edit self, row: Size, take draft: Draft) {
+  proved require draft.sheet == @draft_at(row).sheet
+  claim @differs_only_at(old self, row) and @can_undo_to(old self, row)
+  claim @layout_for(row) == old draft.layout
+
+  index = @type_at(row)
+  if draft.layout == @drafts[index].layout { return }
+  @earlier.push(Step { before: Frozen.of(@schema), row })
+  @schema.set_layout(index, draft.layout)
+  @drafts[index] = draft
+}
+
+// Returns the row that the edit was made on, or none if there's nothing to undo.
+pub fn Book.undo(edit self) -> Size? {
+  claim @file == old @file
+  claim if (old @earlier).last() is some(last) {
+    result == last.row and @schema == last.before.value and @earlier + [last] == old @earlier
+  } else {
+    result is none and self == old self
+  }
+
+  Step { before, row } = try @earlier.pop()
+  if before.types == @schema.types {
+    for index, layout in before.layouts { @drafts[index].restore(layout) }
+  } else {
+    @drafts = drafts_of(@file, before.value)
+  }
+
+  @schema = before.value
+  row
+}

@@ -22,3 +22,16 @@ test "a row is judged by its own type's fields, and counted only there" {
   expect next.drafts.map(draft => draft.review.counts) == [[0, 0, 0, 0], [0, 1, 1], [1, 1, 1, 2, 0]]
   expect next.offender_count() == 4 and next.offenders_before(3) == 2
 }
+
+test "an edit changes only its row's type, and undo takes back the last one in any type" {
+  start = pay_book(pay.rows)
+  var book = copy start
+  book.change(0, (edit layout) => layout.add_boundary(5))
+  expect book.drafts[0].layout.fields.size == 4 and book.drafts[1..] == start.drafts[1..]
+
+  book.override_kind(3, 3, :text)
+  expect book.offender_count() == 0
+  expect book.undo() == 3 and book.offender_count() == 1
+  expect book.undo() == 0 and book == start
+  expect book.undo() is none
+}

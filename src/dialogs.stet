@@ -13,26 +13,31 @@ const kind_columns = [
 
 // Each type shows how it would do, over the whole file, before it's chosen.
 pub fn choose_kind(edit app: App) {
-  tally = copy app.draft.tallies.value[app.index()]
-  ui.dialog("type", "Type of {app.draft.layout.names()[app.index()]}", height: :percent(80), () => {
-    app.selected = ui.table_list(
-      "types",
-      kind_columns,
-      kind_choices.size,
-      app.selected,
-      (at, column) => {
-        kind = kind_choices[at] else tally.guess()
-        if column == 1 {
-          ui.label((tally.filled - tally.fits(kind)).with_commas(), align: :right)
-        } else {
-          ui.label(if kind_choices[at] is none { "guess: {kind.label()}" } else { kind.label() })
-        }
-      },
-    )
-    ui.label("↑ ↓ select · Enter chooses · Esc cancels", style: muted)
-    if ui.is_pressed(:enter) { app.finish_choosing_kind() }
-    if ui.is_pressed(:escape) { app.mode = :browsing }
-  })
+  tally = copy app.draft().tallies.value[app.index()]
+  ui.dialog(
+    "type",
+    "Type of {app.draft().layout.names()[app.index()]}",
+    height: :percent(80),
+    () => {
+      app.selected = ui.table_list(
+        "types",
+        kind_columns,
+        kind_choices.size,
+        app.selected,
+        (at, column) => {
+          kind = kind_choices[at] else tally.guess()
+          if column == 1 {
+            ui.label((tally.filled - tally.fits(kind)).with_commas(), align: :right)
+          } else {
+            ui.label(if kind_choices[at] is none { "guess: {kind.label()}" } else { kind.label() })
+          }
+        },
+      )
+      ui.label("↑ ↓ select · Enter chooses · Esc cancels", style: muted)
+      if ui.is_pressed(:enter) { app.finish_choosing_kind() }
+      if ui.is_pressed(:escape) { app.mode = :browsing }
+    },
+  )
 }
 
 pub fn confirm_replace(edit app: App, output: Output) {
@@ -63,7 +68,7 @@ const field_columns = [
 
 // The grid's headings are only as wide as their fields, so this shows them in full.
 pub fn list_fields(edit app: App) {
-  draft = copy app.draft
+  draft = copy app.draft()
   names = draft.layout.names()
   ui.dialog("fields", "Fields", width: :fixed(70), height: :percent(80), () => {
     app.selected = ui.table_list(

@@ -1,4 +1,4 @@
-// A layout that's being edited, with guesses and counts that follow each edit.
+// One record type's layout as it's being edited, with guesses and counts that follow each edit.
 import ./guess { Tally }
 import ./kinds { Kind }
 import ./layout { Field, Layout, Refusal }
@@ -12,7 +12,6 @@ pub type Draft {
   pub readonly review: Frozen<Review>,
   // One for each field.
   pub readonly tallies: Frozen<List<Tally>>,
-  earlier: List<Frozen<Layout>> = [],
 }
   // The counts are never left over from an earlier layout.
   claim review.is_review_of(@review.value, @sheet.value, @layout)
@@ -41,14 +40,10 @@ pub fn Draft.new(take sheet: Frozen<Sheet>, take layout: Layout) -> Draft {
   Draft { sheet, layout, review: found, tallies: Frozen.of(tallies) }
 }
 
-// Makes an edit that can be undone. A field whose columns have changed gets a new guess, unless the
-// user chose its type.
+// A field whose columns have changed gets a new guess, unless the user chose its type.
 pub fn Draft.change(edit self, apply: fn(edit Layout) fails Refusal) {
   claim @sheet == old @sheet
   claim if fails { self == old self }
-
-  // Whatever it changes, the next undo takes back.
-  claim self == old self or @earlier == old @earlier + [Frozen.of(old @layout)]
 
   // No guess is left over from other columns.
   claim every index, field in @layout.fields {
@@ -63,7 +58,7 @@ pub fn Draft.change(edit self, apply: fn(edit Layout) fails Refusal) {
 }
 
 fn Draft.adopt(edit self, edited: Layout) {
-  claim @sheet == old @sheet and @earlier == old @earlier + [Frozen.of(old @layout)]
+  claim @sheet == old @sheet
   claim are_guessed_anew(@layout, edited, old @layout, @tallies.value, edited.fields.size)
 
   tallies = @tallies_for(edited)
@@ -76,7 +71,6 @@ fn Draft.adopt(edit self, edited: Layout) {
     }
   }
 
-  @earlier.push(Frozen.of(@layout))
   @switch_to(next, tallies)
 }
 
@@ -116,18 +110,11 @@ pub fn Draft.override_kind(edit self, index: Size, kind: Kind?) {
   prove @tallies.value[index] == tally
 }
 
-// Returns false if there's nothing to undo.
-pub fn Draft.undo(edit self) -> Bool {
-  claim @sheet == old @sheet
-  claim if (old @earlier).last() is some(last) {
-    result and @layout == last.value and @earlier + [last] == old @earlier
-  } else {
-    not result and self == old self
-  }
+// Takes a layout as it is, without guessing again.
+pub fn Draft.restore(edit self, layout: Layout) {
+  claim @sheet == old @sheet and @layout == layout
 
-  previous = @earlier.pop() else return false
-  @switch_to(previous.value, @tallies_for(previous.value))
-  true
+  if layout != @layout { @switch_to(layout, @tallies_for(layout)) }
 }
 
 fn Draft.switch_to(edit self, take next: Layout, take tallies: List<Tally>) {

@@ -9,13 +9,13 @@ fn new_draft() -> Draft {
 
 fn Draft.kinds(self) -> List<Kind> { @layout.fields.map(field => field.kind) }
 
-test "moving a boundary brings new guesses and counts, and undo brings back the old" {
+test "moving a boundary brings new guesses and counts, and restoring brings back the old" {
   var draft = new_draft()
   draft.change((edit layout) => layout.add_boundary(2))
   expect draft.kinds() == [:code, :yyyymmdd] and draft.review.counts == [1, 2, 1]
 
-  expect draft.undo() and draft.kinds() == [:text] and draft.review.counts == [1, 1]
-  expect not draft.undo()
+  draft.restore(new_draft().layout)
+  expect draft.kinds() == [:text] and draft.review.counts == [1, 1]
 }
 
 test "a type that the user chose outlasts a nudge, until it's given back to the guess" {
@@ -32,7 +32,7 @@ test "a type that the user chose outlasts a nudge, until it's given back to the 
 type Step = add(u8) | remove(u8) | nudge(u8, Direction) | choose(u8, Kind?) | undo
 
 test "after any edits, the tallies are those of a fresh start" (steps: List<Step>) {
-  var draft = new_draft()
+  var draft = new_draft(), earlier = List<Layout>()
   for step in steps {
     (before, count) = (copy draft.layout, draft.layout.fields.size)
     {
@@ -41,12 +41,13 @@ test "after any edits, the tallies are those of a fresh start" (steps: List<Step
         :remove(at) => draft.change((edit next) => next.remove_boundary(at % (count + 1), 11))
         :nudge(at, way) => draft.change((edit next) => next.nudge(at % (count + 1), way, 11))
         :choose(at, kind) => draft.override_kind(at % count, kind)
-        :undo => _ = draft.undo()
+        :undo => if earlier.pop() is some(layout) { draft.restore(layout) }
       }
     } catch _ {
       expect draft.layout == before
     }
 
+    if step is not :undo and draft.layout != before { earlier.push(before) }
     expect draft.tallies == Draft.new(draft.sheet, draft.layout).tallies
   }
 }

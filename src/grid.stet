@@ -1,5 +1,5 @@
-// Draws the file's rows under the fields' headings and the ruler. A line runs down each boundary,
-// so that the fields can be told apart without color too.
+// Draws the shown type's rows under the fields' headings and the ruler. A line runs down each
+// boundary, so that the fields can be told apart without color too.
 import unicode
 import extra/tui { Frame, Style }
 import ./app { App }
@@ -15,22 +15,22 @@ const accent = Style { color: :yellow, bold: true }
 const alarm = Style { color: :numbered(231), background: :numbered(124), underline: true }
 
 // The margin has each row's number and a mark for an offender.
-pub fn margin_width(app: App) -> Size { max("{app.draft.sheet.row_count()}".size, 3) + 1 }
+pub fn margin_width(app: App) -> Size { max("{app.book.file.row_count()}".size, 3) + 1 }
 
 // The columns of a field, or of the overflow, that are on the screen. The first is drawn at `x`.
 data Band { index: Size, start: Size, end: Size, x: Int, shade: Style }
 
 pub fn draw(edit frame: Frame, app: App) {
   bands = visible_bands(app)
-  end_row = min(app.window.top + app.window.rows, app.draft.sheet.row_count())
+  end_row = min(app.window.top + app.window.rows, app.draft().sheet.row_count())
   draw_boundaries(edit frame, app, bands, heading_rows + end_row - app.window.top)
   draw_headings(edit frame, app, bands)
   draw_ruler(edit frame, app, bands)
-  for row in app.window.top..end_row { draw_row(edit frame, app, bands, row) }
+  for rank in app.window.top..end_row { draw_row(edit frame, app, bands, rank) }
 }
 
 fn visible_bands(app: App) -> List<Band> {
-  layout = app.draft.layout
+  layout = app.draft().layout
   var bands = List<Band>()
   for index in 0..=layout.fields.size {
     first_shown = app.window.left - index - 1
@@ -48,7 +48,7 @@ fn visible_bands(app: App) -> List<Band> {
 
 // Both colors are set, so that the shading works on light and dark terminals.
 fn shade(app: App, index: Size) -> Style {
-  if index == app.draft.layout.fields.size { return Style {} }
+  if index == app.draft().layout.fields.size { return Style {} }
   background: u8 = if index == app.index() { 24 } else if index % 2 == 0 { 235 } else { 239 }
   Style { color: :numbered(254), background: :numbered(background) }
 }
@@ -64,12 +64,12 @@ fn draw_boundaries(edit frame: Frame, app: App, bands: [Band], height: Int) {
 
 fn draw_headings(edit frame: Frame, app: App, bands: [Band]) {
   for y, title in ["name", "type", "bad"] { frame.put(0, y, title, muted) }
-  names = app.draft.layout.names()
+  names = app.draft().layout.names()
   for Band { index, start, end, x, shade } in bands {
     width = end - start
-    count = app.draft.review.counts[index]
+    count = app.draft().review.counts[index]
     var name = names[index], kind = ""
-    if app.draft.layout.fields.get(index) is some(field) {
+    if app.draft().layout.fields.get(index) is some(field) {
       if field.name.is_empty() and name.size > width { name = "{index + 1}" }
       if field.is_overridden { kind.push('*') }
       label = field.kind.label()
@@ -116,18 +116,19 @@ fn ruler_mark(number: Int) -> Char {
   if number == 1 { '1' } else if number % 5 == 0 { '+' } else { '.' }
 }
 
-fn draw_row(edit frame: Frame, app: App, bands: [Band], row: Size) {
-  (sheet, layout) = (app.draft.sheet, app.draft.layout)
-  y = heading_rows + row - app.window.top
+fn draw_row(edit frame: Frame, app: App, bands: [Band], rank: Size) {
+  (sheet, layout) = (app.draft().sheet, app.draft().layout)
+  row = sheet.origins[rank]
+  y = heading_rows + rank - app.window.top
   number = "{row + 1}".pad_start(margin_width(app) - 1)
   frame.put(0, y, number, if row == app.row { accent } else { muted })
-  if review.breaks_layout(sheet.value, layout, row) {
+  if review.breaks_layout(sheet.value, layout, rank) {
     frame.put(number.size, y, "!", Style { color: :red, bold: true })
   }
 
   for Band { index, start, end, x, shade } in bands {
-    problem = review.problem_at(sheet.value, layout, row, index)
-    shown = glyphs.of_row(sheet.value, row, start, end)
+    problem = review.problem_at(sheet.value, layout, rank, index)
+    shown = glyphs.of_row(sheet.value, rank, start, end)
     for at in 0..end - start {
       var char = ' ', style = shade
       if shown.get(at) is some(glyph) {

@@ -7,7 +7,7 @@ import screen_io { ScreenIo }
 import terminal
 import extra/term_ui as ui
 import ./app { App }
-import ./draft { Draft }
+import ./book { Book }
 import ./sheet { RowLength, Unit }
 import ./storage
 import ./view
@@ -61,7 +61,7 @@ fn report(message: Str) -> u8 {
 }
 
 // Suggestions that nobody has looked at aren't trusted with an export.
-fn export_only(opened: Workspace, draft: Draft, name: Str) -> u8 {
+fn export_only(opened: Workspace, book: Book, name: Str) -> u8 {
   // Nobody is asked, and any file could be behind a pipe. So unless the rows are from a regular
   // file, nothing is replaced until the system has said that there are no contents to lose.
   claim before io.save(target, _, _) {
@@ -75,7 +75,7 @@ fn export_only(opened: Workspace, draft: Draft, name: Str) -> u8 {
     return report("--export needs a saved layout, such as {opened.layout_name}")
   }
 
-  message = opened.export(draft, name, consent: :assumed) catch e {
+  message = opened.export(book, name, consent: :assumed) catch e {
     return match e {
       storage.Failure(failure) => report(failure.message)
       storage.Exists(_) => report("{name} already exists")
@@ -95,13 +95,13 @@ fn main() -> u8 {
     row_length: options.row_length,
   }
 
-  (opened, draft, _hold) = workspace.open(options.file?.path(), choices) catch e {
+  (opened, book, _hold) = workspace.open(options.file?.path(), choices) catch e {
     return report(e.message)
   }
 
-  if options.export is some(file) { return export_only(opened, draft, file.text()) }
+  if options.export is some(file) { return export_only(opened, book, file.text()) }
 
-  var app = App.new(opened, draft)
+  var app = App.new(opened, book)
   ending = run_on_screen(edit app) catch e { return report("can't use the terminal: {e}") }
   match ending {
     :quit => 0

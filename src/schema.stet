@@ -55,6 +55,8 @@ pub fn Schema.only_other(take layout: Layout) -> Schema { Schema { types: [], la
 
 pub fn Schema.name(self, index: Size) -> Text { @types.get(index)?.name else other_name }
 
+pub fn Schema.set_layout(edit self, index: Size, take layout: Layout) { @layouts[index] = layout }
+
 // Takes the columns as the user typed them, and the row as `Sheet.cells` gives it.
 pub fn Marker.in_row(cells: [u8], columns: Str) -> Marker {
   claim if succeeds { result.fault() is none and is_marked(cells, result) }

@@ -79,7 +79,8 @@ fn browsing_keys(edit app: App) {
   jump_keys(edit app)
   editing_keys(edit app)
   if is_typed("v") {
-    (app.mode, app.selected) = (:listing_fields, min(app.index(), app.draft.layout.fields.size - 1))
+    (app.mode, app.selected) =
+      (:listing_fields, min(app.index(), app.draft().layout.fields.size - 1))
   }
 
   if is_typed("?") { app.mode = :reading_help }
@@ -101,16 +102,15 @@ fn key_line(keys: [(Str, Str)]) {
 }
 
 fn title_bar(app: App) {
-  (sheet, layout) = (app.draft.sheet, app.draft.layout)
-  offenders = app.draft.review.offenders
-  found = offenders.partition_point(row => row < app.row)
+  (sheet, layout) = (app.draft().sheet, app.draft().layout)
+  (offenders, found) = (app.book.offender_count(), app.book.offenders_before(app.row))
   var facts: List<Text> = [
     sheet.row_count().with_noun("row", "rows"),
     layout.fields.size.with_noun("field", "fields"),
-    if offenders.get(found) == app.row {
-      "offender {(found + 1).with_commas()} of {offenders.size.with_commas()}"
+    if app.book.offenders_before(app.row + 1) > found {
+      "offender {(found + 1).with_commas()} of {offenders.with_commas()}"
     } else {
-      offenders.size.with_noun("offender", "offenders")
+      offenders.with_noun("offender", "offenders")
     },
   ]
   if app.is_unsaved() { facts.push("unsaved") }
@@ -126,7 +126,7 @@ fn title_bar(app: App) {
 
 fn field_bar(app: App) {
   ui.row(gap: 1, padding: (1, 0), style: Style { reverse: true }, () => {
-    ui.label(wording.field_summary(app.draft, app.index()), width: :fill)
+    ui.label(wording.field_summary(app.draft(), app.index()), width: :fill)
     ui.label("col {app.column + 1}")
   })
 }
@@ -137,10 +137,10 @@ fn message(app: App) {
       text: notice.text,
       style: Style { color: if notice.is_failure { :red } else { :green }, bold: true },
     }
-  } else if wording.row_complaint(app.draft, app.row, app.index()) is some(complaint) {
+  } else if wording.row_complaint(app.draft(), app.rank(), app.index()) is some(complaint) {
     Run { text: complaint, style: Style { color: :red, bold: true } }
   } else {
-    Run { text: wording.value_line(app.draft, app.row, app.index()) }
+    Run { text: wording.value_line(app.draft(), app.rank(), app.index()) }
   }
 
   // Two rows are enough for most messages, so the grid keeps its height as the cursor moves.
@@ -162,10 +162,10 @@ fn movement_keys(edit app: App) {
   if ui.is_pressed(:down) or is_typed("j") { app.move_by(1, 0) }
   if ui.is_pressed(:page_up) { app.move_by(-app.window.rows, 0) }
   if ui.is_pressed(:page_down) { app.move_by(app.window.rows, 0) }
-  if ui.is_pressed(:home) { app.move_to(app.row, 0) }
-  if ui.is_pressed(:end) { app.move_to(app.row, app.last_column()) }
+  if ui.is_pressed(:home) { app.move_to(app.rank(), 0) }
+  if ui.is_pressed(:end) { app.move_to(app.rank(), app.last_column()) }
   if is_typed("g") { app.move_to(0, app.column) }
-  if is_typed("G") { app.move_to(app.draft.sheet.row_count() - 1, app.column) }
+  if is_typed("G") { app.move_to(app.draft().sheet.row_count() - 1, app.column) }
   if ui.is_pressed(:tab) { app.move_by_field(:forward) }
   if ui.is_pressed(:tab, mods: :shift) { app.move_by_field(:backward) }
 }

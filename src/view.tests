@@ -17,8 +17,8 @@ type Editor { app: App, session: ui.Session }
 
 fn Editor.new(bytes: [u8] = sample.bytes, size: (Int, Int) = (80, 24)) -> Editor {
   io.save("orders.txt", bytes)
-  (opened, draft, _hold) = workspace.open("orders.txt", workspace.Choices {})
-  Editor { app: App.new(opened, draft), session: ui.Session.new(size) }
+  (opened, book, _hold) = workspace.open("orders.txt", workspace.Choices {})
+  Editor { app: App.new(opened, book), session: ui.Session.new(size) }
 }
 
 // Returns the text on the screen afterward.
@@ -175,7 +175,7 @@ test "b splits a field at the cursor, x joins it again, and u undoes each" {
   expect editor.press("lx").contains("  1 ┃000401│GOSS")
   expect editor.press("u").contains("  1 │000┃401│GOSS")
   expect editor.press("uu").contains("nothing to undo")
-    and editor.app.draft.layout.fields.size == 10
+    and editor.app.draft().layout.fields.size == 10
 }
 
 test "a nudge takes the cursor along, and the types and counts follow" {
@@ -235,8 +235,8 @@ test "after any edits, the layout reopens as it was left" (choices: Picks) {
   for choice in choices { _ = editor.press(edits[choice % edits.size]) }
   expect editor.press("s\r").contains("Saved the layout")
 
-  (left, reopened) = (editor.app.draft, Editor.new(original).app.draft)
-  expect reopened.layout == left.layout and reopened.review == left.review
+  (left, reopened) = (editor.app.book, Editor.new(original).app.book)
+  expect reopened.schema == left.schema and reopened.drafts == left.drafts
 }
 
 test "a save that fails says why, and the changes stay unsaved" {

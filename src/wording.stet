@@ -54,7 +54,7 @@ pub fn row_complaint(draft: Draft, row: Size, index: Size) -> Text? {
 
   others = shortened(flawed) + lengths
   also = if others.is_empty() { "" } else { " Also: {others.join(", ")}." }
-  "Row {row + 1}{explain(draft, row, main, problem)}.{also}"
+  "Row {draft.sheet.origins[row] + 1}{explain(draft, row, main, problem)}.{also}"
 }
 
 const max_named_fields = 4
@@ -97,5 +97,5 @@ fn judged(sheet: Sheet, row: Size, start: Size, end: Size) -> [u8] {
 pub fn value_line(draft: Draft, row: Size, index: Size) -> Text {
   start = draft.layout.start(index)
   end = draft.layout.fields.get(index)?.end else max(draft.sheet.width(row), start)
-  "Row {row + 1} fits. Here it has {glyphs.quoted(draft.sheet.excerpt(row, start, end))}."
+  "Row {draft.sheet.origins[row] + 1} fits. Here it has {glyphs.quoted(draft.sheet.excerpt(row, start, end))}."
 }

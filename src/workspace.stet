@@ -1,10 +1,10 @@
 // The original file, and the files that are made from it.
 import io
-import ./draft { Draft }
+import ./book { Book }
 import ./export { Delimiter }
-import ./layout { Layout }
 import ./layout_file { Saved }
 import ./sample
+import ./schema { Schema }
 import ./sheet { RowLength, Sheet, Unit }
 import ./specs/csv_text
 import ./specs/file_rows
@@ -19,7 +19,7 @@ pub type Workspace {
   // Whether the layout has been read from there or saved there.
   pub readonly has_layout_file: Bool,
   // The layout as it was last opened or saved.
-  baseline: Frozen<Layout>,
+  baseline: Frozen<Schema>,
   // Whether the unit is from --unit or the layout's file. If not, it's a guess about these rows.
   is_unit_settled: Bool,
 }
@@ -33,10 +33,10 @@ pub data Choices {
 }
 
 // With no path, this opens the sample.
-pub fn open(path: Path?, choices: Choices) -> (Workspace, Draft, Hold) {
+pub fn open(path: Path?, choices: Choices) -> (Workspace, Book, Hold) {
   // The rows are those of the file that was named, and that's the file that writes are kept off.
   claim if succeeds and path is some(file) {
-    sheet = result.1.sheet.value
+    sheet = result.1.file.value
     result.0.original.source is some(source)
       and source.path == file
       and io.open(file) returned _
@@ -50,11 +50,11 @@ pub fn open(path: Path?, choices: Choices) -> (Workspace, Draft, Hold) {
   // A saved layout is used as it is, with its unit and row length unless others were given. Where
   // there's no unit, the sheet is left to guess one.
   claim if succeeds and not choices.ignores_saved_layout {
-    sheet = result.1.sheet.value
+    sheet = result.1.file.value
     any read_layout(from) returned found {
       from == result.0.layout_name
         and if found is some(saved) {
-          result.1.layout == saved.layout
+          result.1.schema == Schema.only_other(saved.layout)
             and sheet.row_length == (choices.row_length else saved.row_length)
         }
         and is_read_in(choices.unit else found?.unit, result.0, sheet)
@@ -65,7 +65,7 @@ pub fn open(path: Path?, choices: Choices) -> (Workspace, Draft, Hold) {
   }
 
   claim if succeeds and choices.ignores_saved_layout {
-    is_read_in(choices.unit, result.0, result.1.sheet.value)
+    is_read_in(choices.unit, result.0, result.1.file.value)
   }
 
   (original, bytes, hold) = if path is some(file) {
@@ -85,17 +85,17 @@ pub fn open(path: Path?, choices: Choices) -> (Workspace, Draft, Hold) {
   sheet = Sheet.new(bytes, unit, choices.row_length else saved?.row_length)
   if sheet.row_count() == 0 { fail Failure { message: "{name} is empty" } }
 
-  layout = saved?.layout else suggest.layout_for(sheet)
+  schema = Schema.only_other(saved?.layout else suggest.layout_for(sheet))
   workspace = Workspace {
     original,
     name,
     layout_name,
     has_layout_file: saved is not none,
-    baseline: Frozen.of(layout),
+    baseline: Frozen.of(schema),
     is_unit_settled: unit is not none,
   }
 
-  (workspace, Draft.new(Frozen.of(sheet), layout), hold)
+  (workspace, Book.new(sheet, schema), hold)
 }
 
 // Whether the sheet has the unit that was asked for, and it counts as settled only if there is one.
@@ -111,29 +111,29 @@ fn read_layout(name: Str) -> Saved? {
   }
 }
 
-pub fn Workspace.is_unsaved(self, draft: Draft) -> Bool { draft.layout != @baseline.value }
+pub fn Workspace.is_unsaved(self, book: Book) -> Bool { book.schema != @baseline.value }
 
 // A sentence to end a message with, if a saved layout left the unit to a guess that matters here.
-pub fn Workspace.unit_warning(self, draft: Draft) -> Text {
-  if not @has_layout_file or @is_unit_settled or not draft.sheet.has_multibyte { return "" }
-  " The unit was guessed to be {draft.sheet.unit.name}; --unit changes it."
+pub fn Workspace.unit_warning(self, book: Book) -> Text {
+  if not @has_layout_file or @is_unit_settled or not book.file.has_multibyte { return "" }
+  " The unit was guessed to be {book.file.unit.name}; --unit changes it."
 }
 
 // The file that the layout came from is replaced without asking. Returns a message for the user.
-pub fn Workspace.save_layout(edit self, draft: Draft, name: Str, consent: Consent) -> Text {
+pub fn Workspace.save_layout(edit self, book: Book, name: Str, consent: Consent) -> Text {
   claim @original == old @original
   claim before Original.save_other(original, _, _, _) { original == old @original }
 
   // The unit is left open just if nothing has settled it, and these rows give no sign of it.
   claim if succeeds {
-    sheet = draft.sheet.value
+    sheet = book.file.value
     is_open = not old @is_unit_settled and not sheet.has_multibyte
     @is_unit_settled != is_open
       and any Original.save_other(_, to, bytes, _) returned _ {
         to == name
           and bytes
             == layout_file.encode(Saved {
-              layout: draft.layout,
+              layout: book.schema.layouts[0],
               unit: if is_open { none } else { sheet.unit },
               row_length: sheet.row_length,
             }).bytes
@@ -141,13 +141,13 @@ pub fn Workspace.save_layout(edit self, draft: Draft, name: Str, consent: Consen
   }
 
   // Changes count as unsaved until they've been saved.
-  claim if succeeds { not @is_unsaved(draft) } else { self == old self }
+  claim if succeeds { not @is_unsaved(book) } else { self == old self }
 
-  unit: Unit? = if @is_unit_settled or draft.sheet.has_multibyte { draft.sheet.unit } else { none }
-  saved = Saved { layout: draft.layout, unit, row_length: draft.sheet.row_length }
+  unit: Unit? = if @is_unit_settled or book.file.has_multibyte { book.file.unit } else { none }
+  saved = Saved { layout: book.schema.layouts[0], unit, row_length: book.file.row_length }
   is_own = @has_layout_file and name == @layout_name
   @original.save_other(name, layout_file.encode(saved), if is_own { :given } else { consent })
-  (@layout_name, @has_layout_file, @baseline) = (name, true, Frozen.of(draft.layout))
+  (@layout_name, @has_layout_file, @baseline) = (name, true, Frozen.of(book.schema))
   @is_unit_settled = unit is not none
 
   if name == "{@name}.layout.json" {
@@ -158,15 +158,15 @@ pub fn Workspace.save_layout(edit self, draft: Draft, name: Str, consent: Consen
 }
 
 // Returns a message for the user, which owns up to everything in the copy that may surprise them.
-pub fn Workspace.export(self, draft: Draft, name: Str, consent: Consent) -> Text {
+pub fn Workspace.export(self, book: Book, name: Str, consent: Consent) -> Text {
   claim before Original.save_other(original, _, _, _) { original == @original }
 
   // If it says that it has exported, what was saved reads back as every row's values.
-  claim if succeeds and draft.layout.names() returns names {
+  claim if succeeds and book.drafts[0].layout.names() returns names {
     any Original.save_other(_, to, bytes, _) returned _ {
       to == name
         and csv_text.read(bytes, Delimiter.for_file(name).byte)
-          == export.records(draft.sheet.value, draft.layout, names)
+          == export.records(book.drafts[0].sheet.value, book.drafts[0].layout, names)
     }
   }
 
@@ -174,6 +174,7 @@ pub fn Workspace.export(self, draft: Draft, name: Str, consent: Consent) -> Text
     fail Failure { message: "{name} holds the layout" }
   }
 
+  draft = book.drafts[0]
   sheet = draft.sheet
   copied = export.delimited(sheet.value, draft.layout, Delimiter.for_file(name))
   @original.save_other(name, copied, consent)
@@ -199,5 +200,5 @@ pub fn Workspace.export(self, draft: Draft, name: Str, consent: Consent) -> Text
     message.add(" The row length cuts a character in two, so the copy isn't all UTF-8.")
   }
 
-  message + @unit_warning(draft)
+  message + @unit_warning(book)
 }

@@ -36,13 +36,13 @@ test "a layout only ever imposes a unit that was given, or used where it made a 
       unit: session.unit,
     }
 
-    (opened, draft, _hold) = open("rows", choices)
+    (opened, book, _hold) = open("rows", choices)
     settled = session.unit else if session.is_fresh { none } else { settled }
-    expect draft.sheet.unit == (settled else alone.sheet.unit)
+    expect book.file.unit == (settled else alone.file.unit)
 
     var editing = copy opened
-    _ = editing.save_layout(draft, "L", consent: :given)
-    if session.name is not (:plain | :latin_1) { settled = draft.sheet.unit }
+    _ = editing.save_layout(book, "L", consent: :given)
+    if session.name is not (:plain | :latin_1) { settled = book.file.unit }
     expect json.parse(io.read("L")).at("unit").opt_text() == settled?.name
   }
 }
