@@ -92,6 +92,15 @@ fn App.show_row(edit self, row: Size) {
   @column = min(@column, @last_column())
 }
 
+// Goes to the first row of the nearest type that has any.
+pub fn App.move_by_type(edit self, direction: Direction) {
+  var index = @book.type_at(@row)
+  loop {
+    index = (index + direction.step).floor_mod(@book.drafts.size)
+    if @book.drafts[index].sheet.origins.first() is some(row) { return @show_row(row) }
+  }
+}
+
 pub fn App.move_by_field(edit self, direction: Direction) {
   stops = @draft().layout.fields.size + Int(@draft().sheet.widest > @draft().layout.width())
   @show_field((@index() + direction.step).floor_mod(stops))

@@ -101,6 +101,7 @@ pub fn list_fields(edit app: App) {
 const help_text = """
   arrows, h j k l   move (also Home, End, PgUp, PgDn, g and G)
   Tab, Shift-Tab    next or previous field
+  ], [              next or previous record type
   v                 list all the fields
 
   b or Space        add a boundary just left of the cursor
@@ -111,7 +112,7 @@ const help_text = """
   w                 allow or forbid short rows
   u                 undo
 
-  n, N              next or previous offender, in any field
+  n, N              next or previous offender, in any field or type
   f, F              next or previous offender in this field
 
   s, e, q           save the layout, export a copy, quit

@@ -105,6 +105,7 @@ fn title_bar(app: App) {
   (sheet, layout) = (app.draft().sheet, app.draft().layout)
   (offenders, found) = (app.book.offender_count(), app.book.offenders_before(app.row))
   var facts: List<Text> = [
+    app.book.schema.name(app.book.type_at(app.row)),
     sheet.row_count().with_noun("row", "rows"),
     layout.fields.size.with_noun("field", "fields"),
     if app.book.offenders_before(app.row + 1) > found {
@@ -168,6 +169,8 @@ fn movement_keys(edit app: App) {
   if is_typed("G") { app.move_to(app.draft().sheet.row_count() - 1, app.column) }
   if ui.is_pressed(:tab) { app.move_by_field(:forward) }
   if ui.is_pressed(:tab, mods: :shift) { app.move_by_field(:backward) }
+  if is_typed("]") { app.move_by_type(:forward) }
+  if is_typed("[") { app.move_by_type(:backward) }
 }
 
 fn jump_keys(edit app: App) {

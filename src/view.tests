@@ -1,7 +1,10 @@
 // A Session runs the view with no terminal.
 import io
 import system { FakeDisk }
+import ./book { Book }
+import ./pay
 import ./sample
+import ./sheet { Sheet }
 import ./workspace
 
 with Fs, Disk, FileInfo, FileControl = FakeDisk.new()
@@ -296,4 +299,67 @@ test "whatever keys are pressed, the cursor stays in view and the original is un
   }
 
   expect io.read("orders.txt") == original
+}
+
+// An editor on these rows, with the record types `head` and `tail`.
+fn Editor.with_types(rows: Str = pay.rows) -> Editor {
+  var editor = Editor.new(rows)
+  editor.app = App.new(editor.app.workspace, Book.new(Sheet.new(copy rows.bytes), pay.types()))
+  editor
+}
+
+// The numbers of the rows that are in the grid.
+fn numbers_on(screen: Str) -> List<Int> {
+  screen.lines()[5..].filter_map(line => line.first_bytes(3).trim().to_int())
+}
+
+test "the grid has only the cursor's type, and the top line names it" {
+  var editor = Editor.with_types()
+  head = editor.press("")
+  expect head.contains("head · 1 row · 3 fields · 1 offender") and numbers_on(head) == [1]
+
+  other = editor.press("[j")
+  expect other.contains("other · 4 rows · 4 fields · offender 1 of 1")
+  expect numbers_on(other) == [2, 3, 4, 5] and other.contains(`Row 3, paid: "20240230" isn't`)
+}
+
+test "] and [ go around the types that have rows, with other last" {
+  var editor = Editor.with_types()
+  expect editor.rows_visited("]", 4) == [6, 2, 1, 6] and editor.rows_visited("[", 3) == [1, 2, 6]
+
+  var next = Editor.with_types(pay.next_rows)
+  expect next.rows_visited(each("]", "["), 3) == [2, 1, 2]
+
+  var plain = Editor.new()
+  expect plain.rows_visited("jj]", 1) == [1]
+}
+
+test "moving stays in the shown type, and the cursor fits a narrower one" {
+  var editor = Editor.with_types(pay.next_rows)
+  expect editor.rows_visited("j", 3) == [3, 4, 4] and editor.rows_visited("g", 1) == [1]
+  expect editor.rows_visited("{end}]G", 1) == [5] and editor.app.column == 10
+  expect editor.press("v").contains("count") and not editor.press("").contains("paid")
+}
+
+test "n visits the offenders of every type in file order, and f stays in one" {
+  var editor = Editor.with_types(pay.next_rows)
+  expect editor.rows_visited("n", 5) == [2, 3, 4, 5, 2]
+  expect editor.press("").contains("tail · 2 rows · 2 fields · offender 1 of 4")
+  expect editor.press("").contains(`Row 2, count: "00000X" isn't a code`)
+  expect editor.rows_visited("f", 2) == [2, 2] and editor.rows_visited("F", 1) == [2]
+  expect editor.rows_visited("N", 4) == [5, 4, 3, 2]
+}
+
+test "n scrolls to an offender that's far down another type" {
+  details = "D000017SMITH     20240105\n".repeat(60)
+  var editor = Editor.with_types("H20240131ACME\n{details}D1\n{details}T00000X\n")
+  expect editor.press("n").contains("\n 62!") and editor.press("n").contains("\n123!")
+}
+
+test "u shows the type that the edit was made in" {
+  var editor = Editor.with_types()
+  _ = editor.press("[jrsort\r]lllb")
+  expect editor.press("]u").contains("head · 1 row · 3 fields")
+  expect editor.press("u").contains("other · 4 rows") and editor.app.row == 2
+  expect editor.app.book.schema == pay.types()
 }
