@@ -17,11 +17,22 @@ pub fn Delimiter.for_file(name: Str) -> Delimiter {
   if lower.ends_with(".tsv") { :tab } else if lower.ends_with(".psv") { :pipe } else { :comma }
 }
 
-// What an export should hold: the names, and then each row's values.
-pub spec fn records(sheet: Sheet, layout: Layout, names: [Text]) -> [[[u8]]] {
+// What an export should hold: the names, and then each row's values. With a `number_name`, each row
+// starts with its number in the file.
+pub spec fn records(sheet: Sheet, layout: Layout, names: [Text], number_name: Text?) -> [[[u8]]] {
   count = layout.fields.size + Int(has_long_row(sheet, layout))
-  [names.first_items(count).map(name => name.bytes)]
-    + sheet.all_lines().map(line => values_of(line, sheet, layout, count))
+  [as_values(number_name) + names.first_items(count).map(name => name.bytes)]
+    + range_list(0, sheet.row_count()).map(row => {
+      number_of(sheet, row, number_name) + values_of(sheet.line_or_empty(row), sheet, layout, count)
+    })
+}
+
+spec fn as_values(text: Text?) -> [[u8]] {
+  if text is some(value) { [value.bytes] } else { [] }
+}
+
+spec fn number_of(sheet: Sheet, row: Int, number_name: Text?) -> [[u8]] {
+  if number_name is none { [] } else { [signed_decimal((sheet.origins.get(row) else 0) + 1)] }
 }
 
 spec fn has_long_row(sheet: Sheet, layout: Layout) -> Bool {
@@ -52,38 +63,48 @@ spec fn content(text: [u8], delimiter: Delimiter) -> [u8] {
   text.filter(byte => byte != ' ' and byte != '"' and byte != delimiter.byte)
 }
 
-// The content of the file's first rows, with a line break after each.
-spec fn rows_content(sheet: Sheet, count: Size, delimiter: Delimiter) -> [u8] {
+// The content of the sheet's first rows, with any number before each and a line break after.
+spec fn rows_content(sheet: Sheet, count: Size, delimiter: Delimiter, number_name: Text?) -> [u8] {
   if count == 0 { return [] }
-  rows_content(sheet, count - 1, delimiter)
+  rows_content(sheet, count - 1, delimiter, number_name)
+    + content(number_of(sheet, count - 1, number_name).first() else [], delimiter)
     + content(sheet.line_or_empty(count - 1), delimiter)
     + ['\n']
 }
 
-pub fn delimited(sheet: Sheet, layout: Layout, delimiter: Delimiter) -> List<u8> {
+// With a `number_name`, a first column of that name has each row's number in the file.
+pub fn delimited(
+  sheet: Sheet,
+  layout: Layout,
+  delimiter: Delimiter,
+  number_name: Text? = none,
+) -> List<u8> {
   // A reader gets back every row, in order, with each value whole and in its own column.
   claim if layout.names() returns names {
-    csv_text.read(result, delimiter.byte) == records(sheet, layout, names)
-      and result == csv_text.write(records(sheet, layout, names), delimiter.byte)
+    csv_text.read(result, delimiter.byte) == records(sheet, layout, names, number_name)
+      and result == csv_text.write(records(sheet, layout, names, number_name), delimiter.byte)
   }
 
   // Wherever the columns are, no byte is lost that isn't a space, a quote or the delimiter.
   claim content(result, delimiter)
-    == content(header(sheet, layout, delimiter), delimiter)
-      + rows_content(sheet, sheet.row_count(), delimiter)
+    == content(header(sheet, layout, delimiter, number_name), delimiter)
+      + rows_content(sheet, sheet.row_count(), delimiter, number_name)
 
   cuts = List.filled_by(column_count(sheet, layout) - 1, index => layout.fields[index].end)
-  var out = header(sheet, layout, delimiter)
-  spec expected = records(sheet, layout, layout.names())
+  var out = header(sheet, layout, delimiter, number_name)
+  spec expected = records(sheet, layout, layout.names(), number_name)
   for row in 0..sheet.row_count() {
     invariant out == csv_text.write(expected[..row + 1], delimiter.byte)
     invariant content(out, delimiter)
-      == content(header(sheet, layout, delimiter), delimiter) + rows_content(sheet, row, delimiter)
+      == content(header(sheet, layout, delimiter, number_name), delimiter)
+        + rows_content(sheet, row, delimiter, number_name)
 
     offsets = sheet.offsets(row, cuts)
-    prove cut_at(sheet.line(row), offsets) == expected[row + 1]
+    number: Text? = if number_name is none { none } else { "{sheet.origins[row] + 1}" }
+    prove as_values(number) == number_of(sheet, row, number_name)
+    prove as_values(number) + cut_at(sheet.line(row), offsets) == expected[row + 1]
     prove expected[..row + 2] == expected[..row + 1] + [expected[row + 1]]
-    add_record(edit out, sheet.line(row), offsets, delimiter)
+    add_record(edit out, number, sheet.line(row), offsets, delimiter)
   }
 
   prove out == csv_text.write(expected, delimiter.byte)
@@ -98,12 +119,15 @@ fn column_count(sheet: Sheet, layout: Layout) -> Size {
   layout.fields.size + Int(sheet.widest > layout.width())
 }
 
-fn header(sheet: Sheet, layout: Layout, delimiter: Delimiter) -> List<u8> {
-  claim result == csv_text.write_record(records(sheet, layout, layout.names())[0], delimiter.byte)
+fn header(sheet: Sheet, layout: Layout, delimiter: Delimiter, number_name: Text?) -> List<u8> {
+  claim result
+    == csv_text.write_record(records(sheet, layout, layout.names(), number_name)[0], delimiter.byte)
 
-  var out = List<u8>()
-  spec names = records(sheet, layout, layout.names())[0]
-  for index, name in layout.names()[..column_count(sheet, layout)] {
+  var out = List<u8>(), titles = layout.names()
+  titles.truncate(column_count(sheet, layout))
+  if number_name is some(name) { titles.insert(0, name) }
+  spec names = records(sheet, layout, layout.names(), number_name)[0]
+  for index, name in titles {
     invariant if index == 0 {
       out == []
     } else {
@@ -120,17 +144,28 @@ fn header(sheet: Sheet, layout: Layout, delimiter: Delimiter) -> List<u8> {
 }
 
 // Cuts the line at these offsets. The last value is all that remains, so none can be left over.
-fn add_record(edit out: List<u8>, line: [u8], cuts: [Size], delimiter: Delimiter) {
-  claim out == old out + csv_text.write_record(cut_at(line, cuts), delimiter.byte)
-  claim content(out, delimiter) == content(old out, delimiter) + content(line, delimiter) + ['\n']
+fn add_record(edit out: List<u8>, number: Text?, line: [u8], cuts: [Size], delimiter: Delimiter) {
+  claim out
+    == old out + csv_text.write_record(as_values(number) + cut_at(line, cuts), delimiter.byte)
+  claim content(out, delimiter)
+    == content(old out, delimiter)
+      + content(as_values(number).first() else [], delimiter)
+      + content(line, delimiter)
+      + ['\n']
+
+  if number is some(digits) {
+    add_value(edit out, digits, delimiter)
+    out.push(delimiter.byte)
+  }
 
   var start: Size = 0
   spec values = cut_at(line, cuts)
+  spec numbered = out
   for index, end in cuts {
     invariant start <= line.size and start == (cuts.get(index - 1) else 0)
-    invariant out == old out + csv_text.write_leading(values[..index], delimiter.byte)
+    invariant out == numbered + csv_text.write_leading(values[..index], delimiter.byte)
     invariant content(out, delimiter)
-      == content(old out, delimiter) + content(line[..start], delimiter)
+      == content(numbered, delimiter) + content(line[..start], delimiter)
 
     add_cell(edit out, line[start..end], delimiter)
     out.push(delimiter.byte)
@@ -140,7 +175,7 @@ fn add_record(edit out: List<u8>, line: [u8], cuts: [Size], delimiter: Delimiter
   }
 
   // Most readers would skip a row that's an empty line.
-  if cuts.is_empty() and line.all(byte => byte == ' ') { out.extend(`""`) }
+  if number is none and cuts.is_empty() and line.all(byte => byte == ' ') { out.extend(`""`) }
   prove line == line[..start] + line[start..]
   add_cell(edit out, line[start..], delimiter)
   out.push('\n')

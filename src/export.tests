@@ -30,6 +30,14 @@ test "bytes that aren't UTF-8 are copied as they are" {
   expect exported([0xe9, 0, 'x'], [2, 3]).ends_with([0xe9, 0, ',', 'x', '\n'])
 }
 
+test "numbered rows have their numbers in the file, and only their own overflow" {
+  file = Sheet.new(copy "11\n2222\n\n44\n".bytes)
+  expect delimited(file.only([0, 2]), layout_of([2]), :comma, "row") == "row,field_1\n1,11\n3,\n"
+  expect delimited(file.only([1, 3]), layout_of([2]), :pipe, "row")
+    == "row|field_1|overflow\n2|22|22\n4|44|\n"
+  expect delimited(file.only([]), layout_of([2]), :comma, "row") == "row,field_1\n"
+}
+
 test "the file's name chooses the delimiter" {
   expect ["a.csv", "a.TSV", "a.psv", "a"].map(name => Delimiter.for_file(name))
     == [:comma, :tab, :pipe, :comma]

@@ -180,13 +180,18 @@ pub fn Layout.names(self) -> List<Text> {
   claim every name in result { not name.is_empty() }
   claim every index, field in @fields { field.name.is_empty() or result[index] == field.name }
 
-  given = Set.of(@fields.map(field => field.name))
+  given = @given_names()
   List.filled_by(@fields.size + 1, index => match @fields.get(index) {
     none => unused("overflow", given)
     some(field) if field.name.is_empty() => unused("field_{index + 1}", given)
     some(field) => field.name
   })
 }
+
+// The name of an export's column of row numbers.
+pub fn Layout.number_name(self) -> Text { unused("row", @given_names()) }
+
+fn Layout.given_names(self) -> Set<Text> { Set.of(@fields.map(field => field.name)) }
 
 fn unused(wanted: Str, taken: Set<Text>) -> Text {
   claim result.size >= wanted.size

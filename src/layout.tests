@@ -49,3 +49,12 @@ test "no two fields have the same name" {
   expect layout.names() == ["field_2", "field_2_", "overflow", "overflow_"]
   expect layout.rename(1, "overflow") fails Refusal.name_taken
 }
+
+test "the column of row numbers gives way to the user's names" {
+  var layout = layout_of([1, 2])
+  expect layout.number_name() == "row"
+  layout.rename(0, "row")
+  expect layout.number_name() == "row_"
+  layout.rename(1, "row_")
+  expect layout.number_name() == "row__"
+}

@@ -166,7 +166,7 @@ pub fn Workspace.export(self, book: Book, name: Str, consent: Consent) -> Text {
     any Original.save_other(_, to, bytes, _) returned _ {
       to == name
         and csv_text.read(bytes, Delimiter.for_file(name).byte)
-          == export.records(book.drafts[0].sheet.value, book.drafts[0].layout, names)
+          == export.records(book.drafts[0].sheet.value, book.drafts[0].layout, names, none)
     }
   }
 
