@@ -6,7 +6,7 @@ import ./kinds { Kind }
 import ./layout { Direction, Field, Layout, Refusal }
 import ./review
 import ./schema
-import ./storage { Consent }
+import ./storage
 import ./workspace { Workspace }
 
 pub type App {
@@ -30,7 +30,7 @@ pub type Mode =
   | naming
   | choosing_kind
   | asking_where(Output)
-  | confirming_replace(Output)
+  | confirming_replace(Output, names: List<Text>)
   | confirming_quit
   | listing_fields
   | reading_help
@@ -286,18 +286,20 @@ pub fn App.ask_where(edit self, output: Output) {
   }
 }
 
-// Writes to the name that was typed. After a failure, the prompt is open for another name.
-pub fn App.write(edit self, output: Output, consent: Consent) {
+// Writes to the name that was typed, and replaces only the files that the user has agreed to. After
+// a failure, the prompt is open for another name.
+pub fn App.write(edit self, output: Output, agreed: [Text] = []) {
   @mode = :asking_where(output)
   if @typed.is_blank() { return }
   text = {
     match output {
-      :layout => @workspace.save_layout(@book, @typed, consent)
-      :export => @workspace.export(@book, @typed, consent)
+      :layout =>
+        @workspace.save_layout(@book, @typed, if agreed.has(@typed) { :given } else { :withheld })
+      :export => @workspace.export(@book, @typed, :withheld, agreed)
     }
   } catch e {
     match e {
-      storage.Exists(_) => @mode = :confirming_replace(output)
+      storage.Exists(exists) => @mode = :confirming_replace(output, exists.names)
       storage.Failure(failure) => @notice = Notice {
         text: "Not saved: {failure.message}",
         is_failure: true,

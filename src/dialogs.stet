@@ -40,11 +40,17 @@ pub fn choose_kind(edit app: App) {
   )
 }
 
-pub fn confirm_replace(edit app: App, output: Output) {
-  ui.dialog("replace", "Replace this file?", () => {
-    ui.text("{app.typed} already exists.")
-    ui.label("y replaces it · n goes back", style: muted)
-    if ui.is_pressed(:char('y')) { app.write(output, consent: :given) }
+pub fn confirm_replace(edit app: App, output: Output, names: [Text]) {
+  (these, exist, them) = if names.size == 1 {
+    ("this file", "exists", "it")
+  } else {
+    ("these {names.size} files", "exist", "them")
+  }
+
+  ui.dialog("replace", "Replace {these}?", () => {
+    ui.text("{wording.listed(names)} already {exist}.")
+    ui.label("y replaces {them} · n goes back", style: muted)
+    if ui.is_pressed(:char('y')) { app.write(output, agreed: names) }
     if ui.is_pressed(:char('n')) or ui.is_pressed(:escape) { app.mode = :asking_where(output) }
   })
 }

@@ -2,6 +2,7 @@
 // leading zeros and broken values come through as they are.
 import ./kinds
 import ./layout { Layout }
+import ./schema { RecordType }
 import ./sheet { Sheet }
 import ./specs/csv_text
 import ./specs/row_columns
@@ -15,6 +16,18 @@ pub table Delimiter | byte: u8 {
 pub fn Delimiter.for_file(name: Str) -> Delimiter {
   lower = name.lower_ascii()
   if lower.ends_with(".tsv") { :tab } else if lower.ends_with(".psv") { :pipe } else { :comma }
+}
+
+// Returns each type's file, and then `other`'s, or none if the name has no extension to put a
+// type's name before.
+pub fn file_names(types: [RecordType], name: Str) -> List<Text>? {
+  claim if result is some(files) { files.size == types.size + 1 and files[types.size] == name }
+
+  if types.is_empty() { return [name] }
+  (stem, after_dot) = name.cut_last('.')
+  extension = try after_dot
+  if extension.lower_ascii() is not ("csv" | "tsv" | "psv") { return none }
+  types.map(made => "{stem}.{made.name}.{extension}") + [Text(name)]
 }
 
 // What an export should hold: the names, and then each row's values. With a `number_name`, each row

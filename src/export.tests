@@ -1,6 +1,7 @@
 import csv
 import ./layout { Field }
 import ./model { Recipe }
+import ./pay
 import ./sheet { RowLength, Unit }
 
 fn layout_of(ends: [Size]) -> Layout {
@@ -41,6 +42,14 @@ test "numbered rows have their numbers in the file, and only their own overflow"
 test "the file's name chooses the delimiter" {
   expect ["a.csv", "a.TSV", "a.psv", "a"].map(name => Delimiter.for_file(name))
     == [:comma, :tab, :pipe, :comma]
+}
+
+test "a type's name goes before the extension, which is needed only if there are types" {
+  types = pay.types().types
+  expect file_names(types, "a.b/o.1.TSV") == ["a.b/o.1.head.TSV", "a.b/o.1.tail.TSV", "a.b/o.1.TSV"]
+  for name in ["o.txt", "csv", "a.csv/o", "o.csv "] {
+    expect file_names(types, name) is none and file_names([], name) == [name]
+  }
 }
 
 test "a CSV reader gets back what a plain model cuts out" (

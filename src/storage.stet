@@ -6,8 +6,8 @@ import system { Stat }
 // A message for the user.
 pub data Failure { message: Text }
 
-// There's already a file with the name, and it wasn't to be replaced.
-pub data Exists {}
+// There are already files with these names, and they weren't to be replaced.
+pub data Exists { names: List<Text> }
 
 // Whether the user lets a save replace a file. It's assumed where there's nobody to ask.
 pub type Consent = withheld | given | assumed
@@ -41,6 +41,10 @@ pub fn read(name: Str) -> List<u8>? {
     if e.reason is :missing { return none }
     fail failure(e)
   }
+}
+
+pub fn exists(name: Str) -> Bool {
+  io.exists(system.any_path(name)) catch e { fail failure(e) }
 }
 
 pub fn is_same_file(first: Str, second: Str) -> Bool {
@@ -77,6 +81,21 @@ pub fn Original.save_other(self, name: Str, bytes: [u8], consent: Consent) {
   }
 
   target = system.any_path(name)
+  @check_target(name, target, consent)
+  {
+    if consent is :withheld { io.save_new(target, bytes) } else { io.save(target, bytes) }
+  } catch io.Error(e) {
+    if e.reason is :exists { fail Exists { names: [name] } }
+    fail failure(e)
+  }
+}
+
+// Fails where `save_other` would refuse the name, but writes nothing.
+pub fn Original.check_other(self, name: Str, consent: Consent) {
+  @check_target(name, system.any_path(name), consent)
+}
+
+fn Original.check_target(self, name: Str, target: Path, consent: Consent) {
   {
     if @source is some(source) {
       was_read = io.stat(target) is some(found) and found.is_same_file(source.stat)
@@ -91,10 +110,7 @@ pub fn Original.save_other(self, name: Str, bytes: [u8], consent: Consent) {
           + "telling whether it's your original. Remove it or choose another name",
       }
     }
-
-    if consent is :withheld { io.save_new(target, bytes) } else { io.save(target, bytes) }
   } catch io.Error(e) {
-    if e.reason is :exists { fail Exists {} }
     fail failure(e)
   }
 }

@@ -21,7 +21,7 @@ test "the original isn't written to by any name" {
 test "another file is replaced only if that's allowed" {
   (original, _hold) = opened()
   original.save_other("copy", "one", consent: :withheld)
-  expect original.save_other("copy", "two", consent: :withheld) fails Exists {}
+  expect original.save_other("copy", "two", consent: :withheld) fails Exists { names: ["copy"] }
   expect read("copy") == "one"
 
   original.save_other("copy", "two", consent: :given)

@@ -34,10 +34,8 @@ pub fn show(edit app: App) {
       app.finish_naming()
     }
     :choosing_kind => dialogs.choose_kind(edit app)
-    :asking_where(output) => if prompt(edit app, output.question, output.hint) {
-      app.write(output, consent: :withheld)
-    }
-    :confirming_replace(output) => dialogs.confirm_replace(edit app, output)
+    :asking_where(output) => if prompt(edit app, output.question, output.hint) { app.write(output) }
+    :confirming_replace(output, names) => dialogs.confirm_replace(edit app, output, names)
     :confirming_quit => dialogs.confirm_quit(edit app)
     :listing_fields => dialogs.list_fields(edit app)
     :reading_help => dialogs.help(edit app)

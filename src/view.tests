@@ -363,3 +363,23 @@ test "u shows the type that the edit was made in" {
   expect editor.press("u").contains("other · 4 rows") and editor.app.row == 2
   expect editor.app.book.schema == pay.types()
 }
+
+test "an export asks once about all the files that it would replace" {
+  var editor = Editor.with_types()
+  for name in ["o.csv", "o.tail.csv"] { io.save("./{name}", "old") }
+  expect editor.press("e{clear}o.csv\r").contains("o.tail.csv and o.csv already exist.")
+  expect editor.press("n").contains("Export to: o.csv") and not io.exists("o.head.csv")
+  expect io.read("o.csv") == "old" and io.read("o.tail.csv") == "old"
+
+  expect editor.press("\ry").contains("Exported 1 row to o.head.csv, 1 row to o.tail.csv and 4")
+  expect io.read("o.tail.csv") == "row,kind,count\n6,T,000004\n"
+}
+
+test "a yes doesn't cover a file that turned up after the question" {
+  var editor = Editor.with_types()
+  io.save("o.csv", "old")
+  _ = editor.press("e{clear}o.csv\r")
+  io.save("o.tail.csv", "new")
+  expect editor.press("y").contains("o.tail.csv and o.csv already exist.")
+  expect io.read("o.tail.csv") == "new" and not io.exists("o.head.csv")
+}

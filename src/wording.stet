@@ -1,4 +1,5 @@
-// Puts fields, and what's wrong with a row, into words.
+// Puts fields, what's wrong with a row, and what was exported into words.
+import ./book { Book }
 import ./draft { Draft }
 import ./glyphs
 import ./kinds
@@ -98,4 +99,44 @@ pub fn value_line(draft: Draft, row: Size, index: Size) -> Text {
   start = draft.layout.start(index)
   end = draft.layout.fields.get(index)?.end else max(draft.sheet.width(row), start)
   "Row {draft.sheet.origins[row] + 1} fits. Here it has {glyphs.quoted(draft.sheet.excerpt(row, start, end))}."
+}
+
+// As in "a, b and c".
+pub fn listed(items: [Text]) -> Text {
+  if items.size < 2 { return items.join("") }
+  "{items[..items.size - 1].join(", ")} and {items[items.size - 1]}"
+}
+
+// `files` has the name that each type was exported to.
+pub fn export_summary(book: Book, files: [Text], has_cut_character: Bool) -> Text {
+  copies = List.filled_by(files.size, index => {
+    "{book.drafts[index].sheet.row_count().with_noun("row", "rows")} to {files[index]}"
+  })
+
+  var message = "Exported {listed(copies)}."
+  offenders = book.offender_count()
+  if offenders > 0 {
+    message.add(" That includes {offenders.with_noun("offender", "offenders")}, uncorrected.")
+  }
+
+  for index, draft in book.drafts {
+    overflow = draft.layout.fields.size
+    if draft.review.counts[overflow] == 0 { continue }
+    long_rows = draft.review.counts[overflow].with_noun("long row", "long rows")
+    of_file = if files.size > 1 { " of {files[index]}" } else { "" }
+    message.add(
+      " The rest of {long_rows} is in the column {draft.layout.names()[overflow]}{of_file}."
+    )
+  }
+
+  if not book.file.is_utf8 {
+    message.add(" Like the original, the copy isn't all UTF-8.")
+    if book.schema.layouts.any(layout => layout.fields.any(field => not field.name.is_ascii())) {
+      message.add(" The header is in UTF-8, unlike the rows.")
+    }
+  } else if has_cut_character {
+    message.add(" The row length cuts a character in two, so the copy isn't all UTF-8.")
+  }
+
+  message
 }

@@ -1,6 +1,7 @@
 // The original file, and the files that are made from it.
 import io
 import ./book { Book }
+import ./draft { Draft }
 import ./export { Delimiter }
 import ./layout_file { Saved }
 import ./sample
@@ -8,8 +9,9 @@ import ./schema { Schema }
 import ./sheet { RowLength, Sheet, Unit }
 import ./specs/csv_text
 import ./specs/file_rows
-import ./storage { Consent, Failure, Hold, Original }
+import ./storage { Consent, Exists, Failure, Hold, Original }
 import ./suggest
+import ./wording
 
 pub type Workspace {
   pub readonly original: Original,
@@ -157,48 +159,99 @@ pub fn Workspace.save_layout(edit self, book: Book, name: Str, consent: Consent)
   }
 }
 
+// Writes a file for each record type. Those in `agreed` may be replaced, whatever `consent` is.
 // Returns a message for the user, which owns up to everything in the copy that may surprise them.
-pub fn Workspace.export(self, book: Book, name: Str, consent: Consent) -> Text {
+pub fn Workspace.export(
+  self,
+  book: Book,
+  name: Str,
+  consent: Consent,
+  agreed: [Text] = [],
+) -> Text {
   claim before Original.save_other(original, _, _, _) { original == @original }
 
-  // If it says that it has exported, what was saved reads back as every row's values.
-  claim if succeeds and book.drafts[0].layout.names() returns names {
-    any Original.save_other(_, to, bytes, _) returned _ {
-      to == name
-        and csv_text.read(bytes, Delimiter.for_file(name).byte)
-          == export.records(book.drafts[0].sheet.value, book.drafts[0].layout, names, none)
+  // Nothing is written until every name has been checked.
+  claim before Original.save_other(_, to, _, _) {
+    any Workspace.check_outputs(_, files, _, _) returned _ {
+      files.has(to) and export.file_names(book.schema.types, name) == files
     }
   }
 
-  if storage.is_same_file(name, @layout_name) {
-    fail Failure { message: "{name} holds the layout" }
-  }
-
-  draft = book.drafts[0]
-  sheet = draft.sheet
-  copied = export.delimited(sheet.value, draft.layout, Delimiter.for_file(name))
-  @original.save_other(name, copied, consent)
-
-  var message = "Exported {sheet.row_count().with_noun("row", "rows")} to {name}."
-  offenders = draft.review.offenders.size
-  if offenders > 0 {
-    message.add(" That includes {offenders.with_noun("offender", "offenders")}, uncorrected.")
-  }
-
-  overflow = draft.layout.fields.size
-  if draft.review.counts[overflow] > 0 {
-    long_rows = draft.review.counts[overflow].with_noun("long row", "long rows")
-    message.add(" The rest of {long_rows} is in the column {draft.layout.names()[overflow]}.")
-  }
-
-  if not sheet.is_utf8 {
-    message.add(" Like the original, the copy isn't all UTF-8.")
-    if draft.layout.fields.any(field => not field.name.is_ascii()) {
-      message.add(" The header is in UTF-8, unlike the rows.")
+  // If it says that it has exported, each type's file reads back as the values of all of its rows.
+  claim if succeeds and export.file_names(book.schema.types, name) returns found {
+    found is some(files) and every index, draft in book.drafts {
+      is_exported(draft, files[index], Delimiter.for_file(name), book.drafts.size > 1)
     }
-  } else if sheet.row_length is not none and copied.utf8() is none {
-    message.add(" The row length cuts a character in two, so the copy isn't all UTF-8.")
   }
 
-  message + @unit_warning(book)
+  files = export.file_names(book.schema.types, name)
+    else fail Failure { message: "with record types, the name has to end in .csv, .tsv or .psv" }
+
+  @check_outputs(files, consent, agreed)
+  var has_cut_character = false
+  for index, draft in book.drafts {
+    (file, sheet) = (files[index], draft.sheet.value)
+    number_name: Text? = if files.size > 1 { draft.layout.number_name() } else { none }
+    copied = export.delimited(sheet, draft.layout, Delimiter.for_file(name), number_name)
+    {
+      // A link that led nowhere may lead to one of the earlier files now.
+      check_apart(file, files[..index])
+      @original.save_other(file, copied, if agreed.has(file) { :given } else { consent })
+    } catch e {
+      if files.size == 1 { fail e }
+      reason = match e {
+        Failure(failure) => failure.message
+        Exists(_) => "{file} already exists"
+      }
+
+      written = if index == 0 { "none" } else { wording.listed(files[..index]) }
+      fail Failure { message: "{reason}. Files written: {written}." }
+    }
+
+    if sheet.is_utf8 and sheet.row_length is not none and copied.utf8() is none {
+      has_cut_character = true
+    }
+  }
+
+  wording.export_summary(book, files, has_cut_character) + @unit_warning(book)
+}
+
+spec fn is_exported(draft: Draft, file: Str, delimiter: Delimiter, is_numbered: Bool) -> Bool {
+  number_name: Text? = if is_numbered { draft.layout.number_name() } else { none }
+  any Original.save_other(_, to, bytes, _) returned _ {
+    to == file
+      and csv_text.read(bytes, delimiter.byte)
+        == export.records(draft.sheet.value, draft.layout, draft.layout.names(), number_name)
+  }
+}
+
+// If any file can't be replaced without asking, this fails with all that would be replaced.
+fn Workspace.check_outputs(self, files: [Text], consent: Consent, agreed: [Text]) {
+  claim if succeeds {
+    every file in files {
+      any Original.check_other(_, checked, _) returned _ { checked == file }
+    }
+  }
+
+  var existing = List<Text>()
+  for index, file in files {
+    if storage.is_same_file(file, @layout_name) {
+      fail Failure { message: "{file} holds the layout" }
+    }
+
+    @original.check_other(file, consent)
+    check_apart(file, files[..index])
+    if consent is :withheld and storage.exists(file) { existing.push(file) }
+  }
+
+  if not existing.all(file => agreed.has(file)) { fail Exists { names: existing } }
+}
+
+// Through a link, one type's rows could replace another's.
+fn check_apart(file: Str, others: [Text]) {
+  for other in others {
+    if storage.is_same_file(file, other) {
+      fail Failure { message: "{other} and {file} are the same file" }
+    }
+  }
 }

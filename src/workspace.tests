@@ -1,5 +1,7 @@
+import file_details
 import json
 import system { FakeDisk }
+import ./pay
 
 with Fs, Disk, FileInfo, FileControl = FakeDisk.new()
 
@@ -45,4 +47,43 @@ test "a layout only ever imposes a unit that was given, or used where it made a 
     if session.name is not (:plain | :latin_1) { settled = book.file.unit }
     expect json.parse(io.read("L")).at("unit").opt_text() == settled?.name
   }
+}
+
+// Exports the rows to o.csv, with the record types `head` and `tail`, and returns the message.
+fn export_types(rows: [u8] = pay.rows, row_length: RowLength? = none) -> Text {
+  io.save("rows", rows)
+  (opened, _, _hold) = open("rows", Choices {})
+  book = Book.new(Sheet.new(copy rows, :bytes, row_length), pay.types())
+  opened.export(book, "o.csv", :assumed) catch Failure(failure) { failure.message }
+}
+
+test "if a write fails, the export stops, and says which files were written" {
+  (folder, written) = each(
+    ("o.head.csv", "none"),
+    ("o.tail.csv", "o.head.csv"),
+    ("o.csv", "o.head.csv and o.tail.csv"),
+  )
+
+  io.make_folders("./{folder}")
+  message = export_types()
+  expect message.starts_with("{folder}: ") and message.ends_with(". Files written: {written}.")
+  for name in ["o.head.csv", "o.tail.csv", "o.csv"] {
+    expect storage.exists(name) == (name == folder or written.contains(name))
+  }
+}
+
+test "one type's rows never replace another's through a link" {
+  file_details.make_symlink("o.csv", "o.tail.csv")
+  same = "o.tail.csv and o.csv are the same file"
+  if each(true, false) {
+    io.save("o.csv", "old")
+    expect export_types() == same and io.read("o.csv") == "old" and not io.exists("o.head.csv")
+  } else {
+    expect export_types() == "{same}. Files written: o.head.csv and o.tail.csv."
+  }
+}
+
+test "an export warns of an encoding problem in any type's file" {
+  expect export_types(concat(["H20240131ACM", [0xc9], "\n"])).ends_with("the copy isn't all UTF-8.")
+  expect export_types("H1é", row_length: 3).contains("The row length cuts a character in two")
 }
