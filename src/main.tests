@@ -1,6 +1,8 @@
 // These tests run the real main on a simulated machine.
 import extra/tui
 import server/scenarios { CommandResult, HostProcess, becomes_true, run_command, start_command }
+import ./layout_file { Saved }
+import ./pay
 
 const people = "007ANN  19990131\n012BOB  19990231\n345CAROL20040229\n678DEE  20111111 x\n"
 
@@ -290,5 +292,85 @@ test "whatever fails, an export is whole or isn't there" with scenarios {
     layout = `{"unit": "bytes", "allows_short_rows": false, "fields": [{"start": 1, "width": 3, "type": "code"}]}`
     scenarios.write_file("people.layout.json", layout)
     scenarios.check_all_or_nothing("people --export out.csv")
+  })
+}
+
+// The layout L has the record types `head` and `tail`.
+fn with_pay(scene: fn()) {
+  with_machine(() => {
+    scenarios.write_file("pay.txt", pay.rows)
+    scenarios.write_file("next.txt", pay.next_rows)
+    saved = Saved { schema: pay.types(), unit: none, row_length: none }
+    scenarios.write_file("L", layout_file.encode(saved))
+    scene()
+  })
+}
+
+test "each record type is exported to its own file, with its rows' numbers" with scenarios {
+  (firm, head_names) = each(("firm", "row,kind,day,firm"), ("row", "row_,kind,day,row"))
+  with_pay(() => {
+    scenarios.write_file("L", text_of("L").replace("firm", firm))
+    expect run_command("pay.txt --layout L --export o.csv") == CommandResult {
+      exit_code: 0,
+      stderr: "Exported 1 row to o.head.csv, 1 row to o.tail.csv and 4 rows to o.csv. "
+        + "That includes 1 offender, uncorrected.\n",
+    }
+
+    expect text_of("o.head.csv") == "{head_names}\n1,H,20240131,ACME\n"
+    expect text_of("o.tail.csv") == "row,kind,count\n6,T,000004\n"
+    expect text_of("o.csv") == """
+      row,kind,id,name,paid
+      2,D,000017,SMITH,20240105
+      3,D,000342,JONES,20240230
+      4,D,001200,LEE,20240117
+      5,D,004410,BROWN,20240122
+
+      """
+  })
+}
+
+test "a type with no rows is still saved, and its export replaces last month's" with scenarios {
+  with_pay(() => {
+    before = text_of("L")
+    press(start("next.txt --layout L"), "s\r", "Saved")
+    expect text_of("L") == before
+
+    expect run_command("pay.txt --layout L --export o.csv").exit_code == 0
+    expect run_command("next.txt --layout L --export o.csv").stderr
+      == "Exported 0 rows to o.head.csv, 2 rows to o.tail.csv and 3 rows to o.csv. That includes 4 "
+        + "offenders, uncorrected. The rest of 1 long row is in the column overflow of o.tail.csv.\n"
+    expect text_of("o.head.csv") == "row,kind,day,firm\n"
+    expect text_of("o.tail.csv") == "row,kind,count,overflow\n2,T,00000X,\n5,T,000002,END\n"
+    expect text_of("o.csv")
+      == "row,kind,id,name,paid\n1,D,000017,SMITH,20240105\n3,,,,\n4,D,000342,JONES,20240230\n"
+  })
+}
+
+test "if any type's file is refused, none is written" with scenarios {
+  (arguments, taken, reason) = each(
+    ("pay.txt --layout L --export o.txt", "a.csv", "has to end in .csv, .tsv or .psv"),
+    ("o.tail.csv --layout L --export o.csv", "o.tail.csv", "o.tail.csv is your original file"),
+    ("/dev/tape --layout L --export o.csv", "o.head.csv", "o.head.csv isn't empty"),
+    ("/dev/tape --layout L --export o.csv", "o.csv", "o.csv isn't empty"),
+    ("pay.txt --layout o.tail.csv --export o.csv", "o.tail.csv", "o.tail.csv holds the layout"),
+  )
+
+  with_pay(() => {
+    scenarios.write_file("/dev/tape", pay.rows)
+    contents = text_of(if reason.contains("layout") { "L" } else { "pay.txt" })
+    scenarios.write_file(taken, contents)
+    refused = run_command(arguments)
+    expect refused.exit_code == 1 and refused.stderr.contains(reason)
+    for name in ["o.txt", "o.head.txt", "o.csv", "o.head.csv", "o.tail.csv"] {
+      expect scenarios.read_file(name) == if name == taken { some(contents) } else { none }
+    }
+  })
+}
+
+test "a layout can't name a type so that its file is in another folder" with scenarios {
+  with_pay(() => {
+    scenarios.write_file("L", text_of("L").replace("head", "../x"))
+    refused = run_command("pay.txt --layout L")
+    expect refused.exit_code == 1 and refused.stderr.contains("L isn't a valid layout: in record")
   })
 }

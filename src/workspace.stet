@@ -56,7 +56,7 @@ pub fn open(path: Path?, choices: Choices) -> (Workspace, Book, Hold) {
     any read_layout(from) returned found {
       from == result.0.layout_name
         and if found is some(saved) {
-          result.1.schema == Schema.only_other(saved.layout)
+          result.1.schema == saved.schema
             and sheet.row_length == (choices.row_length else saved.row_length)
         }
         and is_read_in(choices.unit else found?.unit, result.0, sheet)
@@ -87,7 +87,7 @@ pub fn open(path: Path?, choices: Choices) -> (Workspace, Book, Hold) {
   sheet = Sheet.new(bytes, unit, choices.row_length else saved?.row_length)
   if sheet.row_count() == 0 { fail Failure { message: "{name} is empty" } }
 
-  schema = Schema.only_other(saved?.layout else suggest.layout_for(sheet))
+  schema = saved?.schema else Schema.only_other(suggest.layout_for(sheet))
   workspace = Workspace {
     original,
     name,
@@ -135,7 +135,7 @@ pub fn Workspace.save_layout(edit self, book: Book, name: Str, consent: Consent)
         to == name
           and bytes
             == layout_file.encode(Saved {
-              layout: book.schema.layouts[0],
+              schema: book.schema,
               unit: if is_open { none } else { sheet.unit },
               row_length: sheet.row_length,
             }).bytes
@@ -146,7 +146,7 @@ pub fn Workspace.save_layout(edit self, book: Book, name: Str, consent: Consent)
   claim if succeeds { not @is_unsaved(book) } else { self == old self }
 
   unit: Unit? = if @is_unit_settled or book.file.has_multibyte { book.file.unit } else { none }
-  saved = Saved { layout: book.schema.layouts[0], unit, row_length: book.file.row_length }
+  saved = Saved { schema: book.schema, unit, row_length: book.file.row_length }
   is_own = @has_layout_file and name == @layout_name
   @original.save_other(name, layout_file.encode(saved), if is_own { :given } else { consent })
   (@layout_name, @has_layout_file, @baseline) = (name, true, Frozen.of(book.schema))
