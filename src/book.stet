@@ -192,6 +192,73 @@ fn Book.replace_draft(edit self, row: Size, take draft: Draft) {
   @drafts[index] = draft
 }
 
+// Starts the row's type from suggestions again.
+pub fn Book.suggest_again(edit self, row: Size) {
+  claim @differs_only_at(old self, row) and @can_undo_to(old self, row)
+
+  @replace_draft(row, Draft.suggested(@draft_at(row).sheet))
+}
+
+// Makes a type, which starts from suggestions. `row` is the one that its marker came from.
+pub fn Book.add_type(edit self, row: Size, made: RecordType) {
+  claim fails == (made.fault(old @schema.types) is not none)
+  claim if fails { self == old self }
+  claim @file == old @file and @can_undo_to(old self, row)
+  claim if succeeds {
+    @schema.types == old @schema.types + [made] and every index, before in old @drafts {
+      @drafts[index + Int(index == old @schema.types.size)].is_carried_from(before)
+    }
+  }
+
+  if made.fault(@schema.types) is some(fault) { fail fault }
+  added = @schema.types.size
+  types = @schema.types + [made]
+  sheets = sheets_of(@file, types)
+  drafts = List.filled_by(sheets.size, index => {
+    if index == added { return Draft.suggested(sheets[index]) }
+    @drafts[min(index, added)].with_rows(sheets[index])
+  })
+
+  @replace_types(row, types, drafts)
+}
+
+// Removes the row's type, whose rows go to later types or to `other`.
+pub fn Book.remove_type(edit self, row: Size) {
+  require @type_at(row) < @schema.types.size
+  claim @file == old @file and @can_undo_to(old self, row)
+  spec gone = (old @type_at(row))
+  claim @schema.types == (old @schema.types).without(gone)
+  claim every index, draft in @drafts {
+    draft.is_carried_from((old @drafts)[index + Int(index >= gone)])
+  }
+
+  removed = @type_at(row)
+  var types = copy @schema.types
+  _ = types.remove(removed)
+  sheets = sheets_of(@file, types)
+  drafts = List.filled_by(sheets.size, index => {
+    @drafts[index + Int(index >= removed)].with_rows(sheets[index])
+  })
+
+  @replace_types(row, types, drafts)
+}
+
+fn Book.replace_types(
+  edit self,
+  row: Size,
+  take types: List<RecordType>,
+  take drafts: List<Draft>,
+) {
+  proved require schema.are_allowed(types) and drafts.size == types.size + 1
+  proved require every index, draft in drafts {
+    has_rows_of(draft.sheet.value, @file.value, types, index)
+  }
+
+  @earlier.push(Step { before: Frozen.of(@schema), row })
+  @schema = Schema.of(types, drafts.map(draft => draft.layout))
+  @drafts = drafts
+}
+
 // Returns the row that the edit was made on, or none if there's nothing to undo.
 pub fn Book.undo(edit self) -> Size? {
   claim @file == old @file

@@ -4,6 +4,7 @@ import ./kinds { Kind }
 import ./layout { Field, Layout, Refusal }
 import ./review { Review }
 import ./sheet { Sheet }
+import ./suggest
 
 // The screen copies this at every key, so whatever may be large is Frozen.
 pub type Draft {
@@ -32,9 +33,65 @@ spec fn has_field(layout: Layout, start: Size, end: Size) -> Bool {
 pub fn Draft.new(take sheet: Frozen<Sheet>, take layout: Layout) -> Draft {
   claim result.sheet == old sheet and result.layout == old layout
 
-  tallies = List.filled_by(layout.fields.size, index => {
-    Tally.of(sheet.value, layout.start(index), layout.fields[index].end)
+  Draft.with_tallies(sheet, layout, tallies_of(sheet.value, layout))
+}
+
+pub fn Draft.suggested(sheet: Frozen<Sheet>) -> Draft {
+  claim result.sheet == sheet and result.layout == suggest.layout_for(sheet.value)
+
+  Draft.new(sheet, suggest.layout_for(sheet.value))
+}
+
+// The draft for its type's new rows, which may be the ones that it has.
+pub fn Draft.with_rows(self, sheet: Frozen<Sheet>) -> Draft {
+  claim if sheet.origins == @sheet.origins { result == self } else { result.sheet == sheet }
+  claim result.is_carried_from(self)
+
+  if sheet.origins == @sheet.origins { return copy self }
+  tallies = tallies_of(sheet.value, @layout)
+  var next = copy @layout
+  for index, tally in tallies {
+    invariant are_all_guessed(next, @layout, tallies, index)
+
+    if not @layout.fields[index].is_overridden {
+      next.set_kind(index, tally.guess(), is_overridden: false)
+    }
+  }
+
+  Draft.with_tallies(sheet, next, tallies)
+}
+
+// With the same rows, a draft is unchanged. With others, only the types that were guessed change.
+pub spec fn Draft.is_carried_from(self, before: Draft) -> Bool {
+  if @sheet.origins == before.sheet.origins { return self == before }
+  are_all_guessed(@layout, before.layout, @tallies.value, before.layout.fields.size)
+}
+
+// Whether `next` is `before`, but with a new guess for each of its first fields that had one.
+spec fn are_all_guessed(next: Layout, before: Layout, tallies: [Tally], count: Int) -> Bool {
+  next.allows_short_rows == before.allows_short_rows
+    and next.fields.size == before.fields.size == tallies.size
+    and every index, field in before.fields {
+      is_due = index < count and not field.is_overridden
+      next.fields[index]
+        == if is_due { Field { ..field, kind: tallies[index].guess() } } else { field }
+    }
+}
+
+fn tallies_of(sheet: Sheet, layout: Layout) -> List<Tally> {
+  claim are_tallies_of(result, sheet, layout)
+
+  List.filled_by(layout.fields.size, index => {
+    Tally.of(sheet, layout.start(index), layout.fields[index].end)
   })
+}
+
+fn Draft.with_tallies(
+  take sheet: Frozen<Sheet>,
+  take layout: Layout,
+  take tallies: List<Tally>,
+) -> Draft {
+  proved require are_tallies_of(tallies, sheet.value, layout)
 
   found = Frozen.of(Review.of(sheet.value, layout))
   Draft { sheet, layout, review: found, tallies: Frozen.of(tallies) }
