@@ -5,8 +5,9 @@ import ./draft { Draft }
 import ./kinds { Kind }
 import ./layout { Direction, Field, Layout, Refusal }
 import ./review
-import ./schema
+import ./schema { Fault, Marker, RecordType }
 import ./storage
+import ./wording
 import ./workspace { Workspace }
 
 pub type App {
@@ -29,6 +30,8 @@ pub type Mode =
   | browsing
   | naming
   | choosing_kind
+  | asking_columns
+  | naming_type(Marker)
   | asking_where(Output)
   | confirming_replace(Output, names: List<Text>)
   | confirming_quit
@@ -264,6 +267,59 @@ pub fn App.start_choosing_kind(edit self) {
 pub fn App.finish_choosing_kind(edit self) {
   @book.override_kind(@row, @index(), kind_choices[@selected])
   @mode = :browsing
+}
+
+pub fn App.suggest_again(edit self) {
+  @book.suggest_again(@row)
+  @show_row(@row)
+  @notice = Notice { text: "These boundaries and types are suggestions again. Press u to go back." }
+}
+
+pub fn App.type_name(self) -> Text { @book.schema.name(@book.type_at(@row)) }
+
+fn App.is_in_other(self) -> Bool { @book.type_at(@row) == @book.schema.types.size }
+
+pub fn App.start_making_type(edit self) {
+  if not @is_in_other() {
+    text = "This row already has the type {@type_name()}. A new type needs a row of other."
+    @notice = Notice { text, is_failure: true }
+    return
+  }
+
+  start = @draft().layout.start(@index())
+  end = @draft().layout.fields.get(@index())?.end else max(@book.file.width(@row), start + 1)
+  (@mode, @typed) = (:asking_columns, wording.columns(start, end))
+}
+
+// If the columns are refused, the prompt stays open.
+pub fn App.finish_asking_columns(edit self) {
+  marker = Marker.in_row(@book.file.cells(@row), @typed) catch fault { return @refuse_type(fault) }
+  (@mode, @typed) = (:naming_type(marker), "")
+}
+
+// If the name is refused, the prompt stays open.
+pub fn App.finish_making_type(edit self, marker: Marker) {
+  made = RecordType { name: unicode.trim(@typed), marker }
+  @book.add_type(@row, made) catch fault { return @refuse_type(fault) }
+  @show_row(@row)
+  @mode = :browsing
+  @notice = Notice { text: "Made the type {made.name}. Press ] or [ to see the other rows." }
+}
+
+fn App.refuse_type(edit self, fault: Fault) {
+  @notice = Notice { text: "Can't make that type: {fault.reason}.", is_failure: true }
+}
+
+pub fn App.remove_type(edit self) {
+  if @is_in_other() {
+    text = "The type other can't be removed. It holds the rows that have no marker."
+    @notice = Notice { text, is_failure: true }
+    return
+  }
+
+  @notice = Notice { text: "Removed the type {@type_name()}. Press u to bring it back." }
+  @book.remove_type(@row)
+  @show_row(@row)
 }
 
 pub fn App.undo(edit self) {

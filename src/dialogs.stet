@@ -116,6 +116,8 @@ const help_text = """
   r or Enter        name the field
   t                 choose its type (* marks one that you chose)
   w                 allow or forbid short rows
+  a                 start this record type from suggestions again
+  m, M              make a record type from this row, or remove it
   u                 undo
 
   n, N              next or previous offender, in any field or type

@@ -4,6 +4,7 @@ import extra/term_ui as ui
 import extra/tui { Run, Style }
 import ./app { App }
 import ./dialogs
+import ./glyphs
 import ./grid
 import ./wording
 
@@ -28,12 +29,19 @@ pub fn show(edit app: App) {
 
   field_bar(app)
   message(app)
-  match app.mode {
+  match copy app.mode {
     :browsing => browsing_keys(edit app)
     :naming => if prompt(edit app, "Name:", "Leave it empty for the default.") {
       app.finish_naming()
     }
     :choosing_kind => dialogs.choose_kind(edit app)
+    :asking_columns => if prompt(edit app, "Columns that mark the type:", "Such as 3 or 1-2.") {
+      app.finish_asking_columns()
+    }
+    :naming_type(marker) => {
+      hint = "Its marker is {glyphs.quoted(marker.value, 16)}."
+      if prompt(edit app, "Name of the type:", hint) { app.finish_making_type(marker) }
+    }
     :asking_where(output) => if prompt(edit app, output.question, output.hint) { app.write(output) }
     :confirming_replace(output, names) => dialogs.confirm_replace(edit app, output, names)
     :confirming_quit => dialogs.confirm_quit(edit app)
@@ -103,7 +111,7 @@ fn title_bar(app: App) {
   (sheet, layout) = (app.draft().sheet, app.draft().layout)
   (offenders, found) = (app.book.offender_count(), app.book.offenders_before(app.row))
   var facts: List<Text> = [
-    app.book.schema.name(app.book.type_at(app.row)),
+    app.type_name(),
     sheet.row_count().with_noun("row", "rows"),
     layout.fields.size.with_noun("field", "fields"),
     if app.book.offenders_before(app.row + 1) > found {
@@ -186,5 +194,8 @@ fn editing_keys(edit app: App) {
   if is_typed("r") or ui.is_pressed(:enter) { app.start_naming() }
   if is_typed("t") { app.start_choosing_kind() }
   if is_typed("w") { app.toggle_short_rows() }
+  if is_typed("a") { app.suggest_again() }
+  if is_typed("m") { app.start_making_type() }
+  if is_typed("M") { app.remove_type() }
   if is_typed("u") { app.undo() }
 }

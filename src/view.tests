@@ -232,7 +232,19 @@ test "saving asks before it replaces someone else's file, but not its own" {
 }
 
 test "after any edits, the layout reopens as it was left" (choices: Picks) {
-  edits = ["l", "\t", "b", "x", "<", ">", "w", "u", "ré,\"\r{escape}", "t{down}\r", "t{up}\r"]
+  edits: List<Text> = [
+    "l",
+    "\t",
+    "b",
+    "x",
+    "<",
+    ">",
+    "w",
+    "u",
+    "ré,\"\r{escape}",
+    "t{down}\r",
+    "t{up}\r",
+  ] + ["j", "]", "a", "M", "m{clear}1\r1\r{escape}", "m{clear}2-3\r2\r{escape}"]
   original = "007é 19990131\n012B 19990231\n\n345C 20040229 x\n678D 2\n"
   var editor = Editor.new(original)
   for choice in choices { _ = editor.press(edits[choice % edits.size]) }
@@ -279,6 +291,7 @@ test "v lists the fields, and goes to one" {
 
 test "? shows all of the help on a standard screen" {
   expect screen_after("?").contains("move (also") and screen_after("?").contains("not UTF-8")
+  expect ["], [ ", " a  ", "m, M "].all(keys => screen_after("?").contains(keys))
   expect not screen_after("?{escape}").contains("not UTF-8")
 }
 
@@ -382,4 +395,100 @@ test "a yes doesn't cover a file that turned up after the question" {
   io.save("o.tail.csv", "new")
   expect editor.press("y").contains("o.tail.csv and o.csv already exist.")
   expect io.read("o.tail.csv") == "new" and not io.exists("o.head.csv")
+}
+
+fn make(columns: Str, name: Str) -> Text { "m{clear}{columns}\r{name}\r" }
+
+fn Editor.ends(self) -> List<Size> { @app.draft().layout.fields.map(field => field.end) }
+
+test "m gives a header and a trailer their own fields, and u takes each back" {
+  var editor = Editor.new(pay.rows)
+  expect editor.rows_visited("n", 3) == [3, 6, 1]
+
+  head = editor.press(make("1", "head"))
+  expect numbers_on(head) == [1] and head.contains("2 offenders") and editor.ends() == [1, 9, 13]
+  expect numbers_on(editor.press("]")) == [2, 3, 4, 5, 6] and editor.ends() == [7, 17, 25]
+  expect editor.press("G" + make("1", "tail")).contains("tail · 1 row")
+  expect editor.rows_visited("n", 2) == [3, 3]
+
+  undone = editor.press("uu")
+  expect numbers_on(undone) == [1, 2, 3, 4, 5, 6] and undone.contains("offender 2 of 3")
+  expect not undone.contains("unsaved") and editor.press("s\r").contains("Saved")
+  expect not io.read("orders.txt.layout.json").contains("record_types")
+}
+
+test "m offers the cursor's field, or the row's overflow" {
+  var editor = Editor.new("AB 1\nCD 2\nEF 3 and more\n")
+  (keys, offered) = each(("", "1-3"), ("\t", "4"), ("G{end}", "5-13"), (end, "5"))
+  expect editor.press("{keys}m").contains("mark the type: {offered}")
+    and editor.app.typed == offered
+}
+
+test "m says why it refuses some columns, and asks again" {
+  var editor = Editor.new(pay.rows)
+  before = copy editor.app.book
+  (columns, reason) = each(("14-17", "blank"), ("0", "like 3"), ("3-2", "like 3"), ("x", "like 3"))
+  expect editor.press("m{clear}{columns}\r").contains(reason) and editor.app.book == before
+  expect editor.press("{clear}1\r").contains(`Its marker is "H".`)
+}
+
+test "a refusal or Esc leaves the types as they were" {
+  var editor = Editor.with_types()
+  before = copy editor.app.book
+  (keys, reason) = each(
+    ("[" + make("1", "Head"), "another type has that name"),
+    ("[" + make("1", "OTHER"), "another type has that name"),
+    ("[" + make("1", "a/b"), "1 to 20 ASCII letters"),
+    ("[" + make("1", ""), "1 to 20 ASCII letters"),
+    ("m", "This row already has the type head."),
+    ("[M", "other can't be removed"),
+    ("[m{escape}", "next offender"),
+    ("[m\rdetail{escape}", "next offender"),
+  )
+
+  expect editor.press(keys).contains(reason) and editor.app.book == before
+}
+
+test "M leaves the cursor on its row, and u shows the type again" {
+  var editor = Editor.new("AB1\nAC2\nXB3\nXY4\n")
+  expect numbers_on(editor.press(make("1", "first"))) == [1, 2]
+  expect numbers_on(editor.press("]" + make("2", "second"))) == [3]
+  expect numbers_on(editor.press("]")) == [4]
+
+  removed = editor.press("]M")
+  expect removed.contains("second · ") and numbers_on(removed) == [1, 3] and editor.app.row == 0
+  expect numbers_on(editor.press("]")) == [2, 4]
+  expect editor.press("Gu").contains("first · 2 rows")
+}
+
+test "other is guessed again as it loses rows, and with none, a later stray row offends" {
+  var editor = Editor.new("HDR00001\nHDR00002\n20240105\n20240117\n")
+  expect editor.press("").contains("1-8 · 0 rows disagree · text (guessed)")
+  expect editor.press(make("1-3", "head") + "]").contains("1-8 · 0 rows disagree · date YYYYMMDD")
+  _ = editor.press(make("1-4", "day") + "s\r")
+  expect editor.app.book.schema.layouts[2].fields.map(field => field.kind) == [:filler]
+
+  var later = Editor.new("HDR00003\n19991231\n")
+  expect later.press("n").contains("other · 1 row · 1 field · offender 1 of 1")
+  _ = later.press("e{clear}o.csv\r")
+  expect io.read("o.csv") == "row,field_1\n2,19991231\n"
+}
+
+test "a starts only the shown type from suggestions again" {
+  var editor = Editor.with_types()
+  _ = editor.press("[a")
+  expect editor.ends() == [7, 17, 25]
+  expect editor.app.draft().layout.fields.all(field => field.name.is_empty())
+  expect editor.app.book.schema.layouts[..2] == pay.types().layouts[..2]
+  expect editor.press("]").contains("head · ") and editor.press("u").contains("other · ")
+
+  _ = editor.press("s\r")
+  var reopened = Editor.new(pay.rows)
+  expect reopened.app.book.schema == pay.types() and not reopened.press("").contains("unsaved")
+}
+
+test "a works where there's only other" {
+  var editor = Editor.new()
+  expect editor.press("lbrid\r").contains("unsaved") and not editor.press("a").contains("unsaved")
+  expect editor.press("u").contains("id · 2-6")
 }

@@ -28,8 +28,11 @@ pub fn field_summary(draft: Draft, index: Size) -> Text {
 }
 
 pub fn columns_of(draft: Draft, index: Size) -> Text {
-  (first, last) = (draft.layout.start(index) + 1, draft.layout.fields[index].end)
-  if first == last { "{first}" } else { "{first}-{last}" }
+  columns(draft.layout.start(index), draft.layout.fields[index].end)
+}
+
+pub fn columns(start: Size, end: Size) -> Text {
+  if start + 1 == end { "{end}" } else { "{start + 1}-{end}" }
 }
 
 // Says what's wrong with the row, if anything. It explains the problem at the field with this
