@@ -1,5 +1,5 @@
 #!/usr/bin/env python3
-"""Takes a million rows through the built program, and reads its export with Python's csv module."""
+"""Takes a million rows through the built program, and reads its exports with Python's csv module."""
 import csv, fcntl, os, pty, select, struct, subprocess, termios
 
 PROGRAM = os.environ["PROGRAM"]
@@ -22,22 +22,27 @@ original = "".join("{}{:10}{}\n".format(*values(n)) for n in range(1, ROWS + 1))
 with open("big.txt", "wb") as file:
     file.write(original)
 
-terminal, program_side = pty.openpty()
-fcntl.ioctl(terminal, termios.TIOCSWINSZ, struct.pack("HHHH", 24, 100, 0, 0))
-editor = subprocess.Popen(
-    [PROGRAM, "big.txt"], stdin=program_side, stdout=program_side, stderr=program_side,
-    env={**os.environ, "TERM": "xterm"}, start_new_session=True,
-)
-try:
-    wait_for(terminal, "1,000,000 rows")
-    os.write(terminal, b"n")
-    wait_for(terminal, "19991308")  # The only bad row is the last.
-    os.write(terminal, b"s\rq")
-    wait_for(terminal, "\x1b[?1049l")  # It has left the full screen.
-    assert editor.wait(60) == 0
-finally:
-    editor.kill()
+def edit(*steps):
+    """Opens the editor, types each step's keys and waits for its text, and then saves and quits."""
+    terminal, program_side = pty.openpty()
+    fcntl.ioctl(terminal, termios.TIOCSWINSZ, struct.pack("HHHH", 24, 100, 0, 0))
+    editor = subprocess.Popen(
+        [PROGRAM, "big.txt"], stdin=program_side, stdout=program_side, stderr=program_side,
+        env={**os.environ, "TERM": "xterm"}, start_new_session=True,
+    )
+    try:
+        wait_for(terminal, "1,000,000 rows")
+        for keys, text in steps:
+            os.write(terminal, keys)
+            wait_for(terminal, text)
+        os.write(terminal, b"s\rq")
+        wait_for(terminal, "\x1b[?1049l")  # It has left the full screen.
+        assert editor.wait(60) == 0
+    finally:
+        editor.kill()
 
+
+edit((b"n", "19991308"))  # The only bad row is the last.
 subprocess.run([PROGRAM, "big.txt", "--export", "big.csv"], check=True)
 with open("big.csv", newline="", encoding="utf-8") as file:
     rows = csv.reader(file)
@@ -51,6 +56,18 @@ os.symlink("big.txt", "soft.csv")
 for name in ["hard.csv", "soft.csv", os.path.abspath("big.txt")]:
     refused = subprocess.run([PROGRAM, "big.txt", "--export", name], capture_output=True)
     assert refused.returncode == 1 and b"is your original file" in refused.stderr, name
+
+# Every third row gets a type of its own, and the bad row is left in other.
+edit((b"jm\x159\rzoe\r", "333,333"), (b"n", "19991308"))
+subprocess.run([PROGRAM, "big.txt", "--export", "big.csv"], check=True)
+for name, is_zoe in [("big.zoe.csv", True), ("big.csv", False)]:
+    with open(name, newline="", encoding="utf-8") as file:
+        rows = csv.reader(file)
+        assert next(rows) == ["row", "field_1", "field_2", "field_3"]
+        for number in range(1, ROWS + 1):
+            if (number % 3 == 2) == is_zoe:
+                assert next(rows) == [str(number)] + values(number), number
+        assert next(rows, None) is None
 
 with open("big.txt", "rb") as file:
     assert file.read() == original
