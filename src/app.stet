@@ -114,6 +114,7 @@ pub fn App.show_field(edit self, index: Size) {
   claim @index() == index
 
   @column = @draft().layout.start(index)
+  prove @index() == index
   end = @draft().layout.fields.get(index)?.end else @last_column() + 1
   @window.left = scrolled(@window.left, @window.columns, @place_of(end - 1))
 }

@@ -52,6 +52,14 @@ spec fn are_rows_of(
     }
 }
 
+pub proof fn each_row_is_in_one_draft(book: Book, row: Size) {
+  require row < book.file.row_count()
+
+  spec owner = schema.owner(book.schema.types, book.file.value.cells_or_empty(row))
+  claim owner < book.drafts.size
+  claim every index, draft in book.drafts { draft.sheet.origins.has(row) == (index == owner) }
+}
+
 pub fn Book.new(take whole: Sheet, take saved: Schema) -> Book {
   proved require whole.is_whole()
   claim result.file.value == old whole and result.schema == old saved
@@ -122,7 +130,19 @@ pub fn Book.offenders(self) -> List<Size> {
     not review.is_offender(@file.value, @layout_for(row), row) or result.has(row)
   }
 
-  @drafts.flat_map(draft => draft.review.offenders.map(rank => draft.sheet.origins[rank]))
+  var rows = List<Size>()
+  for owner in 0..@drafts.size {
+    invariant every row in rows { review.is_offender(@file.value, @layout_for(row), row) }
+    invariant every row in 0..@file.row_count() {
+      schema.owner(@schema.types, @file.value.cells_or_empty(row)) >= owner
+        or not review.is_offender(@file.value, @layout_for(row), row)
+        or rows.has(row)
+    }
+
+    rows.append(@offenders_of(owner))
+  }
+
+  rows
 }
 
 // The rows of one type that disagree with one of its fields, or overflow.
@@ -134,10 +154,47 @@ pub fn Book.offenders_at(self, owner: Size, index: Size) -> List<Size> {
         and review.is_wrong_at(@file.value, @layout_for(row), row, index))
   }
 
+  @offenders_of(owner)
+    .filter(row => review.disagrees(@file.value, @schema.layouts[owner], row, index))
+}
+
+fn Book.offenders_of(self, owner: Size) -> List<Size> {
+  claim every row in result { @is_offender_of(owner, row) }
+  claim every row in 0..@file.row_count() { not @is_offender_of(owner, row) or result.has(row) }
+
   draft = @drafts[owner]
-  draft.review.offenders
-    .filter(rank => review.disagrees(draft.sheet.value, draft.layout, rank, index))
-    .map(rank => draft.sheet.origins[rank])
+  (sheet, file) = (draft.sheet.value, @file.value)
+  rows = draft.review.offenders.map(rank => sheet.origins[rank])
+  prove every rank, row in sheet.origins {
+    review.is_offender(sheet, draft.layout, rank) == review.is_offender(file, draft.layout, row)
+  } by {
+    same_verdict(sheet, file, draft.layout, rank)
+  }
+
+  prove every rank in draft.review.offenders { rows.has(sheet.origins[rank]) }
+  prove every row in sheet.origins {
+    not review.is_offender(file, draft.layout, row) or rows.has(row)
+  }
+
+  rows
+}
+
+spec fn Book.is_offender_of(self, owner: Int, row: Int) -> Bool {
+  schema.owner(@schema.types, @file.value.cells_or_empty(row)) == owner
+    and review.is_offender(@file.value, @layout_for(row), row)
+}
+
+// A row is judged alike among its type's rows and in the whole file.
+proof fn same_verdict(sheet: Sheet, file: Sheet, layout: Layout, rank: Size) {
+  require sheet.is_part_of(file), rank < sheet.origins.size, sheet.origins[rank] < file.row_count()
+  claim review.is_offender(sheet, layout, rank)
+    == review.is_offender(file, layout, sheet.origins[rank])
+
+  prove sheet.cells_or_empty(rank) == file.cells_or_empty(sheet.origins[rank])
+  prove every index in 0..=layout.fields.size {
+    review.is_wrong_at(sheet, layout, rank, index)
+      == review.is_wrong_at(file, layout, sheet.origins[rank], index)
+  }
 }
 
 // How many of the rows before this one are offenders, in any type.

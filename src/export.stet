@@ -174,6 +174,9 @@ fn add_record(edit out: List<u8>, number: Text?, line: [u8], cuts: [Size], delim
   var start: Size = 0
   spec values = cut_at(line, cuts)
   spec numbered = out
+  prove numbered == old out + csv_text.write_leading(as_values(number), delimiter.byte)
+  prove content(numbered, delimiter)
+    == content(old out, delimiter) + content(as_values(number).first() else [], delimiter)
   for index, end in cuts {
     invariant start <= line.size and start == (cuts.get(index - 1) else 0)
     invariant out == numbered + csv_text.write_leading(values[..index], delimiter.byte)
@@ -190,6 +193,12 @@ fn add_record(edit out: List<u8>, number: Text?, line: [u8], cuts: [Size], delim
   // Most readers would skip a row that's an empty line.
   if number is none and cuts.is_empty() and line.all(byte => byte == ' ') { out.extend(`""`) }
   prove line == line[..start] + line[start..]
+  spec record = as_values(number) + values
+  prove record[..record.size - 1] == as_values(number) + values[..cuts.size]
+  prove record.last() == line[start..].trim_chars(" ")
+  prove csv_text.write_leading(record[..record.size - 1], delimiter.byte)
+    == csv_text.write_leading(as_values(number), delimiter.byte)
+      + csv_text.write_leading(values[..cuts.size], delimiter.byte)
   add_cell(edit out, line[start..], delimiter)
   out.push('\n')
 }

@@ -180,7 +180,15 @@ pub fn Workspace.export(
   // If it says that it has exported, each type's file reads back as the values of all of its rows.
   claim if succeeds and export.file_names(book.schema.types, name) returns found {
     found is some(files) and every index, draft in book.drafts {
-      is_exported(draft, files[index], Delimiter.for_file(name), book.drafts.size > 1)
+      if draft.layout.names() returns names and draft.layout.number_name() returns number_name {
+        is_exported(
+          draft,
+          files[index],
+          Delimiter.for_file(name),
+          names,
+          if files.size > 1 { number_name } else { none },
+        )
+      }
     }
   }
 
@@ -190,6 +198,19 @@ pub fn Workspace.export(
   @check_outputs(files, consent, agreed)
   var has_cut_character = false
   for index, draft in book.drafts {
+    invariant every done in 0..index {
+      layout = book.drafts[done].layout
+      if layout.names() returns names and layout.number_name() returns first {
+        is_exported(
+          book.drafts[done],
+          files[done],
+          Delimiter.for_file(name),
+          names,
+          if files.size > 1 { first } else { none },
+        )
+      }
+    }
+
     (file, sheet) = (files[index], draft.sheet.value)
     number_name: Text? = if files.size > 1 { draft.layout.number_name() } else { none }
     copied = export.delimited(sheet, draft.layout, Delimiter.for_file(name), number_name)
@@ -216,12 +237,17 @@ pub fn Workspace.export(
   wording.export_summary(book, files, has_cut_character) + @unit_warning(book)
 }
 
-spec fn is_exported(draft: Draft, file: Str, delimiter: Delimiter, is_numbered: Bool) -> Bool {
-  number_name: Text? = if is_numbered { draft.layout.number_name() } else { none }
+spec fn is_exported(
+  draft: Draft,
+  file: Str,
+  delimiter: Delimiter,
+  names: [Text],
+  number_name: Text?,
+) -> Bool {
   any Original.save_other(_, to, bytes, _) returned _ {
     to == file
       and csv_text.read(bytes, delimiter.byte)
-        == export.records(draft.sheet.value, draft.layout, draft.layout.names(), number_name)
+        == export.records(draft.sheet.value, draft.layout, names, number_name)
   }
 }
 
