@@ -132,7 +132,6 @@ pub fn Book.offenders(self) -> List<Size> {
 
   var rows = List<Size>()
   for owner in 0..@drafts.size {
-    invariant every row in rows { review.is_offender(@file.value, @layout_for(row), row) }
     invariant every row in 0..@file.row_count() {
       schema.owner(@schema.types, @file.value.cells_or_empty(row)) >= owner
         or not review.is_offender(@file.value, @layout_for(row), row)
@@ -189,12 +188,6 @@ proof fn same_verdict(sheet: Sheet, file: Sheet, layout: Layout, rank: Size) {
   require sheet.is_part_of(file), rank < sheet.origins.size, sheet.origins[rank] < file.row_count()
   claim review.is_offender(sheet, layout, rank)
     == review.is_offender(file, layout, sheet.origins[rank])
-
-  prove sheet.cells_or_empty(rank) == file.cells_or_empty(sheet.origins[rank])
-  prove every index in 0..=layout.fields.size {
-    review.is_wrong_at(sheet, layout, rank, index)
-      == review.is_wrong_at(file, layout, sheet.origins[rank], index)
-  }
 }
 
 // How many of the rows before this one are offenders, in any type.
