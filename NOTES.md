@@ -38,8 +38,8 @@ Rows and columns
 - A row that's too short disagrees with every field that it doesn't finish. An empty row does so even
   where short rows are allowed. A row that's too long counts under "overflow", even if the extra is
   only spaces.
-- A header or trailer line is a row like any other, so it's usually an offender until it has a record
-  type of its own.
+- A header or trailer line is a row like any other, so it's usually an offender until it has a
+  record type of its own.
 - Boundaries are suggested from all the rows of the right width, in the first 32,760 columns. The
   rest of a longer row goes in the last field.
 - A date of six digits, or one like 3/7/1999, isn't told apart from digits that touch it. A date
@@ -52,6 +52,7 @@ Record types
 - A marker is printable ASCII, and not blank. A name has 1 to 20 ASCII letters, digits or
   underscores, and ignoring case, it's neither `other` nor another type's. Spaces around what's
   typed are dropped, and a refusal leaves its prompt open.
+- Where columns are bytes, markers go by the bytes in their columns, as counts do.
 - A saved layout is invalid if a type breaks those rules, has no columns, or has a marker that no
   row could have, since it's padded or wider than its columns.
 - Each type has its own fields, width and short-row setting. The rules here apply to its rows as if
@@ -104,7 +105,8 @@ Editing and saving
   ASCII and the original isn't all UTF-8, the export's message says that they differ.
 - With record types, an export's name has to end in .csv, .tsv or .psv, in any case. Every type gets
   a file, in the order made and with `other` last, which starts with the column `row`.
-- Every name is checked before any file is written, and no two may lead to the same file. The editor
-  asks once about all that it would replace, and a yes covers only the files that it named.
+- Every name is checked before any file is written, and no two may lead to the same file. A link to
+  a file that the export itself creates is only caught as a failed write.
+- The editor asks once about all that it would replace, and a yes covers only the files it named.
 - Each file is written whole or not at all. The first that fails ends the export, and the message
   says which were written. The file of a type that the layout no longer has is left alone.

@@ -4,7 +4,7 @@ A terminal editor for the layout of an undocumented fixed-width file. It suggest
 are, guesses their types from the whole file, takes you to each row that breaks the layout, and
 exports a delimited copy. It never changes your file.
 
-     sample-orders                          240 rows · 10 fields · offender 1 of 15
+     sample-orders                  other · 240 rows · 10 fields · offender 1 of 15
     name│1     │field_2          │field_3     │4 │5    ┃field_6 │7   │field_8  │9│10
     type│code  │text             │text        │te│code ┃date    │inte│decimal  │Y│da
     bad │1     │2                │2           │1 │3    ┃7       │4   │4        │3│4
@@ -43,11 +43,14 @@ again, delete its line from the JSON.
 | `n`, `N` | Jump to the next or previous offender, and say what's wrong |
 | `f`, `F` | The same, within this field |
 | `w` | Allow short rows, for a file that has lost its trailing spaces |
+| `m`, `M` | Make a record type from this row, or remove the one that's shown |
+| `]`, `[` | Go to the next or previous record type |
+| `a` | Start the shown record type from suggestions again |
 | `v`, `u`, `?` | List the fields, undo, or show all the keys and symbols |
 | `s`, `e`, `q` | Save the layout, export, or quit |
 
-The types are text, code (digits), integer, decimal with a point or a comma, Y/N, time, filler and
-18 patterns of date.
+A field's types are text, code (digits), integer, decimal with a point or a comma, Y/N, time,
+filler and 18 patterns of date.
 
 An export has commas, or tabs if its name ends in .tsv, or pipes for .psv. Values lose their padding
 and are otherwise copied byte for byte, in the original's encoding, so leading zeros and broken
@@ -60,7 +63,23 @@ anything in it. Remove that file, or choose another name. The editor only asks b
 file, so if you pipe your original in and then agree to replace it, it's lost.
 
 The file is held in memory. With a million rows of 75 columns, it takes about two seconds and 200 MB
-to open, and up to a second for each edit.
+to open, and up to a second for each edit. `m`, `M` and `a` can take up to five seconds.
+
+## Record types
+A file may mix a header, details and a trailer, and each can have its own fields. Every row starts
+in the record type `other`. On one of its rows, press `m`, give the columns that mark such rows, as
+in `1` or `1-2`, and name the type. The row's value there is the type's marker, and a row belongs to
+the earliest-made type whose marker it has. The grid shows only the cursor's type. `n` and `N` visit
+the offenders of every type, and `u` takes back the last edit in any.
+
+In the JSON, the top-level fields are `other`'s. `record_types` lists the rest, each with its
+`name`, `start`, `width`, `marker`, `allows_short_rows` and `fields`. A type with no rows in this
+file is kept.
+
+With record types, an export's name has to end in .csv, .tsv or .psv. Exporting to o.csv writes
+`other` there, and a type `head` to o.head.csv, even if it has no rows. Each file starts with a
+column `row`, which has the row's number in the original. Every name is checked before anything is
+written. If a write fails after that, the message says which files were written.
 
 ## How sure it is
 Each of these is proved, up to where it says that it stops.
@@ -73,21 +92,30 @@ Each of these is proved, up to where it says that it stops.
 - **Rows and columns.** The rows are exactly your file's, each once and in order, empty ones too,
   for any line ending or row length. Their columns are characters or bytes, as the unit says.
   Guessing the unit is only tested.
-- **Exports.** When an export succeeds, a strict CSV reader gets back from the saved bytes a header
-  and then every row, in order. Each value is in its own column, and has all of its bytes but the
-  spaces at its ends, so leading zeros stay. That reader is defined in src/specs. That real CSV
-  libraries agree with it is only tested, as are the file's name, the choice of delimiter and the
-  default field names.
+- **Record types.** Each row is in exactly one: the earliest whose marker it has, or else `other`.
+  Editing one type's fields changes no other type. After `m` or `M`, a type whose rows are the same
+  is unchanged, and one whose rows differ changes only in its guesses, which are made again. A name
+  has only 1 to 20 ASCII letters, digits and underscores, and ignoring case, is neither `other` nor
+  another type's. Which columns and markers are refused, that a new type starts from suggestions,
+  and which type is shown, are only tested.
+- **Exports.** When an export succeeds, a strict CSV reader gets back from the bytes saved for each
+  record type a header and then just that type's rows, in order, with their numbers if there are
+  types. Each value is in its own column, and has all of its bytes but the spaces at its ends, so
+  leading zeros stay. That reader is defined in src/specs. That real CSV libraries agree with it is
+  only tested, as are the files' names, that no two lead to one file, the choice of delimiter and
+  the default column names. Nothing is written until every name has been through the checks. That
+  those catch all that a write would refuse is only tested.
 - **Offenders and counts.** The offenders are just the rows that are too long, are empty, are too
   short where that isn't allowed, or have a value that doesn't fit its field's type. They and each
-  field's count come from every row, and are never left over from an earlier layout. Which values
-  fit text, a code and filler is proved. For dates, times, numbers and Y/N, it's only tested.
-- **Jumps.** A jump passes over no offender of the layout, or of the field if that's what you asked
-  for, and lands on a field that the row breaks. It reports that there are none only if that's so.
-  Which key makes which jump, and the words that explain it, are only tested.
-- **Guesses.** Each guess comes from counting every row, in the columns that its field has now. An
-  edit guesses again just for fields whose columns changed and whose type you didn't choose. A
-  reopened layout keeps the types that were saved.
+  field's count come from all of a record type's rows and no others, and are never left over from an
+  earlier layout. Which values fit text, a code and filler is proved. For dates, times, numbers and
+  Y/N, it's only tested, as is adding up the types' offenders for the top line and an export.
+- **Jumps.** A jump passes over no offender of any record type, or of the field if that's what you
+  asked for, and lands on a field that the row breaks. It reports that there are none only if that's
+  so. Which key makes which jump, and the words that explain it, are only tested.
+- **Guesses.** Each guess comes from counting all of its record type's rows and no others, in the
+  columns that its field has now. Moving a boundary guesses again just for fields whose columns
+  changed and whose type you didn't choose. A reopened layout keeps the types that were saved.
 - **Dates.** Of the values that aren't blank, if more than half fit one pattern of date, or three
   quarters for six digits, the guess is a date. It's never a date unless more than half fit.
 - **Codes.** Digits with a leading zero, in any one row, keep a field from being guessed a number,
@@ -96,16 +124,17 @@ Each of these is proved, up to where it says that it stops.
 - **Boundaries.** Each column of the layout is in exactly one field, no field is empty, and you
   can't give two the same name. Adding or nudging a boundary, or removing one between two fields,
   moves no other. Fields keep their names and the types that you chose, and two that are joined keep
-  the first one's. Undo brings back the layout before the last edit.
-- **Saved layouts.** What's saved holds the whole layout and its row length, and can't be read back
-  as a different one. It holds the unit in use, or leaves it open, just as "Running it" says. A
-  layout that's opened is used as it is, with its unit and row length unless you give others, and an
-  open unit is left to the guess. Finding and reading its file, and that the JSON reader accepts
-  what was saved, are only tested.
+  the first one's. Undo brings back the record types and their layouts from before the last edit.
+- **Saved layouts.** What's saved holds the whole layout, with its record types and row length, and
+  can't be read back as a different one. It holds the unit in use, or leaves it open, just as
+  "Running it" says. A layout that's opened is used as it is, with its unit and row length unless
+  you give others, and an open unit is left to the guess. Finding and reading its file, and that the
+  JSON reader accepts what was saved, are only tested.
 
 Only tested: the suggested boundaries, which are rules of thumb; the other guesses; that each key
-and option reaches the right command; that a crash or a full disk never leaves half an export; the
-messages about a guessed unit and a header's encoding; and the screen.
+and option reaches the right command; that a crash or a full disk never leaves half a file; the
+editor's question before it replaces files; an export's message; the message about a guessed unit;
+and the screen.
 
 The proofs are about calls that finish. Indexes and arithmetic that aren't proved safe are checked
 as the program runs, so a slip there would be reported, and wouldn't give a wrong answer.
