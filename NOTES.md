@@ -1,7 +1,10 @@
 # Notes
 
 ## Open questions about the spec
-None.
+- Should an export leave out unnamed filler that has something in it? You asked for all unnamed
+  filler to go, but rule 2 says that a row loses only its padding. Filler can hold data if you chose
+  the type, or if a layout is used on a later file. For now rule 2 wins, and that field keeps its
+  column in that export, so one layout may give different columns for different files.
 
 ## Rules that must always hold
 1. My original file is never changed. `--export` never replaces it, however its rows reached the
@@ -17,6 +20,8 @@ None.
 8. A saved layout has a unit only if I gave it, or it was in use on a file where it makes a
    difference, or it came from the layout that I opened.
 9. Editing one record type's fields never changes another's.
+10. Every value in an export is under its own field's name.
+11. A layout that has no unnamed filler exports byte for byte as it did before filler was left out.
 
 ## Other rules
 Rows and columns
@@ -99,6 +104,14 @@ Editing and saving
 - Quitting, or a first Ctrl-C, asks about unsaved changes. A signal or a closed terminal loses them.
 - An export drops the spaces at both ends of each value, and nothing else. That doesn't count as
   shortening a row.
+- An export leaves out each unnamed filler field, guessed or chosen, that's blank in all of its
+  record type's rows. The other columns keep their order and their names.
+- Blank means that the exported value would be empty. So a tab keeps a filler field in, and the end
+  of a character that starts in the field before doesn't.
+- If a file would have no column at all, not even `row` or `overflow`, its first field stays, so that
+  its rows can still be read.
+- An export's message counts the fields that were really left out, over all of its files. It says
+  nothing of filler that stayed, but the rows that have something there count as offenders.
 - An export has a header, ends its lines in LF, and quotes as RFC 4180 says. If it has one column,
   a blank row is written as `""`, so that no reader skips it.
 - An export's header is in UTF-8, since the rows' encoding can't be known. If a name in it isn't
