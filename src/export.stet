@@ -30,14 +30,39 @@ pub fn file_names(types: [RecordType], name: Str) -> List<Text>? {
   types.map(made => "{stem}.{made.name}.{extension}") + [Text(name)]
 }
 
-// What an export should hold: the names, and then each row's values. With a `number_name`, each row
-// starts with its number in the file.
+// What an export should hold: the names, and then each row's values, in the columns that are kept.
+// With a `number_name`, each row starts with its number in the file.
 pub spec fn records(sheet: Sheet, layout: Layout, names: [Text], number_name: Text?) -> [[[u8]]] {
-  count = layout.fields.size + Int(has_long_row(sheet, layout))
-  [as_values(number_name) + names.first_items(count).map(name => name.bytes)]
+  kept = should_keep(sheet, layout, number_name is not none)
+  [as_values(number_name) + only(names.first_items(kept.size).map(name => name.bytes), kept)]
     + range_list(0, sheet.row_count()).map(row => {
-      number_of(sheet, row, number_name) + values_of(sheet.line_or_empty(row), sheet, layout, count)
+      number_of(sheet, row, number_name)
+        + only(values_of(sheet.line_or_empty(row), sheet, layout, kept.size), kept)
     })
+}
+
+// Whether each field, and then any overflow, should have a column. A file needs at least one.
+spec fn should_keep(sheet: Sheet, layout: Layout, is_numbered: Bool) -> [Bool] {
+  count = layout.fields.size + Int(has_long_row(sheet, layout))
+  would_be_bare = not is_numbered and every index in 0..count { is_unused(sheet, layout, index) }
+  range_list(0, count)
+    .map(index => not is_unused(sheet, layout, index) or (would_be_bare and index == 0))
+}
+
+// Whether this is a filler field that has no name, and nothing in any row.
+spec fn is_unused(sheet: Sheet, layout: Layout, index: Int) -> Bool {
+  layout.fields.get(index) is some(field)
+    and field.kind is :filler
+    and field.name.is_empty()
+    and every row in 0..sheet.row_count() {
+      value_of(sheet.line_or_empty(row), sheet, layout, index).is_empty()
+    }
+}
+
+spec fn only(values: [[u8]], kept: [Bool]) -> [[u8]] {
+  last = values.last() else return []
+  before = only(values[..values.size - 1], kept)
+  if kept.get(values.size - 1) == true { before + [last] } else { before }
 }
 
 spec fn as_values(text: Text?) -> [[u8]] {
@@ -52,13 +77,16 @@ spec fn has_long_row(sheet: Sheet, layout: Layout) -> Bool {
   any row in 0..sheet.row_count() { sheet.cells_or_empty(row).size > layout.width() }
 }
 
-// Each value is all that the row has in its field's columns, but for the spaces at its two ends.
 spec fn values_of(line: [u8], sheet: Sheet, layout: Layout, count: Int) -> [[u8]] {
+  range_list(0, count).map(index => value_of(line, sheet, layout, index))
+}
+
+// A value is all that the row has in its field's columns, but for the spaces at its two ends.
+spec fn value_of(line: [u8], sheet: Sheet, layout: Layout, index: Int) -> [u8] {
   edges = [0]
     + layout.fields.map(field => row_columns.offset(line, field.end, sheet.unit, sheet.is_utf8))
     + [line.size]
-  range_list(0, count)
-    .map(index => unpadded(line, edges.get(index) else 0, edges.get(index + 1) else 0))
+  unpadded(line, edges.get(index) else 0, edges.get(index + 1) else 0)
 }
 
 spec fn unpadded(line: [u8], start: Int, end: Int) -> [u8] {
@@ -99,25 +127,29 @@ pub fn delimited(
   }
 
   // Wherever the columns are, no byte is lost that isn't a space, a quote or the delimiter.
-  claim content(result, delimiter)
-    == content(header(sheet, layout, delimiter, number_name), delimiter)
-      + rows_content(sheet, sheet.row_count(), delimiter, number_name)
+  claim if layout.names() returns names {
+    titles = records(sheet, layout, names, number_name)[0]
+    content(result, delimiter)
+      == content(csv_text.write_record(titles, delimiter.byte), delimiter)
+        + rows_content(sheet, sheet.row_count(), delimiter, number_name)
+  }
 
-  cuts = List.filled_by(column_count(sheet, layout) - 1, index => layout.fields[index].end)
-  var out = header(sheet, layout, delimiter, number_name)
+  kept = kept_columns(sheet, layout, is_numbered: number_name is not none)
+  cuts = List.filled_by(kept.size - 1, index => layout.fields[index].end)
+  var out = header(layout, kept, delimiter, number_name)
+  spec heading = out
   spec expected = records(sheet, layout, layout.names(), number_name)
   for row in 0..sheet.row_count() {
     invariant out == csv_text.write(expected[..row + 1], delimiter.byte)
     invariant content(out, delimiter)
-      == content(header(sheet, layout, delimiter, number_name), delimiter)
-        + rows_content(sheet, row, delimiter, number_name)
+      == content(heading, delimiter) + rows_content(sheet, row, delimiter, number_name)
 
     offsets = sheet.offsets(row, cuts)
     number: Text? = if number_name is none { none } else { "{sheet.origins[row] + 1}" }
     prove as_values(number) == number_of(sheet, row, number_name)
-    prove as_values(number) + cut_at(sheet.line(row), offsets) == expected[row + 1]
+    prove as_values(number) + only(cut_at(sheet.line(row), offsets), kept) == expected[row + 1]
     prove expected[..row + 2] == expected[..row + 1] + [expected[row + 1]]
-    add_record(edit out, number, sheet.line(row), offsets, delimiter)
+    add_record(edit out, number, sheet.line(row), offsets, kept, delimiter)
   }
 
   prove out == csv_text.write(expected, delimiter.byte)
@@ -125,81 +157,102 @@ pub fn delimited(
   out
 }
 
-// The overflow gets a column only if some row has any.
-fn column_count(sheet: Sheet, layout: Layout) -> Size {
-  claim result == layout.fields.size + Int(has_long_row(sheet, layout))
+// Says whether each field gets a column. The overflow comes last, and only if some row has any.
+fn kept_columns(sheet: Sheet, layout: Layout, is_numbered: Bool) -> List<Bool> {
+  claim result == should_keep(sheet, layout, is_numbered)
 
-  layout.fields.size + Int(sheet.widest > layout.width())
+  var kept = fields_in_use(sheet, layout)
+  if sheet.widest > layout.width() { kept.push(true) }
+
+  // With no column at all, a reader would find no rows.
+  if not is_numbered and not kept.has(true) { kept[0] = true }
+  kept
 }
 
-fn header(sheet: Sheet, layout: Layout, delimiter: Delimiter, number_name: Text?) -> List<u8> {
-  claim result
-    == csv_text.write_record(records(sheet, layout, layout.names(), number_name)[0], delimiter.byte)
+// Filler with something in it is in use, since leaving it out would shorten a row. The tallies
+// can't say, as they count the end of a character that's exported with the field before.
+fn fields_in_use(sheet: Sheet, layout: Layout) -> List<Bool> {
+  claim result.size == layout.fields.size
+  claim every index, is_used in result { is_used != is_unused(sheet, layout, index) }
 
-  var out = List<u8>(), titles = layout.names()
-  titles.truncate(column_count(sheet, layout))
-  if number_name is some(name) { titles.insert(0, name) }
-  spec names = records(sheet, layout, layout.names(), number_name)[0]
-  for index, name in titles {
-    invariant if index == 0 {
-      out == []
-    } else {
-      out
-        == csv_text.write_leading(names[..index - 1], delimiter.byte)
-          + csv_text.write_value(names[index - 1], delimiter.byte)
+  var in_use = layout.fields.map(field => field.kind is not :filler or not field.name.is_empty())
+  if not in_use.has(false) { return in_use }
+
+  ends = layout.fields.map(field => field.end)
+  for row in 0..sheet.row_count() {
+    (line, offsets) = (sheet.line(row), sheet.offsets(row, ends))
+    for index, end in offsets {
+      if in_use[index] { continue }
+      start = if index == 0 { 0 } else { offsets[index - 1] }
+      in_use[index] = not kinds.without_padding(line[start..end]).is_empty()
     }
-
-    if index > 0 { out.push(delimiter.byte) }
-    add_value(edit out, name, delimiter)
   }
 
-  out + ['\n']
+  in_use
+}
+
+fn header(layout: Layout, kept: [Bool], delimiter: Delimiter, number_name: Text?) -> List<u8> {
+  var out = List<u8>()
+  if number_name is some(name) {
+    add_value(edit out, name, delimiter)
+    out.push(delimiter.byte)
+  }
+
+  for index, name in layout.names()[..kept.size] {
+    if not kept[index] { continue }
+    add_value(edit out, name, delimiter)
+    out.push(delimiter.byte)
+  }
+
+  end_record(edit out, 0)
+  out
 }
 
 // Cuts the line at these offsets. The last value is all that remains, so none can be left over.
-fn add_record(edit out: List<u8>, number: Text?, line: [u8], cuts: [Size], delimiter: Delimiter) {
+fn add_record(
+  edit out: List<u8>,
+  number: Text?,
+  line: [u8],
+  cuts: [Size],
+  kept: [Bool],
+  delimiter: Delimiter,
+) {
   claim out
-    == old out + csv_text.write_record(as_values(number) + cut_at(line, cuts), delimiter.byte)
+    == old out
+      + csv_text.write_record(as_values(number) + only(cut_at(line, cuts), kept), delimiter.byte)
   claim content(out, delimiter)
     == content(old out, delimiter)
       + content(as_values(number).first() else [], delimiter)
       + content(line, delimiter)
       + ['\n']
 
+  record_start = out.size
   if number is some(digits) {
     add_value(edit out, digits, delimiter)
     out.push(delimiter.byte)
   }
 
   var start: Size = 0
-  spec values = cut_at(line, cuts)
-  spec numbered = out
-  prove numbered == old out + csv_text.write_leading(as_values(number), delimiter.byte)
-  prove content(numbered, delimiter)
-    == content(old out, delimiter) + content(as_values(number).first() else [], delimiter)
-  for index, end in cuts {
-    invariant start <= line.size and start == (cuts.get(index - 1) else 0)
-    invariant out == numbered + csv_text.write_leading(values[..index], delimiter.byte)
-    invariant content(out, delimiter)
-      == content(numbered, delimiter) + content(line[..start], delimiter)
+  for index, is_kept in kept {
+    end = cuts.get(index) else line.size
+    cell = line[start..end]
+    if is_kept {
+      add_cell(edit out, cell, delimiter)
+      out.push(delimiter.byte)
+    }
 
-    add_cell(edit out, line[start..end], delimiter)
-    out.push(delimiter.byte)
-    prove line[..end] == line[..start] + line[start..end]
-    prove values[..index + 1] == values[..index] + [line[start..end].trim_chars(" ")]
     start = end
   }
 
+  end_record(edit out, record_start)
+}
+
+// Puts a line break in place of the delimiter after a record's last value.
+fn end_record(edit out: List<u8>, record_start: Size) {
+  _ = out.pop()
+
   // Most readers would skip a row that's an empty line.
-  if number is none and cuts.is_empty() and line.all(byte => byte == ' ') { out.extend(`""`) }
-  prove line == line[..start] + line[start..]
-  spec record = as_values(number) + values
-  prove record[..record.size - 1] == as_values(number) + values[..cuts.size]
-  prove record.last() == line[start..].trim_chars(" ")
-  prove csv_text.write_leading(record[..record.size - 1], delimiter.byte)
-    == csv_text.write_leading(as_values(number), delimiter.byte)
-      + csv_text.write_leading(values[..cuts.size], delimiter.byte)
-  add_cell(edit out, line[start..], delimiter)
+  if out.size == record_start { out.extend(`""`) }
   out.push('\n')
 }
 

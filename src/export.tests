@@ -39,6 +39,46 @@ test "numbered rows have their numbers in the file, and only their own overflow"
   expect delimited(file.only([]), layout_of([2]), :comma, "row") == "row,field_1\n"
 }
 
+// The fields at these indexes are unnamed filler.
+fn with_filler(ends: [Size], indexes: [Size]) -> Layout {
+  var layout = layout_of(ends)
+  for index in indexes { layout.set_kind(index, :filler, is_overridden: false) }
+  layout
+}
+
+fn without_filler(text: Str, ends: [Size], indexes: [Size], number_name: Text? = none) -> List<u8> {
+  delimited(Sheet.new(copy text.bytes, :bytes), with_filler(ends, indexes), :comma, number_name)
+}
+
+test "filler is left out wherever it is, and the other columns keep their names" {
+  expect without_filler(" a  b \n c\n", [1, 2, 3, 4, 5, 6], [0, 2, 3, 5])
+    == "field_2,field_5\na,b\nc,\n"
+}
+
+test "filler stays if even its last row has something there" {
+  (last, value) = each(("c x", "x"), ("c\t  d", "\t"), ("c,  d", `","`))
+  lines = without_filler("a   b\n".repeat(99) + last, [1, 3, 4, 5], [1, 2])
+    .utf8_lossy()
+    .lines()
+    .map(line => Text(line))
+  expect lines[..2] == ["field_1,field_2,field_4", "a,,b"] and lines[100].starts_with("c,{value},")
+}
+
+test "a character keeps in only the filler that it starts in" {
+  expect without_filler("é 1\n", [1, 3, 4], [1]) == "field_1,field_3\né,1\n"
+  expect without_filler("aé1\n", [1, 2, 4], [1]) == "field_1,field_2,field_3\na,é,1\n"
+}
+
+test "a row with one column left is never an empty line" {
+  expect without_filler("0017   \n       \n", [4, 7], [1]) == "field_1\n0017\n\"\"\n"
+  expect without_filler("  x\n  \n", [1, 2], [0, 1]) == "overflow\nx\n\"\"\n"
+}
+
+test "if all is filler, the first field stays unless the rows have numbers" {
+  expect without_filler("  \n\n", [1, 2], [0, 1]) == "field_1\n\"\"\n\"\"\n"
+  expect without_filler("  \n\n", [1, 2], [0, 1], "row") == "row\n1\n2\n"
+}
+
 test "the file's name chooses the delimiter" {
   expect ["a.csv", "a.TSV", "a.psv", "a"].map(name => Delimiter.for_file(name))
     == [:comma, :tab, :pipe, :comma]
@@ -83,25 +123,38 @@ fn expect_model_agrees(
   file: [u8],
   unit: Unit,
   row_length: RowLength?,
-  ends: [Size],
+  layout: Layout,
   delimiter: Delimiter,
+  number_name: Text? = none,
 ) {
   rows = model.rows(file, row_length).map(row => model.columns(file, row, unit))
-  var edges: List<Size> = [0] + ends
-  var names = List.filled_by(ends.size, index => "field_{index + 1}")
-  widest = rows.map(row => row.size).max() else 0
-  if widest > ends[ends.size - 1] {
-    edges.push(widest)
-    names.push("overflow")
+
+  // Each column has its name, and then its values.
+  var columns = List<List<Text>>(), start = 0
+  if number_name is some(name) {
+    columns.push([name] + List.filled_by(rows.size, at => "{at + 1}"))
   }
 
-  expected = rows.map(row => List.filled_by(names.size, index => {
-    as_latin1(model.value(row, edges[index], edges[index + 1]))
-  }))
+  for index, field in layout.fields {
+    values = rows.map(row => as_latin1(model.value(row, start, field.end)))
+    start = field.end
+    if field.name != "" {
+      columns.push([field.name] + values)
+    } else if field.kind != :filler or values.any(value => value != "") {
+      columns.push(["field_{index + 1}"] + values)
+    }
+  }
 
-  text = delimited(Sheet.new(copy file, unit, row_length), layout_of(ends), delimiter)
+  if rows.any(row => row.size > start) {
+    columns.push(["overflow"] + rows.map(row => as_latin1(model.value(row, start, row.size))))
+  }
+
+  if columns.is_empty() { columns.push(["field_1"] + List.filled(rows.size, "")) }
+
+  text = delimited(Sheet.new(copy file, unit, row_length), layout, delimiter, number_name)
   separator = csv.Separator.of(delimiter.byte) else panic("it's ASCII")
-  expect csv.rows(as_latin1(text), separator) == [names] + expected
+  expect csv.rows(as_latin1(text), separator)
+    == List.filled_by(rows.size + 1, at => columns.map(column => column[at]))
 }
 
 test "the model agrees in any unit, encoding, line ending and row length" (
@@ -112,11 +165,35 @@ test "the model agrees in any unit, encoding, line ending and row length" (
 ) {
   var ends = List<Size>()
   for width in widths + [0] { ends.push((ends.last() else 0) + 1 + width % 4) }
-  expect_model_agrees(recipe.file(), unit, recipe.length(), ends, delimiter)
+  expect_model_agrees(recipe.file(), unit, recipe.length(), layout_of(ends), delimiter)
 }
 
 test "the model agrees wherever a row or a field cuts through a character" {
   row_length: RowLength? = each(none, 1, 2, 3, 4, 5)
   ends: List<Size> = each([1], [2], [1, 2, 3], [3, 4])
-  expect_model_agrees("a東b😀 é\r\n東", each(Unit.all), row_length, ends, :comma)
+  layout = each(layout_of(ends), with_filler(ends, [ends.size - 1]))
+  expect_model_agrees("a東b😀 é\r\n東", each(Unit.all), row_length, layout, :comma)
+}
+
+test "the model agrees on which filler is left out of rows that are mostly blank" (
+  rows: List<List<u8>>,
+  picks: List<(u8, u8, Bool)>,
+  unit: Unit,
+  delimiter: Delimiter,
+  is_numbered: Bool,
+) {
+  pieces = [" ", "  ", "   ", "    ", " ", "7", "\t", "東"]
+  file = rows.map(row => row.map(pick => pieces[pick % pieces.size]).join("") + "\n").join("")
+  var fields = List<Field>()
+  for at, (width, sort, is_overridden) in picks + [(0, 0, false)] {
+    fields.push(Field {
+      end: (fields.last()?.end else 0) + 1 + width % 3,
+      name: if sort % 4 == 2 { "n{at}" } else { "" },
+      kind: if sort % 4 == 3 { :text } else { :filler },
+      is_overridden,
+    })
+  }
+
+  layout = Layout.of(fields) else panic("the ends are in order")
+  expect_model_agrees(file, unit, none, layout, delimiter, if is_numbered { "row" } else { none })
 }
