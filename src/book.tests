@@ -142,7 +142,7 @@ test "after any edits, each type is judged and exported as a file of just its ro
     expect suggest.layout_for(draft.sheet.value) == suggest.layout_for(sheet)
 
     copied = export.delimited(draft.sheet.value, draft.layout, :comma, "row")
-    records = csv.rows(copied.utf8() else panic("it's UTF-8"), ',')[1..]
+    records = csv.rows(copied.bytes.utf8() else panic("it's UTF-8"), ',')[1..]
     expect records.map(values => (values[0], values[1..].join("").replace(" ", "")))
       == own.map(row => ("{row + 1}", rows[row].replace(" ", "")))
   }

@@ -113,23 +113,29 @@ spec fn rows_content(sheet: Sheet, count: Size, delimiter: Delimiter, number_nam
     + ['\n']
 }
 
+pub data Delimited {
+  bytes: List<u8>,
+  // How many filler fields have no column.
+  left_out: Size,
+}
+
 // With a `number_name`, a first column of that name has each row's number in the file.
 pub fn delimited(
   sheet: Sheet,
   layout: Layout,
   delimiter: Delimiter,
   number_name: Text? = none,
-) -> List<u8> {
+) -> Delimited {
   // A reader gets back every row, in order, with each value whole and in its own column.
   claim if layout.names() returns names {
-    csv_text.read(result, delimiter.byte) == records(sheet, layout, names, number_name)
-      and result == csv_text.write(records(sheet, layout, names, number_name), delimiter.byte)
+    csv_text.read(result.bytes, delimiter.byte) == records(sheet, layout, names, number_name)
+      and result.bytes == csv_text.write(records(sheet, layout, names, number_name), delimiter.byte)
   }
 
   // Wherever the columns are, no byte is lost that isn't a space, a quote or the delimiter.
   claim if layout.names() returns names {
     titles = records(sheet, layout, names, number_name)[0]
-    content(result, delimiter)
+    content(result.bytes, delimiter)
       == content(csv_text.write_record(titles, delimiter.byte), delimiter)
         + rows_content(sheet, sheet.row_count(), delimiter, number_name)
   }
@@ -154,7 +160,7 @@ pub fn delimited(
 
   prove out == csv_text.write(expected, delimiter.byte)
   proof csv_text.reads_back(expected, delimiter.byte)
-  out
+  Delimited { bytes: out, left_out: kept.count(is_kept => not is_kept) }
 }
 
 // Says whether each field gets a column. The overflow comes last, and only if some row has any.

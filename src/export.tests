@@ -9,7 +9,7 @@ fn layout_of(ends: [Size]) -> Layout {
 }
 
 fn exported(text: [u8], ends: [Size], delimiter: Delimiter = :comma) -> List<u8> {
-  delimited(Sheet.new(copy text), layout_of(ends), delimiter)
+  delimited(Sheet.new(copy text), layout_of(ends), delimiter).bytes
 }
 
 test "padding goes, and leading zeros stay even in a field of integers" {
@@ -33,10 +33,11 @@ test "bytes that aren't UTF-8 are copied as they are" {
 
 test "numbered rows have their numbers in the file, and only their own overflow" {
   file = Sheet.new(copy "11\n2222\n\n44\n".bytes)
-  expect delimited(file.only([0, 2]), layout_of([2]), :comma, "row") == "row,field_1\n1,11\n3,\n"
-  expect delimited(file.only([1, 3]), layout_of([2]), :pipe, "row")
+  expect delimited(file.only([0, 2]), layout_of([2]), :comma, "row").bytes
+    == "row,field_1\n1,11\n3,\n"
+  expect delimited(file.only([1, 3]), layout_of([2]), :pipe, "row").bytes
     == "row|field_1|overflow\n2|22|22\n4|44|\n"
-  expect delimited(file.only([]), layout_of([2]), :comma, "row") == "row,field_1\n"
+  expect delimited(file.only([]), layout_of([2]), :comma, "row").bytes == "row,field_1\n"
 }
 
 // The fields at these indexes are unnamed filler.
@@ -47,7 +48,12 @@ fn with_filler(ends: [Size], indexes: [Size]) -> Layout {
 }
 
 fn without_filler(text: Str, ends: [Size], indexes: [Size], number_name: Text? = none) -> List<u8> {
-  delimited(Sheet.new(copy text.bytes, :bytes), with_filler(ends, indexes), :comma, number_name)
+  delimited(
+    Sheet.new(copy text.bytes, :bytes),
+    with_filler(ends, indexes),
+    :comma,
+    number_name,
+  ).bytes
 }
 
 test "filler is left out wherever it is, and the other columns keep their names" {
@@ -103,7 +109,7 @@ test "a CSV reader gets back what a plain model cuts out" (
   for width in widths { ends.push(ends[ends.size - 1] + 1 + width % 4) }
 
   sheet = Sheet.new(lines.map(line => line.join("") + "\n").join("").into_bytes(), :characters)
-  text = delimited(sheet, layout_of(ends), delimiter).into_text() else panic("it's UTF-8")
+  text = delimited(sheet, layout_of(ends), delimiter).bytes.into_text() else panic("it's UTF-8")
   widest = lines.map(line => line.size).max() else 0
   if widest > ends[ends.size - 1] { ends.push(widest) }
   expected = lines.map(line => List.filled_by(ends.size, index => {
@@ -151,9 +157,12 @@ fn expect_model_agrees(
 
   if columns.is_empty() { columns.push(["field_1"] + List.filled(rows.size, "")) }
 
-  text = delimited(Sheet.new(copy file, unit, row_length), layout, delimiter, number_name)
+  copied = delimited(Sheet.new(copy file, unit, row_length), layout, delimiter, number_name)
+  kept_fields = columns.count(column => column[0] is not ("row" | "overflow"))
+  expect copied.left_out == layout.fields.size - kept_fields
+
   separator = csv.Separator.of(delimiter.byte) else panic("it's ASCII")
-  expect csv.rows(as_latin1(text), separator)
+  expect csv.rows(as_latin1(copied.bytes), separator)
     == List.filled_by(rows.size + 1, at => columns.map(column => column[at]))
 }
 

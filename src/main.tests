@@ -1,8 +1,10 @@
 // These tests run the real main on a simulated machine.
 import extra/tui
 import server/scenarios { CommandResult, HostProcess, becomes_true, run_command, start_command }
+import ./layout { Field, Layout }
 import ./layout_file { Saved }
 import ./pay
+import ./schema { Schema }
 
 const people = "007ANN  19990131\n012BOB  19990231\n345CAROL20040229\n678DEE  20111111 x\n"
 
@@ -372,5 +374,130 @@ test "a layout can't name a type so that its file is in another folder" with sce
     scenarios.write_file("L", text_of("L").replace("head", "../x"))
     refused = run_command("pay.txt --layout L")
     expect refused.exit_code == 1 and refused.stderr.contains("L isn't a valid layout: in record")
+  })
+}
+
+const stock = "0017   BOLT     12\n0342   WASHER  300\n"
+const stock_export = "id,field_3,qty\n0017,BOLT,12\n0342,WASHER,300\n"
+
+const stock_fields: List<Field> = [
+  Field { end: 4, name: "id", kind: :code },
+  Field { end: 7, kind: :filler },
+  Field { end: 13, kind: :text },
+  Field { end: 15, kind: :filler, is_overridden: true },
+  Field { end: 18, name: "qty", kind: :integer },
+]
+
+fn layout_of(fields: [Field]) -> Layout { Layout.of(copy fields) else panic("they're in order") }
+
+// The file stock.txt has these rows, and the layout L has this schema.
+fn with_stock(
+  rows: Str = stock,
+  types: Schema = Schema.only_other(layout_of(stock_fields)),
+  scene: fn(),
+) {
+  with_machine(() => {
+    scenarios.write_file("stock.txt", rows)
+    saved = Saved { schema: types, unit: none, row_length: none }
+    scenarios.write_file("L", layout_file.encode(saved))
+    scene()
+  })
+}
+
+// Returns the export's message.
+fn export_stock(name: Str = "o.csv") -> Text {
+  result = run_command("stock.txt --layout L --export {name}")
+  expect result.exit_code == 0
+  result.stderr
+}
+
+test "--export leaves out unnamed filler, guessed or chosen, and says how much" with scenarios {
+  (name, delimiter) = each(("o.csv", ","), ("o.psv", "|"), ("o.tsv", "\t"))
+  with_stock(scene: () => {
+    expect export_stock(name) == "Exported 2 rows to {name}. Left out 2 filler fields.\n"
+    expect text_of(name) == stock_export.replace(",", delimiter)
+  })
+}
+
+test "the editor leaves filler out of an export, and still shows and saves it" with scenarios {
+  with_stock(scene: () => {
+    before = text_of("L")
+    editor = start("stock.txt --layout L")
+    press(editor, "e\x15o.csv\r", "Exported 2 rows to o.csv. Left out 2 filler fields.")
+    expect text_of("o.csv") == stock_export
+    expect screen(editor).contains("5 fields") and not screen(editor).contains("unsaved")
+    expect screen(editor).contains("0017│   │BOLT  │  │ 12")
+
+    press(editor, "s\r", "Saved")
+    expect text_of("L") == before
+
+    press(editor, "v", "16-18")
+    expect ["1-4", "5-7", "8-13", "14-15"].all(columns => screen(editor).contains(columns))
+  })
+}
+
+test "filler is exported once it has a name or another type" with scenarios {
+  with_stock(scene: () => {
+    editor = start("stock.txt --layout L")
+    press(editor, "\trspare\re\x15o.csv\r", "Exported 2 rows to o.csv. Left out 1 filler field.")
+    expect text_of("o.csv") == "id,spare,field_3,qty\n0017,,BOLT,12\n0342,,WASHER,300\n"
+
+    press(editor, "\t\tt\x1b[H\x1b[B\r", "field_4 · 14-15 · 0 rows disagree · text (chosen)")
+    press(editor, "e\x15p.csv\r", "Exported 2 rows to p.csv.")
+    expect not screen(editor).contains("filler")
+    expect text_of("p.csv") == "id,spare,field_3,field_4,qty\n0017,,BOLT,,12\n0342,,WASHER,,300\n"
+  })
+}
+
+test "filler is left out of long, short and empty rows alike" with scenarios {
+  with_stock("0017   BOLT     12 END\n0342\n\n", scene: () => {
+    expect export_stock()
+      == "Exported 3 rows to o.csv. That includes 3 offenders, uncorrected. Left out 2 filler "
+        + "fields. The rest of 1 long row is in the column overflow.\n"
+    expect text_of("o.csv") == "id,field_3,qty,overflow\n0017,BOLT,12,END\n0342,,,\n,,,\n"
+  })
+}
+
+test "filler is left out of every record type's file, and counted over them all" with scenarios {
+  head = layout_of([
+    Field { end: 1, name: "kind" },
+    Field { end: 3, kind: :filler },
+    Field { end: 11, name: "day", kind: :yyyymmdd },
+  ])
+  tail = layout_of([Field { end: 7, kind: :filler }])
+  types = Schema.of(pay.types().types, [head, tail, layout_of(stock_fields)])
+  with_stock("H  20240131\n{stock}", types, () => {
+    expect export_stock()
+      == "Exported 1 row to o.head.csv, 0 rows to o.tail.csv and 2 rows to o.csv. "
+        + "Left out 4 filler fields.\n"
+    expect text_of("o.head.csv") == "row,kind,day\n1,H,20240131\n"
+    expect text_of("o.tail.csv") == "row\n"
+    expect text_of("o.csv") == "row,id,field_3,qty\n2,0017,BOLT,12\n3,0342,WASHER,300\n"
+  })
+}
+
+test "a blank row is still there when filler leaves only one column" with scenarios {
+  with_stock("0017   \n       \n", Schema.only_other(layout_of(stock_fields[..2])), () => {
+    expect export_stock() == "Exported 2 rows to o.csv. Left out 1 filler field.\n"
+    expect text_of("o.csv") == "id\n0017\n\"\"\n"
+  })
+}
+
+test "what a later file has in its filler isn't lost, whether guessed or chosen" with scenarios {
+  (row, expected) = each(
+    (
+      "0500 X NUT       7",
+      "id,field_2,field_3,qty\n0017,,BOLT,12\n0342,,WASHER,300\n0500,X,NUT,7\n",
+    ),
+    (
+      "0500   NUT    1000",
+      "id,field_3,field_4,qty\n0017,BOLT,,12\n0342,WASHER,,300\n0500,NUT,1,000\n",
+    ),
+  )
+
+  with_stock("{stock}{row}\n", scene: () => {
+    expect export_stock()
+      == "Exported 3 rows to o.csv. That includes 1 offender, uncorrected. Left out 1 filler field.\n"
+    expect text_of("o.csv") == expected
   })
 }

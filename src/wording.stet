@@ -110,8 +110,9 @@ pub fn listed(items: [Text]) -> Text {
   "{items[..items.size - 1].join(", ")} and {items[items.size - 1]}"
 }
 
-// `files` has the name that each type was exported to.
-pub fn export_summary(book: Book, files: [Text], has_cut_character: Bool) -> Text {
+// `files` has the name that each type was exported to, and `left_out` counts the filler fields that
+// they lack.
+pub fn export_summary(book: Book, files: [Text], left_out: Size, has_cut_character: Bool) -> Text {
   copies = List.filled_by(files.size, index => {
     "{book.drafts[index].sheet.row_count().with_noun("row", "rows")} to {files[index]}"
   })
@@ -120,6 +121,10 @@ pub fn export_summary(book: Book, files: [Text], has_cut_character: Bool) -> Tex
   offenders = book.offender_count()
   if offenders > 0 {
     message.add(" That includes {offenders.with_noun("offender", "offenders")}, uncorrected.")
+  }
+
+  if left_out > 0 {
+    message.add(" Left out {left_out.with_noun("filler field", "filler fields")}.")
   }
 
   for index, draft in book.drafts {

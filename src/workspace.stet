@@ -196,7 +196,7 @@ pub fn Workspace.export(
     else fail Failure { message: "with record types, the name has to end in .csv, .tsv or .psv" }
 
   @check_outputs(files, consent, agreed)
-  var has_cut_character = false
+  var left_out: Size = 0, has_cut_character = false
   for index, draft in book.drafts {
     invariant every done in 0..index {
       layout = book.drafts[done].layout
@@ -217,7 +217,7 @@ pub fn Workspace.export(
     {
       // A link that led nowhere may lead to one of the earlier files now.
       check_apart(file, files[..index])
-      @original.save_other(file, copied, if agreed.has(file) { :given } else { consent })
+      @original.save_other(file, copied.bytes, if agreed.has(file) { :given } else { consent })
     } catch e {
       if files.size == 1 { fail e }
       reason = match e {
@@ -229,12 +229,13 @@ pub fn Workspace.export(
       fail Failure { message: "{reason}. Files written: {written}." }
     }
 
-    if sheet.is_utf8 and sheet.row_length is not none and copied.utf8() is none {
+    left_out += copied.left_out
+    if sheet.is_utf8 and sheet.row_length is not none and copied.bytes.utf8() is none {
       has_cut_character = true
     }
   }
 
-  wording.export_summary(book, files, has_cut_character) + @unit_warning(book)
+  wording.export_summary(book, files, left_out, has_cut_character) + @unit_warning(book)
 }
 
 spec fn is_exported(
