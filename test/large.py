@@ -1,6 +1,6 @@
 #!/usr/bin/env python3
 """Takes a million rows through the built program, and reads its exports with Python's csv module."""
-import csv, fcntl, os, pty, select, struct, subprocess, termios
+import csv, fcntl, json, os, pty, select, struct, subprocess, termios
 
 PROGRAM = os.environ["PROGRAM"]
 ROWS = 1_000_000
@@ -68,6 +68,22 @@ for name, is_zoe in [("big.zoe.csv", True), ("big.csv", False)]:
             if (number % 3 == 2) == is_zoe:
                 assert next(rows) == [str(number)] + values(number), number
         assert next(rows, None) is None
+
+# Columns 17 and 18 are always blank. Column 27 is too, but for a last row that's added here.
+with open("later.txt", "wb") as file:
+    file.write(original + b"00000000LEE       20240101x\n")
+kinds = [(1, 8, "code"), (9, 8, "text"), (17, 2, "filler"), (19, 8, "yyyymmdd"), (27, 1, "filler")]
+with open("later.txt.layout.json", "w") as file:
+    fields = [{"start": start, "width": width, "type": kind} for start, width, kind in kinds]
+    json.dump({"unit": "characters", "allows_short_rows": True, "fields": fields}, file)
+later = subprocess.run([PROGRAM, "later.txt", "--export", "later.csv"], capture_output=True)
+assert later.returncode == 0 and b"Left out 1 filler field." in later.stderr, later.stderr
+with open("later.csv", newline="", encoding="utf-8") as file:
+    rows = csv.reader(file)
+    assert next(rows) == ["field_1", "field_2", "field_4", "field_5"]
+    for number in range(1, ROWS + 1):
+        assert next(rows) == values(number) + [""], number
+    assert list(rows) == [["00000000", "LEE", "20240101", "x"]]
 
 with open("big.txt", "rb") as file:
     assert file.read() == original
