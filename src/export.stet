@@ -41,6 +41,15 @@ pub spec fn records(sheet: Sheet, layout: Layout, names: [Text], number_name: Te
     })
 }
 
+// The same, with nothing left out.
+spec fn whole_records(sheet: Sheet, layout: Layout, names: [Text], number_name: Text?) -> [[[u8]]] {
+  count = layout.fields.size + Int(has_long_row(sheet, layout))
+  [as_values(number_name) + names.first_items(count).map(name => name.bytes)]
+    + range_list(0, sheet.row_count()).map(row => {
+      number_of(sheet, row, number_name) + values_of(sheet.line_or_empty(row), sheet, layout, count)
+    })
+}
+
 // Whether each field, and then any overflow, should have a column. A file needs at least one.
 spec fn should_keep(sheet: Sheet, layout: Layout, is_numbered: Bool) -> [Bool] {
   count = layout.fields.size + Int(has_long_row(sheet, layout))
@@ -51,15 +60,23 @@ spec fn should_keep(sheet: Sheet, layout: Layout, is_numbered: Bool) -> [Bool] {
 
 // Whether this is a filler field that has no name, and nothing in any row.
 spec fn is_unused(sheet: Sheet, layout: Layout, index: Int) -> Bool {
+  is_unused_before(sheet, layout, index, sheet.row_count())
+}
+
+spec fn is_unused_before(sheet: Sheet, layout: Layout, index: Int, end_row: Int) -> Bool {
   layout.fields.get(index) is some(field)
     and field.kind is :filler
     and field.name.is_empty()
-    and every row in 0..sheet.row_count() {
+    and every row in 0..end_row {
       value_of(sheet.line_or_empty(row), sheet, layout, index).is_empty()
     }
 }
 
+// The values that are kept, in order.
 spec fn only(values: [[u8]], kept: [Bool]) -> [[u8]] {
+  claim if values.size <= kept.size { result.size == kept[..values.size].count(is_kept => is_kept) }
+  claim if every index in 0..values.size { kept.get(index) == true } { result == values }
+
   last = values.last() else return []
   before = only(values[..values.size - 1], kept)
   if kept.get(values.size - 1) == true { before + [last] } else { before }
@@ -134,17 +151,32 @@ pub fn delimited(
 
   // Wherever the columns are, no byte is lost that isn't a space, a quote or the delimiter.
   claim if layout.names() returns names {
-    titles = records(sheet, layout, names, number_name)[0]
+    first = records(sheet, layout, names, number_name)[0]
     content(result.bytes, delimiter)
-      == content(csv_text.write_record(titles, delimiter.byte), delimiter)
+      == content(csv_text.write_record(first, delimiter.byte), delimiter)
         + rows_content(sheet, sheet.row_count(), delimiter, number_name)
+  }
+
+  // Without unnamed filler, every field has its column.
+  claim if layout.names() returns names
+      and every field in layout.fields { field.kind is not :filler or not field.name.is_empty() } {
+    result.bytes == csv_text.write(whole_records(sheet, layout, names, number_name), delimiter.byte)
+  }
+
+  // The count is of the columns that a reader won't find.
+  claim if layout.names() returns names {
+    result.left_out
+      == whole_records(sheet, layout, names, number_name)[0].size
+        - records(sheet, layout, names, number_name)[0].size
   }
 
   kept = kept_columns(sheet, layout, is_numbered: number_name is not none)
   cuts = List.filled_by(kept.size - 1, index => layout.fields[index].end)
-  var out = header(layout, kept, delimiter, number_name)
+  titles = layout.names()
+  var out = header(titles, kept, delimiter, number_name)
   spec heading = out
-  spec expected = records(sheet, layout, layout.names(), number_name)
+  spec expected = records(sheet, layout, titles, number_name)
+  prove heading == csv_text.write_record(expected[0], delimiter.byte)
   for row in 0..sheet.row_count() {
     invariant out == csv_text.write(expected[..row + 1], delimiter.byte)
     invariant content(out, delimiter)
@@ -152,20 +184,59 @@ pub fn delimited(
 
     offsets = sheet.offsets(row, cuts)
     number: Text? = if number_name is none { none } else { "{sheet.origins[row] + 1}" }
+    spec values = values_of(sheet.line_or_empty(row), sheet, layout, kept.size)
     prove as_values(number) == number_of(sheet, row, number_name)
-    prove as_values(number) + only(cut_at(sheet.line(row), offsets), kept) == expected[row + 1]
-    prove expected[..row + 2] == expected[..row + 1] + [expected[row + 1]]
+    prove cut_at(sheet.line(row), offsets) == values
+    prove as_values(number) + only(values, kept) == expected[row + 1]
+    proof no_value_is_left_out(sheet, layout, number_name is not none, row)
+    proof csv_text.writes_next(expected, row + 1, delimiter.byte)
     add_record(edit out, number, sheet.line(row), offsets, kept, delimiter)
   }
 
+  proof filler_is_all_that_differs(sheet, layout, titles, number_name)
   prove out == csv_text.write(expected, delimiter.byte)
   proof csv_text.reads_back(expected, delimiter.byte)
   Delimited { bytes: out, left_out: kept.count(is_kept => not is_kept) }
 }
 
+proof fn no_value_is_left_out(sheet: Sheet, layout: Layout, is_numbered: Bool, row: Int) {
+  require 0 <= row < sheet.row_count()
+
+  spec kept = should_keep(sheet, layout, is_numbered)
+  claim every index, is_kept in kept {
+    is_kept or values_of(sheet.line_or_empty(row), sheet, layout, kept.size)[index].is_empty()
+  }
+}
+
+proof fn filler_is_all_that_differs(
+  sheet: Sheet,
+  layout: Layout,
+  names: [Text],
+  number_name: Text?,
+) {
+  require names.size == layout.fields.size + 1
+
+  spec kept = should_keep(sheet, layout, number_name is not none)
+  spec actual = records(sheet, layout, names, number_name)
+  spec whole = whole_records(sheet, layout, names, number_name)
+  claim whole[0].size - actual[0].size == kept.count(is_kept => not is_kept)
+  claim if every field in layout.fields { field.kind is not :filler or not field.name.is_empty() } {
+    actual == whole
+  }
+
+  prove kept[..kept.size] == kept
+  prove kept.count(is_kept => is_kept) + kept.count(is_kept => not is_kept) == kept.size
+  if every field in layout.fields { field.kind is not :filler or not field.name.is_empty() } {
+    prove every index in 0..kept.size { kept.get(index) == true }
+    prove actual[0] == whole[0]
+    prove every row in 0..sheet.row_count() { actual[row + 1] == whole[row + 1] }
+  }
+}
+
 // Says whether each field gets a column. The overflow comes last, and only if some row has any.
 fn kept_columns(sheet: Sheet, layout: Layout, is_numbered: Bool) -> List<Bool> {
   claim result == should_keep(sheet, layout, is_numbered)
+  claim is_numbered or result.has(true)
 
   var kept = fields_in_use(sheet, layout)
   if sheet.widest > layout.width() { kept.push(true) }
@@ -186,10 +257,19 @@ fn fields_in_use(sheet: Sheet, layout: Layout) -> List<Bool> {
 
   ends = layout.fields.map(field => field.end)
   for row in 0..sheet.row_count() {
+    invariant in_use.size == layout.fields.size
+    invariant every at, is_used in in_use { is_used != is_unused_before(sheet, layout, at, row) }
+
     (line, offsets) = (sheet.line(row), sheet.offsets(row, ends))
     for index, end in offsets {
+      invariant in_use.size == layout.fields.size
+      invariant every at, is_used in in_use {
+        is_used != is_unused_before(sheet, layout, at, row + Int(at < index))
+      }
+
       if in_use[index] { continue }
       start = if index == 0 { 0 } else { offsets[index - 1] }
+      prove value_of(sheet.line_or_empty(row), sheet, layout, index) == unpadded(line, start, end)
       in_use[index] = not kinds.without_padding(line[start..end]).is_empty()
     }
   }
@@ -197,20 +277,35 @@ fn fields_in_use(sheet: Sheet, layout: Layout) -> List<Bool> {
   in_use
 }
 
-fn header(layout: Layout, kept: [Bool], delimiter: Delimiter, number_name: Text?) -> List<u8> {
+fn header(names: [Text], kept: [Bool], delimiter: Delimiter, number_name: Text?) -> List<u8> {
+  proved require number_name is not none or kept.has(true)
+  claim result == csv_text.write_record(
+    as_values(number_name) + only(names.first_items(kept.size).map(name => name.bytes), kept),
+    delimiter.byte,
+  )
+
   var out = List<u8>()
   if number_name is some(name) {
     add_value(edit out, name, delimiter)
     out.push(delimiter.byte)
   }
 
-  for index, name in layout.names()[..kept.size] {
+  spec titles = names.first_items(kept.size).map(name => name.bytes)
+  for index, name in names[..kept.size] {
+    invariant out == csv_text.write_leading(
+      as_values(number_name) + only(titles[..index], kept),
+      delimiter.byte,
+    )
+
+    prove titles[..index + 1][..index] == titles[..index]
     if not kept[index] { continue }
     add_value(edit out, name, delimiter)
     out.push(delimiter.byte)
   }
 
-  end_record(edit out, 0)
+  prove titles[..kept.size] == titles
+  proof csv_text.record_from_leading(as_values(number_name) + only(titles, kept), delimiter.byte)
+  end_record(edit out, 0, delimiter)
   out
 }
 
@@ -223,6 +318,8 @@ fn add_record(
   kept: [Bool],
   delimiter: Delimiter,
 ) {
+  proved require kept.size == cuts.size + 1 and (number is not none or kept.has(true))
+  proved require every index, is_kept in kept { is_kept or cut_at(line, cuts)[index].is_empty() }
   claim out
     == old out
       + csv_text.write_record(as_values(number) + only(cut_at(line, cuts), kept), delimiter.byte)
@@ -239,7 +336,18 @@ fn add_record(
   }
 
   var start: Size = 0
+  spec values = cut_at(line, cuts)
+  spec numbered = out
+  prove numbered == old out + csv_text.write_leading(as_values(number), delimiter.byte)
+  prove content(numbered, delimiter)
+    == content(old out, delimiter) + content(as_values(number).first() else [], delimiter)
   for index, is_kept in kept {
+    invariant start <= line.size
+    invariant start == if index == kept.size { line.size } else { cuts.get(index - 1) else 0 }
+    invariant out == numbered + csv_text.write_leading(only(values[..index], kept), delimiter.byte)
+    invariant content(out, delimiter)
+      == content(numbered, delimiter) + content(line[..start], delimiter)
+
     end = cuts.get(index) else line.size
     cell = line[start..end]
     if is_kept {
@@ -247,14 +355,25 @@ fn add_record(
       out.push(delimiter.byte)
     }
 
+    proof padding_has_no_content(cell, delimiter)
+    prove line[..end] == line[..start] + cell
+    prove values[..index + 1] == values[..index] + [cell.trim_chars(" ")]
     start = end
   }
 
-  end_record(edit out, record_start)
+  spec record = as_values(number) + only(values, kept)
+  prove values[..kept.size] == values and line[..start] == line
+  prove out == old out + csv_text.write_leading(record, delimiter.byte)
+  proof csv_text.record_from_leading(record, delimiter.byte)
+  end_record(edit out, record_start, delimiter)
 }
 
 // Puts a line break in place of the delimiter after a record's last value.
-fn end_record(edit out: List<u8>, record_start: Size) {
+fn end_record(edit out: List<u8>, record_start: Size, delimiter: Delimiter) {
+  proved require out.last() == delimiter.byte
+  claim content(out, delimiter) == content(old out, delimiter) + ['\n']
+
+  prove out == out[..out.size - 1] + [delimiter.byte]
   _ = out.pop()
 
   // Most readers would skip a row that's an empty line.

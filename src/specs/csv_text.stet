@@ -4,6 +4,14 @@ pub spec fn write(records: [[[u8]]], delimiter: u8) -> [u8] {
   records.flat_map(values => write_record(values, delimiter))
 }
 
+pub proof fn writes_next(records: [[[u8]]], at: Int, delimiter: u8) {
+  require 0 <= at < records.size
+  claim write(records[..at + 1], delimiter)
+    == write(records[..at], delimiter) + write_record(records[at], delimiter)
+
+  prove records[..at + 1] == records[..at] + [records[at]]
+}
+
 pub spec fn write_record(values: [[u8]], delimiter: u8) -> [u8] {
   last = values.last() else return []
   if values.size == 1 and last.is_empty() { return ['"', '"', '\n'] }
@@ -13,6 +21,21 @@ pub spec fn write_record(values: [[u8]], delimiter: u8) -> [u8] {
 // Values that have another after them.
 pub spec fn write_leading(values: [[u8]], delimiter: u8) -> [u8] {
   values.flat_map(value => write_value(value, delimiter) + [delimiter])
+}
+
+// A record is its values with a delimiter after each, but for its ending.
+pub proof fn record_from_leading(values: [[u8]], delimiter: u8) {
+  require not values.is_empty()
+
+  spec leading = write_leading(values, delimiter)
+  claim leading.last() == delimiter
+  claim write_record(values, delimiter)
+    == if leading.size == 1 { ['"', '"', '\n'] } else { leading[..leading.size - 1] + ['\n'] }
+
+  (before, last) = (values[..values.size - 1], values[values.size - 1])
+  prove values == before + [last]
+  prove leading == write_leading(before, delimiter) + write_value(last, delimiter) + [delimiter]
+  prove write_leading(before, delimiter).is_empty() == before.is_empty()
 }
 
 pub spec fn write_value(value: [u8], delimiter: u8) -> [u8] {
