@@ -224,8 +224,6 @@ proof fn filler_is_all_that_differs(
     actual == whole
   }
 
-  prove kept[..kept.size] == kept
-  prove kept.count(is_kept => is_kept) + kept.count(is_kept => not is_kept) == kept.size
   if every field in layout.fields { field.kind is not :filler or not field.name.is_empty() } {
     prove every index in 0..kept.size { kept.get(index) == true }
     prove actual[0] == whole[0]
@@ -373,7 +371,6 @@ fn end_record(edit out: List<u8>, record_start: Size, delimiter: Delimiter) {
   proved require out.last() == delimiter.byte
   claim content(out, delimiter) == content(old out, delimiter) + ['\n']
 
-  prove out == out[..out.size - 1] + [delimiter.byte]
   _ = out.pop()
 
   // Most readers would skip a row that's an empty line.

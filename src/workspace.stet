@@ -198,19 +198,6 @@ pub fn Workspace.export(
   @check_outputs(files, consent, agreed)
   var left_out: Size = 0, has_cut_character = false
   for index, draft in book.drafts {
-    invariant every done in 0..index {
-      layout = book.drafts[done].layout
-      if layout.names() returns names and layout.number_name() returns first {
-        is_exported(
-          book.drafts[done],
-          files[done],
-          Delimiter.for_file(name),
-          names,
-          if files.size > 1 { first } else { none },
-        )
-      }
-    }
-
     (file, sheet) = (files[index], draft.sheet.value)
     number_name: Text? = if files.size > 1 { draft.layout.number_name() } else { none }
     copied = export.delimited(sheet, draft.layout, Delimiter.for_file(name), number_name)

@@ -8,8 +8,6 @@ pub proof fn writes_next(records: [[[u8]]], at: Int, delimiter: u8) {
   require 0 <= at < records.size
   claim write(records[..at + 1], delimiter)
     == write(records[..at], delimiter) + write_record(records[at], delimiter)
-
-  prove records[..at + 1] == records[..at] + [records[at]]
 }
 
 pub spec fn write_record(values: [[u8]], delimiter: u8) -> [u8] {
@@ -31,11 +29,6 @@ pub proof fn record_from_leading(values: [[u8]], delimiter: u8) {
   claim leading.last() == delimiter
   claim write_record(values, delimiter)
     == if leading.size == 1 { ['"', '"', '\n'] } else { leading[..leading.size - 1] + ['\n'] }
-
-  (before, last) = (values[..values.size - 1], values[values.size - 1])
-  prove values == before + [last]
-  prove leading == write_leading(before, delimiter) + write_value(last, delimiter) + [delimiter]
-  prove write_leading(before, delimiter).is_empty() == before.is_empty()
 }
 
 pub spec fn write_value(value: [u8], delimiter: u8) -> [u8] {
