@@ -57,6 +57,11 @@ and are otherwise copied byte for byte, in the original's encoding, so leading z
 values stay. If any row is too long, the rest of it goes in a last column, `overflow`. A spreadsheet
 may still drop the zeros unless you import those columns as text. The header is always in UTF-8.
 
+An export leaves out each filler field that you haven't named, and its message says how many. To
+keep one, name it or choose another type. The other columns keep their names, so `field_3` is still
+the third field on the screen. Filler that has anything but spaces in any row stays in, since that
+row would otherwise lose data. So does the first field of a file that would have no column at all.
+
 `--export` replaces its output without asking. But nobody can tell which file is behind a pipe, so
 when the rows come from anything but a regular file, it refuses to replace a regular file that has
 anything in it. Remove that file, or choose another name. The editor only asks before it replaces a
@@ -100,11 +105,15 @@ Each of these is proved, up to where it says that it stops.
   and which type is shown, are only tested.
 - **Exports.** When an export succeeds, a strict CSV reader gets back from the bytes saved for each
   record type a header and then just that type's rows, in order, with their numbers if there are
-  types. Each value is in its own column, and has all of its bytes but the spaces at its ends, so
-  leading zeros stay. That reader is defined in src/specs. That real CSV libraries agree with it is
-  only tested, as are the files' names, that no two lead to one file, the choice of delimiter and
-  the default column names. Nothing is written until every name has been through the checks. That
-  those catch all that a write would refuse is only tested.
+  types. Each value is under its own field's name, and has all of its bytes but the spaces at its
+  ends, so leading zeros stay. That reader is defined in src/specs. That real CSV libraries agree
+  with it is only tested, as are the files' names, that no two lead to one file, the choice of
+  delimiter and the default column names. Nothing is written until every name has been through the
+  checks. That those catch all that a write would refuse is only tested.
+- **Filler.** An export leaves out just the unnamed filler that's blank in all of its type's rows,
+  but keeps the first field if no column would be left. So a row loses only spaces with it, and a
+  layout with no unnamed filler is written with every column. Each file's count is of the columns
+  that it lacks. Adding those up for the message is only tested.
 - **Offenders and counts.** The offenders are just the rows that are too long, are empty, are too
   short where that isn't allowed, or have a value that doesn't fit its field's type. They and each
   field's count come from all of a record type's rows and no others, and are never left over from an
