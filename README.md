@@ -95,25 +95,27 @@ Each of these is proved, up to where it says that it stops.
   that it's empty or isn't a regular file either. That the system sees through links and renames,
   and tells a pipe from a file, is only tested.
 - **Rows and columns.** The rows are exactly your file's, each once and in order, empty ones too,
-  for any line ending or row length. Their columns are characters or bytes, as the unit says.
-  Guessing the unit is only tested.
+  whether they end in LF, CR LF or CR, or are cut by a row length. A file that mixes lone CRs with
+  LFs is split at only one of the two. Columns are characters or bytes, as the unit says. Guessing
+  the unit is only tested.
 - **Record types.** Each row is in exactly one: the earliest whose marker it has, or else `other`.
   Editing one type's fields changes no other type. After `m` or `M`, a type whose rows are the same
   is unchanged, and one whose rows differ changes only in its guesses, which are made again. A name
   has only 1 to 20 ASCII letters, digits and underscores, and ignoring case, is neither `other` nor
   another type's. Which columns and markers are refused, that a new type starts from suggestions,
   and which type is shown, are only tested.
-- **Exports.** When an export succeeds, a strict CSV reader gets back from the bytes saved for each
-  record type a header and then just that type's rows, in order, with their numbers if there are
-  types. Each value is under its own field's name, and has all of its bytes but the spaces at its
-  ends, so leading zeros stay. That reader is defined in src/specs. That real CSV libraries agree
-  with it is only tested, as are the files' names, that no two lead to one file, the choice of
-  delimiter and the default column names. Nothing is written until every name has been through the
-  checks. That those catch all that a write would refuse is only tested.
+- **Exports.** When an export succeeds, each record type's file has a header and then just that
+  type's rows, in order, with their numbers if there are types. Each value is under its own field's
+  name, and has all of its bytes but the spaces at its ends, so leading zeros stay. That's as read
+  by the strict CSV reader in src/specs. That real CSV libraries agree with it is only tested, as
+  are the files' names, that no two lead to one file, the choice of delimiter and the default column
+  names. Every file's name is checked before any is written, but what that early check refuses is
+  only tested. It doesn't find every name that can't be written, such as a folder's, so an export
+  can still fail after replacing some of its files.
 - **Filler.** An export leaves out just the unnamed filler that's blank in all of its type's rows,
   but keeps the first field if no column would be left. So a row loses only spaces with it, and a
-  layout with no unnamed filler is written with every column. Each file's count is of the columns
-  that it lacks. Adding those up for the message is only tested.
+  layout with no unnamed filler is written with every column. The fields left out of each file are
+  counted correctly. Adding up those counts for the message is only tested.
 - **Offenders and counts.** The offenders are just the rows that are too long, are empty, are too
   short where that isn't allowed, or have a value that doesn't fit its field's type. They and each
   field's count come from all of a record type's rows and no others, and are never left over from an
@@ -125,8 +127,11 @@ Each of these is proved, up to where it says that it stops.
 - **Guesses.** Each guess comes from counting all of its record type's rows and no others, in the
   columns that its field has now. Moving a boundary guesses again just for fields whose columns
   changed and whose type you didn't choose. A reopened layout keeps the types that were saved.
-- **Dates.** Of the values that aren't blank, if more than half fit one pattern of date, or three
-  quarters for six digits, the guess is a date. It's never a date unless more than half fit.
+- **Dates.** A field is guessed to be a date if more than half of its values fit one pattern of
+  date, or three quarters for six digits, and never unless more than half fit. Blanks aren't
+  counted, here or for codes. Both rules need the field's boundaries to be right, which isn't
+  proved. The suggestions can cut a date in two or join it to its neighbor, sometimes because of one
+  broken value, and it may then pass as text with no offenders (see REVIEWS.md).
 - **Codes.** Digits with a leading zero, in any one row, keep a field from being guessed a number,
   so long as at most 5% of its values have a sign or a comma, and under 10% have a point or a comma.
   If three quarters are digits too, it's guessed to be a code or a date.
@@ -134,6 +139,7 @@ Each of these is proved, up to where it says that it stops.
   can't give two the same name. Adding or nudging a boundary, or removing one between two fields,
   moves no other. Fields keep their names and the types that you chose, and two that are joined keep
   the first one's. Undo brings back the record types and their layouts from before the last edit.
+  Which nudges are refused is only tested.
 - **Saved layouts.** What's saved holds the whole layout, with its record types and row length, and
   can't be read back as a different one. It holds the unit in use, or leaves it open, just as
   "Running it" says. A layout that's opened is used as it is, with its unit and row length unless
@@ -141,9 +147,9 @@ Each of these is proved, up to where it says that it stops.
   JSON reader accepts what was saved, are only tested.
 
 Only tested: the suggested boundaries, which are rules of thumb; the other guesses; that each key
-and option reaches the right command; that a crash or a full disk never leaves half a file; the
-editor's question before it replaces files; an export's message; the message about a guessed unit;
-and the screen.
+and option reaches the right command, and that the editor then keeps the edit or the new
+suggestions; that a crash or a full disk never leaves half a file; the editor's question before it
+replaces files; an export's message; the message about a guessed unit; and the screen.
 
 The proofs are about calls that finish. Indexes and arithmetic that aren't proved safe are checked
 as the program runs, so a slip there would be reported, and wouldn't give a wrong answer.
