@@ -65,3 +65,56 @@ These are deliberate or already named as gaps, but each was tried and could hurt
 - A million rows of 75 columns opened in 2.1 s, peaked at about 220 MB, and took under a second for
   an edit or an export. Rows of 32,000 columns were quick too. A 75 MB file with no line breaks takes
   seconds for a key, and up to 14 s to export, until it's reopened with `--row-length` as advised.
+
+## 2027-01-06, at 6725646
+This second review of the same code looked where the first didn't. It found one bug, again in the
+suggested layout. It's akin to the one above, but needs no broken value, and large files have it too.
+
+### Bug: a month of right-aligned dates is cut in two, and its bad rows are missed
+**Input.** Make this file of April's dates, whose last row has April 31. Open it with no saved
+layout, and press `n`.
+
+    python3 -c 'for d in list(range(1, 31)) * 100 + [31]: print("NY  %10s  OH" % f"4/{d}/2024")' > april.txt
+
+**The right answer** is one date field, with row 3001 as its offender. SPEC.md says that "a bad row
+near the end still turns up", and that an obvious date column shouldn't pass as plain text, as does
+rule 5 in NOTES.md. The exceptions in NOTES.md don't apply, since these dates have spaces on both
+sides and are never blank. The same dates aligned on the left get the right answer.
+
+**What it did.** It suggests an integer and a text field, as in `NY   │4│/31/2024  │OH`. The top
+line says "0 offenders", `n` says "Every row agrees with the layout", and the export ends in
+`NY,4,/31/2024,OH`. Once the user removes that boundary, the date and row 3001 are found.
+
+README.md admits that a date can be cut in two, but the first review saw it only in files of up to
+60 rows. With about 30,000 good rows from one month, it happened for every month from January to
+September, and not for October to December. Some files that span 90 days have it too.
+
+### For the owner to decide
+These are deliberate or already named as gaps, but each was tried and could hurt.
+1. **Mixed records can turn on short rows, which hides a row that was cut off.** Take 200 rows like
+   `H000001`, 400 like `D0001ANN00001234` and a last one `D0200ANN0012`. Short rows start out
+   allowed, and stay so for `other` after `m` gives the `H` rows a type. The top line says so, but
+   there are 0 offenders until `w` is pressed. The same happens in ten rows with a header and a
+   trailer, or when 12% of the rows are too long. Should `m` or the opening message warn of it?
+2. **A date that has lost a digit passes.** After 99 dates like `2024-01-05`, the value `2024-01-2 `
+   isn't an offender. Should one digit be allowed in a column that otherwise always has two?
+3. **Dates can pass as a code, which hides their bad rows.** With `00000000` in 60% of a column,
+   `20240230` isn't an offender. Nor is `240230` where six-digit dates touch a code, as in
+   `0099240230`, which NOTES.md names. Should placeholders be left out of a guess, as blanks are?
+4. **A saved row length is used on a file that has line breaks.** With a layout saved under
+   `--row-length 20`, six lines of 20 columns export as seven rows, each shifted more than the last.
+   It exits 0 and counts 6 offenders, but doesn't mention the row length, and no option turns it off.
+5. **`--export` guards only the layout in use.** `f --layout other.json --export f.layout.json`
+   replaces f's own saved layout with the export, without a question.
+
+### What else was tried, and held
+- 4,720 files of 100 to 2,000 good dates, in all 18 patterns, with various neighbors, blanks and
+  trimmed rows. Each got a date field, but for 35 with right-aligned dates as in the bug.
+- 600 files of right-aligned amounts were each kept whole in one field, as were rare minus signs.
+- The unit's guess on 1,500 files of Latin, Cyrillic and Japanese names was wrong once, with 20 rows.
+  Where every row has equally many extra bytes, the tie goes to characters, as NOTES.md says.
+- Shift-JIS, UTF-16 with no mark, CR CR LF, a DOS end-of-file byte, escapes and invisible characters
+  on a real terminal. Also the dialogs, saving on the way out, and a layout with a byte-order mark.
+- 5,000 rows of 8,000 fields opened in 5 s, and 5 million empty rows took 1 s to open and export.
+  Making 40 record types in a million rows took about 1.5 s each. At the far end of rows of 24,000
+  columns with an accent in each, a key takes about 0.2 s.
