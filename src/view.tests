@@ -2,6 +2,7 @@
 import io
 import system { FakeDisk }
 import ./book { Book }
+import ./kinds { Kind }
 import ./pay
 import ./sample
 import ./sheet { Sheet }
@@ -491,4 +492,41 @@ test "a works where there's only other" {
   var editor = Editor.new()
   expect editor.press("lbrid\r").contains("unsaved") and not editor.press("a").contains("unsaved")
   expect editor.press("u").contains("id · 2-6")
+}
+
+// The type of the one field that takes in these columns, which count from 1.
+fn Editor.kind_over(self, first: Size, last: Size) -> Kind? {
+  layout = @app.draft().layout
+  field = try layout.fields.get(layout.index_at(first - 1))
+  if last <= field.end { field.kind } else { none }
+}
+
+fn between_states(value: Str) -> Text { "NY  {value.pad_start(10)}  OH\n" }
+
+test "a month of right-aligned dates is one field, and its bad last row turns up" {
+  april = List.filled_by(30, day => between_states("4/{day + 1}/2024")).join("")
+  var editor = Editor.new(april.repeat(100) + between_states("4/31/2024"))
+  expect editor.kind_over(6, 14) == :mm_dd_yyyy
+  expect editor.rows_visited("n", 2) == [3001, 3001]
+
+  _ = editor.press("e\r")
+  expect io.read("orders.txt.csv").ends_with("\nNY,4/31/2024,OH\n")
+}
+
+test "a few broken values don't hide a date column from the suggestions" {
+  unknown = List.filled_by(12, at => {
+    between_states(if at == 0 { "UNKNOWN" } else { "{at + 1}/{at + 1}/2024" })
+  })
+
+  missing = List.filled_by(24, at => {
+    between_states(if at is 9 | 10 { "N/A       " } else { "{at % 12 + 1}/{at * 5 % 28 + 1}/2024" })
+  })
+
+  short = List.filled_by(20, at => if at > 16 { "   N/AOH\n" } else { "{240101 + at}OH\n" })
+  (rows, first, last, offenders) =
+    each((unknown, 5, 14, "1"), (missing, 5, 14, "10 11"), (short, 1, 6, "18 19 20"))
+
+  editor = Editor.new(rows.join(""))
+  expect editor.kind_over(first, last)?.is_date() == true
+  expect editor.app.book.offenders().map(row => "{row + 1}").join(" ") == offenders
 }
