@@ -1,3 +1,5 @@
+import random { Rng }
+
 // Takes rows with a bar at each boundary, and expects to find the boundaries without the bars.
 fn expect_found(marked: Str) {
   sheet = Sheet.new(marked.replace("|", "").into_bytes())
@@ -68,4 +70,70 @@ test "any file gets a layout" (pieces: List<u8>) {
   words = [" ", "   ", "\n", "7", "AB", "19990131", "-", "é"]
   sheet = Sheet.new(pieces.map(piece => words[piece % words.size]).join("").into_bytes())
   expect layout_for(sheet).width() <= max(sheet.widest, 1)
+}
+
+// A date of this kind in 2024. Unless it's padded, it has no leading zeros that it can do without.
+fn written(kind: Kind, month: Int, day: Int, is_padded: Bool) -> Text {
+  digits = if is_padded or kind.pattern.bytes.all(byte => byte.is_letter()) { 2 } else { 1 }
+  kind.pattern
+    .replace("YYYY", "2024")
+    .replace("YY", "24")
+    .replace("MM", month.zero_pad(digits))
+    .replace("DD", day.zero_pad(digits))
+    .replace("MON", "JAN FEB MAR APR MAY JUN JUL AUG SEP OCT NOV DEC".words().list()[month - 1])
+}
+
+fn pick(edit rng: Rng, choices: Str) -> Text {
+  parts = choices.split('|').list()
+  parts[rng.below(parts.size)]
+}
+
+// Dates of one pattern, among some blank and broken values, all padded to one width.
+fn drawn_dates(edit rng: Rng, kind: Kind) -> List<Text> {
+  (is_padded, is_on_right, is_one_month) = (rng.chance(0.3), rng.chance(0.6), rng.chance(0.5))
+  (blank, broken) = ([0.0, 0.0, 0.2, 0.9][rng.below(4)], [0.0, 0.1, 0.3][rng.below(3)])
+  (width, first_month) = (kind.pattern.size + rng.below(3), rng.between(1, 12))
+  var values = List<Text>()
+  for _ in 0..rng.between(1, 40) {
+    month = if is_one_month { first_month } else { rng.between(1, 12) }
+    (value, goes_right) = if rng.chance(broken) {
+      (pick(edit rng, "N/A|NONE|?|0|000000|NO DAY"), rng.chance(0.5))
+    } else {
+      (written(kind, month, rng.between(1, 28), is_padded), is_on_right)
+    }
+
+    padded = if goes_right { value.pad_start(width) } else { value.pad_end(width) }
+    values.push(if rng.chance(blank) { " ".repeat(width) } else { padded })
+  }
+
+  values
+}
+
+// What the rows of one file may have before their dates, and after them.
+const befores = ["", "  ", "NY  ", "NY|CA", "AL  |CARA", "  7 |120 ", "X| | | ", "19990131 "]
+const afters = ["", "  ", "  OH", "OH|TX", "AL  |CARA", "   7| 120", "X| | | ", " 19990131"]
+
+test "dates between spaces or letters are suggested whole, if they'd be guessed to be dates" (
+  seed: u64,
+) {
+  var rng = random.new(seed)
+  for kind in Kind.all.filter(kind => kind.is_date()) {
+    (before, after) = (befores[rng.below(befores.size)], afters[rng.below(afters.size)])
+    values = drawn_dates(edit rng, kind)
+    var text = ""
+    for value in values {
+      text.add("{pick(edit rng, before)}{value}{pick(edit rng, after)}\n")
+    }
+
+    (sheet, start) = (Sheet.new(copy text.bytes), before.find_or_end('|'))
+    guessed = Tally.of(sheet, start, start + values[0].size).guess()
+    if not guessed.is_date() { continue }
+
+    suggested = layout_for(sheet)
+    dates = values.filter(value => not value.is_blank() and guessed.flaw(value.trim()) is none)
+    first = dates.map(date => start + date.skip(0, " ")).min() else panic("most are dates")
+    field = suggested.fields[suggested.index_at(first)]
+    is_whole = dates.all(date => start + date.trim_end().size <= field.end)
+    expect (text, is_whole and field.kind.is_date()) == (text, true)
+  }
 }
