@@ -14,7 +14,8 @@
 3. My codes keep their leading zeros.
 4. Counts and guesses rest on all of a record type's rows and no others, and jumping from offender
    to offender misses none, of any type.
-5. A few broken values don't make my date column pass as plain text.
+5. A few broken values don't make my date column pass as plain text. One that's between spaces or
+   letters is suggested whole.
 6. However I move the boundaries, each column of a record type's layout is in exactly one field.
 7. A layout that I save comes back as I left it, with its unit open or settled.
 8. A saved layout has a unit only if I gave it, or it was in use on a file where it makes a
@@ -47,9 +48,8 @@ Rows and columns
   record type of its own.
 - Boundaries are suggested from all the rows of the right width, in the first 32,760 columns. The
   rest of a longer row goes in the last field.
-- A date of six digits, or one like 3/7/1999, isn't told apart from digits that touch it. A date
-  that's mostly blank may be joined to a neighbor that's mostly blank. Either may then be guessed as
-  text or a code, until the user adds the boundary.
+- Date columns are looked for in rows of any width, and anything that isn't ASCII counts as a letter
+  beside a date. Blanks don't count against a date, so one row's date can get a field of its own.
 
 Record types
 - A row belongs to the earliest-made type whose marker is exactly its value in that type's columns,

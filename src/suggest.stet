@@ -1,4 +1,5 @@
-// Suggests boundaries. These are rules of thumb, and each allows for some rows that break it.
+// Suggests boundaries. Most come from rules of thumb, each of which allows for some rows that break
+// it. The rule that a date column is kept whole outranks them all.
 part profile
 
 import parallel
@@ -6,6 +7,7 @@ import ./guess { Tally }
 import ./kinds { Kind }
 import ./layout { Field, Layout }
 import ./sheet { Sheet, max_measured_columns }
+import ./survey { Columns, Survey }
 
 pub fn layout_for(sheet: Sheet) -> Layout {
   // Wherever the boundaries are, each type is guessed from its own field's columns.
@@ -47,7 +49,66 @@ fn boundaries(sheet: Sheet, profile: Profile) -> List<Size> {
     }
   }
 
-  kept
+  with_whole_dates(kept, profile, Survey.of(sheet, Columns { start: 0, end: profile.width() }))
+}
+
+// Moves the boundaries around each date column that isn't already in one date field.
+fn with_whole_dates(take starts: List<Size>, profile: Profile, sighted: Survey) -> List<Size> {
+  found = sighted.date_columns()
+  var settled: Size = 0
+  for index, dates in found {
+    next = starts.first_where(start => start >= dates.end) else profile.width()
+    around = Columns {
+      start: max(starts.last_where(start => start <= dates.start) else 0, settled),
+      end: min(next, found.get(index + 1)?.start else next),
+    }
+
+    is_cut = starts.any(start => dates.start < start < dates.end)
+    field = if not is_cut and sighted.is_date(around) {
+      around
+    } else {
+      padded = profile.padded(dates, sighted.room_of(dates), around)
+      if sighted.is_date(padded) { padded } else { dates }
+    }
+
+    starts = starts.filter(start => start < field.start)
+      + [field.start, field.end].filter(start => 0 < start < profile.width())
+      + starts.filter(start => start > field.end)
+    settled = field.end
+  }
+
+  starts
+}
+
+// Widens a date column to take in its padding and its broken values, as far as `around`. If there's
+// a neighbor on the way, it stops within `room`, where that cuts the fewest values.
+fn Profile.padded(self, dates: Columns, room: Columns, around: Columns) -> Columns {
+  var field = around
+  if @first_used(around.start, dates.start) is some(neighbor) {
+    field.start = dates.start
+    for start in reverse max(room.start, neighbor + 1)..dates.start {
+      if @cut_by(start) <= @cut_by(field.start) { field.start = start }
+    }
+  }
+
+  if @first_used(dates.end, around.end) is not none {
+    field.end = dates.end
+    for end in dates.end..=min(room.end, around.end) {
+      if @cut_by(end) <= @cut_by(field.end) { field.end = end }
+    }
+  }
+
+  field
+}
+
+// The first of these columns that has more in it than an accident.
+fn Profile.first_used(self, start: Size, end: Size) -> Size? {
+  start + try @columns[start..end].find_where(column => column.filled >= @quorum())
+}
+
+// How many words a boundary at this column would cut, and how many phrases.
+fn Profile.cut_by(self, column: Size) -> (Int, Int) {
+  (@at(column).joined, @at(column).next_words + @at(column + 1).next_words)
 }
 
 // Whether `part` is at least this percentage of `whole`, and isn't 0.

@@ -1,0 +1,179 @@
+// Finds the columns that would be guessed to be dates, without knowing any boundaries. One reading
+// of the rows notes where they have dates and blanks, which is enough to guess for any columns.
+import parallel
+import ./guess { Tally }
+import ./kinds { Kind }
+import ./sheet { Sheet }
+
+const date_kinds = Kind.all.filter(kind => kind.is_date())
+
+// As in 240131 or 1/2/24, and 31-JAN-2024.
+const shortest_date = 6
+pub const longest_date = 11
+
+pub data Columns { start: Size, end: Size }
+
+fn Columns.contains(self, inner: Columns) -> Bool { @start <= inner.start and inner.end <= @end }
+
+// A date that touches only spaces, letters or its row's ends. Its `room` adds the spaces around it.
+data Sighting { kind: Kind, date: Columns, room: Columns }
+
+// Whether a field would have this date whole, and nothing else.
+fn Sighting.is_value_of(self, field: Columns) -> Bool {
+  field.contains(@date) and @room.contains(field)
+}
+
+// Each map counts rows. A gap is a run of blank columns that's wide enough for a date.
+pub type Survey {
+  within: Columns,
+  rows: Size,
+  sightings: Map<Sighting, Int> = Map(),
+  gaps: Map<Columns, Int> = Map(),
+}
+
+pub fn Survey.of(sheet: Sheet, within: Columns) -> Survey {
+  parallel.fold(
+    sheet.row_count(),
+    16,
+    Survey { within, rows: sheet.row_count() },
+    (edit survey, row) => survey.add_row(sheet.cells(row)),
+    (edit survey, take other) => {
+      for sighting, rows in other.sightings { survey.sightings.get_or_insert(sighting, 0) += rows }
+      for gap, rows in other.gaps { survey.gaps.get_or_insert(gap, 0) += rows }
+    },
+  )
+}
+
+fn Survey.add_row(edit self, cells: [u8]) {
+  seen = cells.first_items(@within.end)
+  var before = @blanks_at(seen, @within.start)
+  loop {
+    if before.end - before.start >= shortest_date { @gaps.increment(before) }
+    if before.end == @within.end { return }
+
+    after = @blanks_at(seen, before.end + seen[before.end..].find_or_end(' '))
+    @add_word(cells, before, after)
+    before = after
+  }
+}
+
+// The run of blanks that starts here, which may be empty. A short row's missing columns are blank.
+fn Survey.blanks_at(self, cells: [u8], start: Size) -> Columns {
+  end = cells.skip(min(start, cells.size), " ")
+  Columns { start, end: if end < cells.size { end } else { @within.end } }
+}
+
+// Notes the dates between two runs of blanks.
+fn Survey.add_word(edit self, cells: [u8], before: Columns, after: Columns) {
+  for start in before.end..=after.start - shortest_date {
+    if not is_edge(cells[start], cells.get(start - 1)) { continue }
+    for end in start + shortest_date..=min(start + longest_date, after.start) {
+      if not is_edge(cells[end - 1], cells.get(end)) { continue }
+      room = Columns {
+        start: if start == before.end { before.start } else { start },
+        end: if end == after.start { after.end } else { end },
+      }
+
+      for kind in date_kinds {
+        if kind.flaw(cells[start..end]) is none {
+          @sightings.increment(Sighting { kind, date: Columns { start, end }, room })
+        }
+      }
+    }
+  }
+}
+
+// Whether a date could start or end with the one cell, and be told apart from the other.
+fn is_edge(inside: u8, outside: u8?) -> Bool {
+  inside.is_digit() and outside is none | some(' ' | 'A'..='Z' | 'a'..='z' | 0x80..=0xff)
+}
+
+// Whether the dates that were sighted are enough for a field to be guessed to be a date.
+pub fn Survey.is_date(self, field: Columns) -> Bool {
+  var tally = Tally { filled: @rows }
+  for gap, rows in @gaps {
+    if gap.contains(field) { tally.filled -= rows }
+  }
+
+  for sighting, rows in @sightings {
+    if sighting.is_value_of(field) { tally.fitting[Int(sighting.kind)] += rows }
+  }
+
+  tally.guess().is_date()
+}
+
+// How far a field could grow without adding anything to one of its dates.
+pub fn Survey.room_of(self, field: Columns) -> Columns {
+  var room = @within
+  for sighting, _ in @sightings {
+    if not sighting.is_value_of(field) { continue }
+    room.start = max(room.start, sighting.room.start)
+    room.end = min(room.end, sighting.room.end)
+  }
+
+  room
+}
+
+// A field that starts in one of `starts` gains these rows once it reaches to `end`, or loses them
+// if they're negative. They fit `kind`, or with none, they're the rows that aren't blank.
+data Change { starts: Columns, end: Size, kind: Kind?, rows: Int }
+
+fn Survey.changes(self) -> List<Change> {
+  var changes = List<Change>()
+  for gap, rows in @gaps {
+    changes.push(Change { starts: gap, end: gap.start, kind: none, rows: -rows })
+    changes.push(Change { starts: gap, end: gap.end + 1, kind: none, rows })
+  }
+
+  for Sighting { kind, date, room }, rows in @sightings {
+    starts = Columns { start: room.start, end: date.start + 1 }
+    changes.push(Change { starts, end: date.end, kind, rows })
+    changes.push(Change { starts, end: room.end + 1, kind, rows: -rows })
+  }
+
+  changes.filter(change => change.end <= @within.end)
+}
+
+// The most dates that fields can hold from some column on, and the first of those fields.
+data Plan { dates: Int = 0, first: Columns? = none }
+
+// Returns the fields that would be guessed to be dates, in order and as narrow as they can be.
+// Where several overlap, it picks those that hold the most dates between them.
+pub fn Survey.date_columns(self) -> List<Columns> {
+  var waiting = @changes().sorted_by(change => change.starts.end), active = List<Change>()
+  var plans = List.filled(@within.end + 1, Plan {})
+  for start in reverse @within.start..@within.end {
+    active.append(waiting.split_off(waiting.partition_point(change => change.starts.end <= start)))
+    active.retain(change => change.starts.start <= start)
+    active.sort_by_int(change => change.end)
+
+    plans[start] = plans[start + 1]
+    for (end, held) in @date_ends(active) {
+      dates = held + plans[end].dates
+      if dates > plans[start].dates { plans[start] = Plan { dates, first: Columns { start, end } } }
+    }
+  }
+
+  var found = List<Columns>()
+  while plans[found.last()?.end else @within.start].first is some(next) { found.push(next) }
+  found
+}
+
+// Takes the changes for one start, in order. Returns each end at which that field would be guessed
+// to be a date, and how many dates it would hold.
+fn Survey.date_ends(self, changes: [Change]) -> List<(Size, Size)> {
+  var ends = List<(Size, Size)>(), tally = Tally { filled: @rows }
+  for together in changes.chunks_by(change => change.end) {
+    for change in together {
+      match change.kind {
+        some(kind) => tally.fitting[Int(kind)] += change.rows
+        none => tally.filled += change.rows
+      }
+    }
+
+    guessed = tally.guess()
+    if guessed.is_date() { ends.push((together[0].end, tally.fits(guessed))) }
+  }
+
+  ends
+}
