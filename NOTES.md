@@ -5,6 +5,9 @@
   filler to go, but rule 2 says that a row loses only its padding. Filler can hold data if you chose
   the type, or if a layout is used on a later file. For now rule 2 wins, and that field keeps its
   column in that export, so one layout may give different columns for different files.
+- Should the layout be widened for every date that lies past the usual row width? Your rule on dates
+  would widen it for two rows that ran together, or for a long header, and that would hide bad rows.
+  For now it's widened only for a file's last date column, as README.md says.
 
 ## Rules that must always hold
 1. My original file is never changed. `--export` never replaces it, however its rows reached the
@@ -39,8 +42,9 @@ Rows and columns
 - `--row-length` may cut a character in two. Each of its bytes then stays in its own row, and an
   export says that it isn't all UTF-8.
 - An empty file is refused, and so is one with a UTF-16 byte-order mark. EBCDIC isn't decoded.
-- The layout's width starts as the commonest row width. Short rows start out allowed only if many
-  rows differ in width and hardly any ends in a space.
+- The layout's width starts as the commonest row width. Short rows start out allowed only if hardly
+  any row ends in a space, and either many rows differ in width, or the layout is widened for a last
+  date that's longer than most or that most rows lack.
 - A row that's too short disagrees with every field that it doesn't finish. An empty row does so even
   where short rows are allowed. A row that's too long counts under "overflow", even if the extra is
   only spaces.

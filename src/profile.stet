@@ -24,8 +24,12 @@ fn Shape.of(sheet: Sheet) -> Shape {
   other_rows = rows - usual.value
   longer_rows = widths.sum(entry => if entry.key > usual.key { entry.value } else { 0 })
   is_uneven = other_rows > 2 and (4 * other_rows > rows or 10 * longer_rows > rows)
-  is_trimmed = is_uneven and 20 * padded_rows < rows
-  if not is_trimmed { return Shape { width: usual.key, allows_short_rows: false } }
+  may_be_trimmed = 20 * padded_rows < rows
+  if not may_be_trimmed { return Shape { width: usual.key, allows_short_rows: false } }
+  if not is_uneven {
+    widened = with_last_dates(sheet, usual.key)
+    return Shape { width: widened, allows_short_rows: widened > usual.key }
+  }
 
   var width: Size = 0, covered = 0
   for entry in widths {
@@ -34,7 +38,26 @@ fn Shape.of(sheet: Sheet) -> Shape {
     covered += entry.value
   }
 
-  Shape { width, allows_short_rows: true }
+  Shape { width: with_last_dates(sheet, width), allows_short_rows: true }
+}
+
+// A few rows may be longer only because they end in a date that the rest lack, or in a longer one.
+// A longer date starts where the others do, unlike a shifted row's.
+fn with_last_dates(sheet: Sheet, usual_width: Size) -> Size {
+  var width = usual_width
+  end = min(sheet.widest, max_measured_columns)
+  if end <= width { return width }
+
+  sighted = Survey.of(sheet, Columns { start: max(width - longest_date, 0), end })
+  for dates in sighted.date_columns() {
+    if dates.start < width {
+      width = max(width, sighted.longest_from(dates.start))
+    } else if sighted.is_date(Columns { start: width, end: dates.end }) {
+      width = dates.end
+    }
+  }
+
+  width
 }
 
 // Counts of the rows that have something in one column.

@@ -120,9 +120,11 @@ test "dates between spaces or letters are suggested whole, if they'd be guessed 
   for kind in Kind.all.filter(kind => kind.is_date()) {
     (before, after) = (befores[rng.below(befores.size)], afters[rng.below(afters.size)])
     values = drawn_dates(edit rng, kind)
+    is_trimmed = rng.chance(0.3)
     var text = ""
     for value in values {
-      text.add("{pick(edit rng, before)}{value}{pick(edit rng, after)}\n")
+      row = "{pick(edit rng, before)}{value}{pick(edit rng, after)}"
+      text.add("{if is_trimmed { row.trim_end() } else { row[..] }}\n")
     }
 
     (sheet, start) = (Sheet.new(copy text.bytes), before.find_or_end('|'))
@@ -132,8 +134,35 @@ test "dates between spaces or letters are suggested whole, if they'd be guessed 
     suggested = layout_for(sheet)
     dates = values.filter(value => not value.is_blank() and guessed.flaw(value.trim()) is none)
     first = dates.map(date => start + date.skip(0, " ")).min() else panic("most are dates")
+    if first >= suggested.width() {
+      // Dates stay in the overflow only if it has something before them, as when rows run together.
+      expect Tally.of(sheet, suggested.width(), start).filled > 0
+      continue
+    }
+
     field = suggested.fields[suggested.index_at(first)]
     is_whole = dates.all(date => start + date.trim_end().size <= field.end)
-    expect (text, is_whole and field.kind.is_date()) == (text, true)
+    expect is_whole and field.kind.is_date()
   }
+}
+
+test "dates that end their rows are whole, however few are of the longest sort" {
+  shorter = each(1, 2, 50)
+  sheet = Sheet.new(("NY 9/30/2024\n".repeat(shorter) + "NY 10/10/2024\n").into_bytes())
+  suggested = layout_for(sheet)
+  expect suggested.fields == [Field { end: 3 }, Field { end: 13, kind: :mm_dd_yyyy }]
+
+  // A tie makes the longer width the usual one, so then the layout isn't widened.
+  expect suggested.allows_short_rows == (shorter > 1)
+}
+
+test "a row that's shifted or runs on is still too long, though it ends in a date" {
+  last = each(" NY 9/30/2024", "NY 9/30/2024NY 9/30/2024", "PRINTED ON 9/30/2024")
+  suggested = layout_for(Sheet.new(("NY 9/30/2024\n".repeat(50) + last).into_bytes()))
+  expect suggested.width() == 12 and not suggested.allows_short_rows
+}
+
+test "a last date that most rows lack gets its field" {
+  suggested = layout_for(Sheet.new(("NY\n".repeat(50) + "NY  10MAY2024\n").into_bytes()))
+  expect suggested.fields == [Field { end: 2 }, Field { end: 13, kind: :ddmonyyyy }]
 }

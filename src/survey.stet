@@ -114,6 +114,16 @@ pub fn Survey.room_of(self, field: Columns) -> Columns {
   room
 }
 
+// Where the longest date that starts at this column ends.
+pub fn Survey.longest_from(self, start: Size) -> Size {
+  var end = start
+  for sighting, _ in @sightings {
+    if sighting.date.start == start { end = max(end, sighting.date.end) }
+  }
+
+  end
+}
+
 // A field that starts in one of `starts` gains these rows once it reaches to `end`, or loses them
 // if they're negative. They fit `kind`, or with none, they're the rows that aren't blank.
 data Change { starts: Columns, end: Size, kind: Kind?, rows: Int }
