@@ -5,7 +5,10 @@ import ./guess { Tally }
 import ./kinds { Kind }
 import ./sheet { Sheet }
 
-const date_kinds = Kind.all.filter(kind => kind.is_date())
+// Each kind of date, with its separator.
+const date_kinds = Kind.all
+  .filter(kind => kind.is_date())
+  .map(kind => (kind, kind.pattern.bytes.first_where(byte => not byte.is_letter())))
 
 // As in 240131 or 1/2/24, and 31-JAN-2024.
 const shortest_date = 6
@@ -74,8 +77,12 @@ fn Survey.add_word(edit self, cells: [u8], before: Columns, after: Columns) {
         end: if end == after.start { after.end } else { end },
       }
 
-      for kind in date_kinds {
-        if kind.flaw(cells[start..end]) is none {
+      value = cells[start..end]
+      mark = value.first_where(byte => not byte.is_digit() and not byte.is_letter())
+      for (kind, separator) in date_kinds {
+        // Reading a date is slow, and these rule out most kinds.
+        if mark != separator or mark is none and value.size != kind.pattern.size { continue }
+        if kind.flaw(value) is none {
           @sightings.increment(Sighting { kind, date: Columns { start, end }, room })
         }
       }

@@ -19,7 +19,7 @@ test found_in {
   "1/2/24X\n1/2/24X\n1/2/24\n1/2/24\n 1/2/24\n" => "1-6"
 }
 
-expect date_kinds.all(kind => shortest_date <= kind.pattern.size <= longest_date)
+expect date_kinds.all(((kind, _)) => shortest_date <= kind.pattern.size <= longest_date)
 
 // No date that these make touches a digit, or has another inside it.
 const pieces = [" ", "  ", "       ", "X", "N/A", " 1/2/99 ", "X1/2/99X", "X3-JAN-99 ", " 990131X"]
