@@ -2,6 +2,7 @@
 //
 // Works out the layout of a fixed-width file, on the whole terminal.
 import cli
+import file_details
 import io
 import screen_io { ScreenIo }
 import terminal
@@ -87,6 +88,18 @@ fn export_only(opened: Workspace, book: Book, name: Str) -> u8 {
 }
 
 fn main() -> u8 {
+  // --export asks nobody, and any file could be behind a pipe or a copy that has no name. So it
+  // replaces contents only after the system has said that the rows are from a file with a name.
+  claim before io.save(target, _, _) {
+    (any cli.read<Options>(_, _, _, _, _) returned given { given.export is none })
+      or (any file_details.metadata_of(_) returned source {
+        source.kind is :file and source.links > 0
+      })
+      or any io.stat(asked) returned found {
+        asked == target and if found is some(other) { other.kind is not :file or other.size == 0 }
+      }
+  }
+
   options = cli.read<Options>("fixwidth") catch e { return cli.report(e) }
   choices = workspace.Choices {
     layout_name: options.layout.map(file => Text(file.text())),
