@@ -102,8 +102,7 @@ Editing and saving
 - The sample isn't a regular file, so `--export` treats it as it does a pipe. Adding to a file by
   `--export /dev/stdout >> FILE` counts as replacing it.
 - The original is read once. If it's renamed or replaced after that, nothing is saved over either it
-  or the file that took its name. If the rows are read from a copy, such as the temporary file that
-  a shell makes for a long `<<<`, that copy is the original.
+  or the file that took its name. Whether it has a name is asked once, as it's opened.
 - If `--layout` names a file that isn't there, the editor starts from suggestions and saves there.
 - Quitting, or a first Ctrl-C, asks about unsaved changes. A signal or a closed terminal loses them.
 - An export drops the spaces at both ends of each value, and nothing else. That doesn't count as

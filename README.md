@@ -64,8 +64,10 @@ row would otherwise lose data. So does the first field of a file that would have
 
 `--export` replaces its output without asking. But nobody can tell which file is behind a pipe, so
 when the rows come from anything but a regular file, it refuses to replace a regular file that has
-anything in it. Remove that file, or choose another name. The editor only asks before it replaces a
-file, so if you pipe your original in and then agree to replace it, it's lost.
+anything in it. Remove that file, or choose another name. A file with no name, such as the shell's
+copy for `<<<`, counts as a pipe. A copy under a name of its own protects only that copy, and not
+the file that it was made from. The editor only asks before it replaces a file, so if you pipe your
+original in and then agree to replace it, it's lost.
 
 The file is held in memory. With a million rows of 75 columns, it takes about two seconds and 200 MB
 to open, and up to a second for each edit. `m`, `M` and `a` can take up to five seconds.
@@ -91,9 +93,9 @@ Each of these is proved, up to where it says that it stops.
 
 - **Your original.** One function writes files, and it replaces one only after the system has said
   that it's neither the file you opened, even under a new name, nor one that has taken its name.
-  If the rows aren't from a regular file, `--export` replaces a file only after the system has said
-  that it's empty or isn't a regular file either. That the system sees through links and renames,
-  and tells a pipe from a file, is only tested.
+  If the rows aren't from a regular file that has a name, `--export` replaces a file only after the
+  system has said that it's empty or isn't a regular file. That the system sees through links and
+  renames, and tells a pipe or a nameless copy from a named file, is only tested.
 - **Rows and columns.** The rows are exactly your file's, each once and in order, empty ones too,
   whether they end in LF, CR LF or CR, or are cut by a row length. A file that mixes lone CRs with
   LFs is split at only one of the two. Columns are characters or bytes, as the unit says. Guessing

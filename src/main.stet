@@ -64,9 +64,9 @@ fn report(message: Str) -> u8 {
 // Suggestions that nobody has looked at aren't trusted with an export.
 fn export_only(opened: Workspace, book: Book, name: Str) -> u8 {
   // Nobody is asked, and any file could be behind a pipe. So unless the rows are from a regular
-  // file, nothing is replaced until the system has said that there are no contents to lose.
+  // file with a name, nothing is replaced until the system has said that it has no contents.
   claim before io.save(target, _, _) {
-    (opened.original.source is some(source) and source.stat.kind is :file)
+    (opened.original.source is some(source) and source.is_named_file)
       or any io.stat(asked) returned found {
         asked == target and if found is some(other) { other.kind is not :file or other.size == 0 }
       }
@@ -88,16 +88,11 @@ fn export_only(opened: Workspace, book: Book, name: Str) -> u8 {
 }
 
 fn main() -> u8 {
-  // --export asks nobody, and any file could be behind a pipe or a copy that has no name. So it
-  // replaces contents only after the system has said that the rows are from a file with a name.
-  claim before io.save(target, _, _) {
-    (any cli.read<Options>(_, _, _, _, _) returned given { given.export is none })
-      or (any file_details.metadata_of(_) returned source {
-        source.kind is :file and source.links > 0
-      })
-      or any io.stat(asked) returned found {
-        asked == target and if found is some(other) { other.kind is not :file or other.size == 0 }
-      }
+  // An export takes its rows to be a named file's only if the system has said so.
+  claim before export_only(from, _, _) {
+    if from.original.source is some(source) and source.is_named_file {
+      any file_details.metadata_of(_) returned found { found.kind is :file and found.links > 0 }
+    }
   }
 
   options = cli.read<Options>("fixwidth") catch e { return cli.report(e) }

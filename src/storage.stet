@@ -1,5 +1,6 @@
 // Every read and write of a file. The user types where to save, so the limits in package.stet can't
 // keep the program off the original, and this module does.
+import file_details
 import io
 import system { Stat }
 
@@ -15,8 +16,13 @@ pub type Consent = withheld | given | assumed
 // The file that's being examined. The built-in sample has no source.
 pub type Original { pub readonly source: Source? }
 
-// `stat` identifies the file that was read, under any name.
-pub data Source { path: Path, stat: Stat }
+pub data Source {
+  path: Path,
+  // This identifies the file that was read, under any name.
+  stat: Stat,
+  // Whether it was a regular file that had a name. If not, its rows could be any file's.
+  is_named_file: Bool,
+}
 
 // Keep this for as long as the Original. While the file is open, the system can't give its identity
 // to a new one, which would then be refused as the original.
@@ -29,7 +35,10 @@ pub fn Original.built_in() -> Original { Original { source: none } }
 pub fn Original.open(path: Path) -> (Original, List<u8>, Hold) {
   {
     file = io.open(path)
-    (Original { source: Source { path, stat: file.stat() } }, file.read_all(), Hold { file })
+    details = file_details.metadata_of(file)
+    is_named_file = details.kind is :file and details.links > 0
+    source = Source { path, stat: file.stat(), is_named_file }
+    (Original { source }, file.read_all(), Hold { file })
   } catch e {
     fail failure(e)
   }
@@ -64,9 +73,9 @@ pub fn Original.save_other(self, name: Str, bytes: [u8], consent: Consent) {
     }
   }
 
-  // Any file could be behind a pipe, so then no contents are replaced without asking.
+  // Any file could be behind a pipe or a nameless copy, so then no contents are replaced unasked.
   claim before io.save(target, _, _) {
-    if consent is :assumed and @source?.stat.kind != :file {
+    if consent is :assumed and @source?.is_named_file != true {
       any io.stat(asked) returned found { asked == target and not has_contents(found) }
     }
   }
@@ -104,7 +113,7 @@ fn Original.check_target(self, name: Str, target: Path, consent: Consent) {
       }
     }
 
-    if consent is :assumed and @source?.stat.kind != :file and has_contents(io.stat(target)) {
+    if consent is :assumed and @source?.is_named_file != true and has_contents(io.stat(target)) {
       fail Failure {
         message: "{name} isn't empty, and the rows didn't come from a regular file, so there's no "
           + "telling whether it's your original. Remove it or choose another name",
