@@ -530,3 +530,37 @@ test "a few broken values don't hide a date column from the suggestions" {
   expect editor.kind_over(first, last)?.is_date() == true
   expect editor.app.book.offenders().map(row => "{row + 1}").join(" ") == offenders
 }
+
+// Headers and details, of which the last has lost half of its amount.
+const mixed = "H000001\nD0001ANN00001234\nD0002BOB00005678\n".repeat(200) + "D0200ANN0012\n"
+
+// Whether `other` allows short rows, and how many offenders the file has.
+fn Editor.short_rows(self) -> (Bool, Int) {
+  book = @app.book
+  (book.schema.layouts[book.schema.types.size].allows_short_rows, book.offender_count())
+}
+
+test "a row that was cut off turns up once the headers have their own type" {
+  var editor = Editor.new(mixed)
+  ends = editor.ends()
+  expect editor.short_rows() == (true, 0)
+
+  // Saving doesn't make the setting the user's, and nor does a w that's been taken back.
+  _ = editor.press(each("", "s\r", "wu", "wwa") + make("1", "head"))
+  expect editor.press("n").contains("Row 601 is too short: it has 12 of the 16 columns.")
+  expect editor.short_rows() == (false, 1) and editor.ends() == ends
+
+  _ = editor.press(each("u", "]M"))
+  expect editor.short_rows() == (true, 0)
+}
+
+test "m leaves a short-row setting that was set by w or opened" {
+  var editor = Editor.new(mixed)
+  keys = each("ww", "s\r")
+  _ = editor.press(keys)
+  if keys == "s\r" { editor = Editor.new(mixed) }
+  expect not editor.app.is_unsaved()
+
+  _ = editor.press(make("1", "head"))
+  expect editor.short_rows() == (true, 0)
+}
