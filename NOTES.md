@@ -68,6 +68,8 @@ Record types
   they were the whole file, but the unit and the encoding are the whole file's.
 - When `m` or `M` changes another type's rows, it keeps its boundaries, its names and the field
   types that the user chose. The rest are guessed again, as filler if no rows are left.
+- Saving doesn't make a suggested short-row setting the user's. Undo takes back whose it is, so an
+  `a` that changes only that can be undone, though it isn't an unsaved change.
 - A type with no rows in this file is saved and exported. It can't be shown, so `M` can't remove it.
 - The top line names the cursor's type, even if there's only `other`. In the overflow, `m` offers
   the row's overflow as its columns. `]` and `[` keep the cursor's column where they can.

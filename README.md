@@ -79,6 +79,10 @@ in `1` or `1-2`, and name the type. The row's value there is the type's marker, 
 the earliest-made type whose marker it has. The grid shows only the cursor's type. `n` and `N` visit
 the offenders of every type, and `u` takes back the last edit in any.
 
+When `m` or `M` changes a type's rows, its short-row setting becomes what `a` would suggest for the
+rows that it has now. The setting stays if no rows are left. It also stays if you set it by `w` or it
+came from a layout that you opened, unless you've pressed `a` there since. Boundaries and names stay.
+
 In the JSON, the top-level fields are `other`'s. `record_types` lists the rest, each with its
 `name`, `start`, `width`, `marker`, `allows_short_rows` and `fields`. A type with no rows in this
 file is kept.

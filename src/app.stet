@@ -224,9 +224,8 @@ pub fn App.nudge(edit self, direction: Direction) {
 }
 
 pub fn App.toggle_short_rows(edit self) {
-  is_allowed = not @draft().layout.allows_short_rows
-  _ = @change((edit next) => next.allows_short_rows = is_allowed)
-  text = if is_allowed {
+  @book.toggle_short_rows(@row)
+  text = if @draft().layout.allows_short_rows {
     "Short rows are allowed: missing columns count as blank."
   } else {
     "Short rows are offenders."

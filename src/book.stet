@@ -9,7 +9,8 @@ import ./schema { RecordType, Schema }
 import ./sheet { Sheet }
 
 // An edit that can be undone: how things were before it, and the row that it was made on.
-data Step { before: Frozen<Schema>, row: Size }
+// `were_suggested` has each draft's `is_setting_suggested`.
+data Step { before: Frozen<Schema>, were_suggested: List<Bool>, row: Size }
 
 pub type Book {
   pub readonly file: Frozen<Sheet>,
@@ -63,9 +64,21 @@ pub proof fn each_row_is_in_one_draft(book: Book, row: Size) {
 pub fn Book.new(take whole: Sheet, take saved: Schema) -> Book {
   proved require whole.is_whole()
   claim result.file.value == old whole and result.schema == old saved
+  claim every draft in result.drafts { not draft.is_setting_suggested }
 
   file = Frozen.of(whole)
   Book { file, schema: saved, drafts: drafts_of(file, saved) }
+}
+
+// For a file that has no saved layout.
+pub fn Book.suggested(take whole: Sheet) -> Book {
+  proved require whole.is_whole()
+  claim result.file.value == old whole
+  claim every draft in result.drafts { draft.is_setting_suggested }
+
+  file = Frozen.of(whole)
+  draft = Draft.suggested(file)
+  Book { file, schema: Schema.only_other(draft.layout), drafts: [draft] }
 }
 
 fn drafts_of(file: Frozen<Sheet>, of: Schema) -> List<Draft> {
@@ -201,7 +214,12 @@ pub fn Book.offender_count(self) -> Int { @drafts.sum(draft => draft.review.offe
 
 // Whether one undo would lead back to `before`, unless nothing has changed.
 spec fn Book.can_undo_to(self, before: Book, row: Size) -> Bool {
-  self == before or @earlier == before.earlier + [Step { before: Frozen.of(before.schema), row }]
+  self == before or @earlier == before.earlier + [before.step_at(row)]
+}
+
+fn Book.step_at(self, row: Size) -> Step {
+  were_suggested = @drafts.map(draft => draft.is_setting_suggested)
+  Step { before: Frozen.of(@schema), were_suggested, row }
 }
 
 // Whether nothing has changed but the layout of the row's type.
@@ -230,14 +248,24 @@ pub fn Book.override_kind(edit self, row: Size, index: Size, kind: Kind?) {
   @replace_draft(row, draft)
 }
 
+pub fn Book.toggle_short_rows(edit self, row: Size) {
+  claim @differs_only_at(old self, row) and @can_undo_to(old self, row)
+
+  var draft = copy @draft_at(row)
+  draft.toggle_short_rows()
+  @replace_draft(row, draft)
+}
+
 fn Book.replace_draft(edit self, row: Size, take draft: Draft) {
   proved require draft.sheet == @draft_at(row).sheet
   claim @differs_only_at(old self, row) and @can_undo_to(old self, row)
   claim @layout_for(row) == old draft.layout
 
   index = @type_at(row)
-  if draft.layout == @drafts[index].layout { return }
-  @earlier.push(Step { before: Frozen.of(@schema), row })
+  is_same = draft.layout == @drafts[index].layout
+    and draft.is_setting_suggested == @drafts[index].is_setting_suggested
+  if is_same { return }
+  @earlier.push(@step_at(row))
   @schema.set_layout(index, draft.layout)
   @drafts[index] = draft
 }
@@ -304,7 +332,7 @@ fn Book.replace_types(
     has_rows_of(draft.sheet.value, @file.value, types, index)
   }
 
-  @earlier.push(Step { before: Frozen.of(@schema), row })
+  @earlier.push(@step_at(row))
   @schema = Schema.of(types, drafts.map(draft => draft.layout))
   @drafts = drafts
 }
@@ -313,18 +341,24 @@ fn Book.replace_types(
 pub fn Book.undo(edit self) -> Size? {
   claim @file == old @file
   claim if (old @earlier).last() is some(last) {
-    result == last.row and @schema == last.before.value and @earlier + [last] == old @earlier
+    result == last.row
+      and @schema == last.before.value
+      and @earlier + [last] == old @earlier
+      and every index, draft in @drafts {
+        last.were_suggested.get(index) == draft.is_setting_suggested
+      }
   } else {
     result is none and self == old self
   }
 
-  Step { before, row } = try @earlier.pop()
+  Step { before, were_suggested, row } = try @earlier.pop()
   if before.types == @schema.types {
     for index, layout in before.layouts { @drafts[index].restore(layout) }
   } else {
     @drafts = drafts_of(@file, before.value)
   }
 
+  for index in 0..@drafts.size { @drafts[index].is_setting_suggested = were_suggested[index] }
   @schema = before.value
   row
 }

@@ -13,6 +13,8 @@ pub type Draft {
   pub readonly review: Frozen<Review>,
   // One for each field.
   pub readonly tallies: Frozen<List<Tally>>,
+  // Whether the short-row setting is only a suggestion. If not, the user set it or opened it.
+  pub is_setting_suggested: Bool = false,
 }
   // The counts are never left over from an earlier layout.
   claim review.is_review_of(@review.value, @sheet.value, @layout)
@@ -32,14 +34,16 @@ spec fn has_field(layout: Layout, start: Size, end: Size) -> Bool {
 // The layout keeps its types, so a saved one finds the offenders in a new file too.
 pub fn Draft.new(take sheet: Frozen<Sheet>, take layout: Layout) -> Draft {
   claim result.sheet == old sheet and result.layout == old layout
+  claim not result.is_setting_suggested
 
   Draft.with_tallies(sheet, layout, tallies_of(sheet.value, layout))
 }
 
 pub fn Draft.suggested(sheet: Frozen<Sheet>) -> Draft {
   claim result.sheet == sheet and result.layout == suggest.layout_for(sheet.value)
+  claim result.is_setting_suggested
 
-  Draft.new(sheet, suggest.layout_for(sheet.value))
+  Draft { ..Draft.new(sheet, suggest.layout_for(sheet.value)), is_setting_suggested: true }
 }
 
 // The draft for its type's new rows, which may be the ones that it has.
@@ -58,24 +62,35 @@ pub fn Draft.with_rows(self, sheet: Frozen<Sheet>) -> Draft {
     }
   }
 
-  Draft.with_tallies(sheet, next, tallies)
+  if @is_setting_suggested and sheet.row_count() > 0 {
+    next.allows_short_rows = suggest.allows_short_rows(sheet.value)
+  }
+
+  Draft { ..Draft.with_tallies(sheet, next, tallies), is_setting_suggested: @is_setting_suggested }
 }
 
-// With the same rows, a draft is unchanged. With others, only the types that were guessed change.
+// With the same rows, a draft is unchanged. With others, only what was guessed or suggested
+// changes.
 pub spec fn Draft.is_carried_from(self, before: Draft) -> Bool {
   if @sheet.origins == before.sheet.origins { return self == before }
   are_all_guessed(@layout, before.layout, @tallies.value, before.layout.fields.size)
+    and @is_setting_suggested == before.is_setting_suggested
+    and @layout.allows_short_rows
+      == if @is_setting_suggested and @sheet.row_count() > 0 {
+        suggest.allows_short_rows(@sheet.value)
+      } else {
+        before.layout.allows_short_rows
+      }
 }
 
-// Whether `next` is `before`, but with a new guess for each of its first fields that had one.
+// Whether `next` has the fields of `before`, but with a new guess for each of the first that had
+// one.
 spec fn are_all_guessed(next: Layout, before: Layout, tallies: [Tally], count: Int) -> Bool {
-  next.allows_short_rows == before.allows_short_rows
-    and next.fields.size == before.fields.size == tallies.size
-    and every index, field in before.fields {
-      is_due = index < count and not field.is_overridden
-      next.fields[index]
-        == if is_due { Field { ..field, kind: tallies[index].guess() } } else { field }
-    }
+  next.fields.size == before.fields.size == tallies.size and every index, field in before.fields {
+    is_due = index < count and not field.is_overridden
+    next.fields[index]
+      == if is_due { Field { ..field, kind: tallies[index].guess() } } else { field }
+  }
 }
 
 fn tallies_of(sheet: Sheet, layout: Layout) -> List<Tally> {
@@ -148,6 +163,16 @@ spec fn are_guessed_anew(
       next.fields[index]
         == if is_due { Field { ..field, kind: tallies[index].guess() } } else { field }
     }
+}
+
+pub fn Draft.toggle_short_rows(edit self) {
+  claim @sheet == old @sheet and @layout.fields == old @layout.fields
+  claim @layout.allows_short_rows != old @layout.allows_short_rows and not @is_setting_suggested
+
+  var next = copy @layout
+  next.allows_short_rows = not next.allows_short_rows
+  @restore(next)
+  @is_setting_suggested = false
 }
 
 // With none, the field goes back to the guess.

@@ -15,6 +15,8 @@ pub fn layout_for(sheet: Sheet) -> Layout {
     field.kind == Tally.of(sheet, result.start(index), field.end).guess()
   }
 
+  claim result.allows_short_rows == allows_short_rows(sheet)
+
   shape = Shape.of(sheet)
   var fields = List<Field>(), start: Size = 0
   for end in boundaries(sheet, Profile.of(sheet, shape)) + [shape.width] {
@@ -29,6 +31,8 @@ pub fn layout_for(sheet: Sheet) -> Layout {
 
   Layout.of(fields, shape.allows_short_rows) else panic("the boundaries are in order")
 }
+
+pub fn allows_short_rows(sheet: Sheet) -> Bool { Shape.of(sheet).allows_short_rows }
 
 // Returns the columns at which a field starts, in order, apart from the first.
 fn boundaries(sheet: Sheet, profile: Profile) -> List<Size> {

@@ -252,7 +252,9 @@ test "after any edits, the layout reopens as it was left" (choices: Picks) {
   expect editor.press("s\r").contains("Saved the layout")
 
   (left, reopened) = (editor.app.book, Editor.new(original).app.book)
-  expect reopened.schema == left.schema and reopened.drafts == left.drafts
+  var drafts = copy left.drafts
+  for edit draft in drafts { draft.is_setting_suggested = false }
+  expect reopened.schema == left.schema and reopened.drafts == drafts
 }
 
 test "a save that fails says why, and the changes stay unsaved" {

@@ -10,7 +10,6 @@ import ./sheet { RowLength, Sheet, Unit }
 import ./specs/csv_text
 import ./specs/file_rows
 import ./storage { Consent, Exists, Failure, Hold, Original }
-import ./suggest
 import ./wording
 
 pub type Workspace {
@@ -87,17 +86,17 @@ pub fn open(path: Path?, choices: Choices) -> (Workspace, Book, Hold) {
   sheet = Sheet.new(bytes, unit, choices.row_length else saved?.row_length)
   if sheet.row_count() == 0 { fail Failure { message: "{name} is empty" } }
 
-  schema = saved?.schema else Schema.only_other(suggest.layout_for(sheet))
+  book = if saved is some(found) { Book.new(sheet, found.schema) } else { Book.suggested(sheet) }
   workspace = Workspace {
     original,
     name,
     layout_name,
     has_layout_file: saved is not none,
-    baseline: Frozen.of(schema),
+    baseline: Frozen.of(book.schema),
     is_unit_settled: unit is not none,
   }
 
-  (workspace, Book.new(sheet, schema), hold)
+  (workspace, book, hold)
 }
 
 // Whether the sheet has the unit that was asked for, and it counts as settled only if there is one.
