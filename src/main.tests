@@ -501,3 +501,61 @@ test "what a later file has in its filler isn't lost, whether guessed or chosen"
     expect text_of("o.csv") == expected
   })
 }
+
+const parts = "0017 BOLT\n0342 NUTS\n0400 PINS\n"
+
+// The file g.txt has these bytes, and the layout R has a row length of 9.
+fn with_row_length(bytes: Str, scene: fn()) {
+  with_machine(() => {
+    fields = [Field { end: 5, name: "id", kind: :code }, Field { end: 9, name: "item" }]
+    saved = Saved { schema: Schema.only_other(layout_of(fields)), unit: none, row_length: 9 }
+    scenarios.write_file("R", layout_file.encode(saved))
+    scenarios.write_file("g.txt", bytes)
+    scene()
+  })
+}
+
+test "a saved row length is refused for a file whose lines have that length" with scenarios {
+  with_row_length(parts.replace("\n", each("\n", "\r\n", "\r")), () => {
+    for arguments in ["g.txt --layout R --export o.csv", "g.txt --layout R"] {
+      expect run_command(arguments) == CommandResult {
+        exit_code: 1,
+        stderr: "fixwidth: g.txt has line breaks, so the layout's row length of 9 would shift its "
+          + "rows. Delete row_length from R to read lines, or give --row-length 9 to insist\n",
+      }
+    }
+
+    expect scenarios.read_file("o.csv") is none
+    insisted = run_command("g.txt --layout R --export o.csv --row-length 9")
+    expect insisted.exit_code == 0 and insisted.stderr.starts_with("Exported 4 rows")
+    press(start("g.txt --layout R --fresh"), "", "3 rows")
+  })
+}
+
+test "a saved row length is used unless more than half of the lines have it" with scenarios {
+  (bytes, exit_code) = each(
+    ("0017 BOLT", 0),
+    ("0017 BOLT\n", 1),
+    ("\u{feff}0017 BOLT\n", 1),
+    ("0017 BOLT\n0342\n", 0),
+    ("0017 BOLT\n0342\n0400 PINS", 1),
+    ("0017 BOLT\n\n", 0),
+    ("0017 BOLÉ\n", 0),
+    ("0017 BOÉ\n", 1),
+  )
+
+  with_row_length(bytes, () => {
+    expect run_command("g.txt --layout R --export o.csv").exit_code == exit_code
+  })
+}
+
+test "a saved row length cuts a file with no lines, even if it has a stray LF" with scenarios {
+  with_row_length(parts.replace("\n", ""), () => {
+    expect run_command("g.txt --layout R --export o.csv").exit_code == 0
+    expect text_of("o.csv") == "id,item\n0017,BOLT\n0342,NUTS\n0400,PINS\n"
+
+    scenarios.write_file("g.txt", text_of("g.txt").replace("L", "\n"))
+    expect run_command("g.txt --layout R --export o.csv").stderr
+      == "Exported 3 rows to o.csv. That includes 1 offender, uncorrected.\n"
+  })
+}
