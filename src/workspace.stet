@@ -48,6 +48,16 @@ pub fn open(path: Path?, choices: Choices) -> (Workspace, Book, Hold) {
       }
   }
 
+  // A file that has lines isn't cut by their length, which would shift them, unless that was given.
+  claim if succeeds and path is not none and choices.row_length is none {
+    if result.1.file.row_length is some(length) {
+      any io.File.read_all(_, _) returned contents {
+        result.1.file.value.all_lines() == file_rows.of(contents, length)
+          and not file_rows.has_lines_of(contents, length)
+      }
+    }
+  }
+
   // A saved layout is used as it is, with its unit and row length unless others were given. Where
   // there's no unit, the sheet is left to guess one.
   claim if succeeds and not choices.ignores_saved_layout {

@@ -23,6 +23,12 @@ pub spec fn lines(text: [u8], line_break: u8) -> [[u8]] {
   [line.strip_suffix("\r") else line] + lines(rest else [], line_break)
 }
 
+// Whether the file has line breaks, and more than half of its lines have this many bytes.
+pub spec fn has_lines_of(file: [u8], length: Int) -> Bool {
+  (without_mark(file).has('\n') or without_mark(file).has('\r'))
+    and 2 * of(file, none).count(line => line.size == length) > of(file, none).size
+}
+
 // The last piece has whatever is left over.
 pub spec fn pieces(text: [u8], length: Int) -> [[u8]] {
   decreases text.size
