@@ -26,6 +26,12 @@ A layout is saved as JSON in FILE.layout.json, and opens with its file from then
 uses another one, such as last month's, and `--fresh` starts from suggestions again. For a file with
 no line breaks, give `--row-length BYTES`.
 
+A row length is saved with the layout, and would shift the rows of a file that has lines. So a file
+is refused if it has line breaks, and more than half of its lines have exactly the saved length in
+bytes, not counting their endings. Delete `row_length` from the JSON to read lines, or give
+`--row-length` to insist. Any other file is cut by the saved length, so its rows still shift if its
+lines have another length, or most have lost their trailing spaces.
+
 In UTF-8 text, a column is a character or a byte. That unit is guessed, as whichever lines more rows
 up. The guess can be wrong, and `--unit characters` or `--unit bytes` outranks both it and a layout.
 Saving records the unit in use, unless no row has a character of several bytes, and neither `--unit`
@@ -149,8 +155,10 @@ Each of these is proved, up to where it says that it stops.
 - **Saved layouts.** What's saved holds the whole layout, with its record types and row length, and
   can't be read back as a different one. It holds the unit in use, or leaves it open, just as
   "Running it" says. A layout that's opened is used as it is, with its unit and row length unless
-  you give others, and an open unit is left to the guess. Finding and reading its file, and that the
-  JSON reader accepts what was saved, are only tested.
+  you give others, and an open unit is left to the guess. Unless you give a row length, a file with
+  line breaks is never cut by one that more than half of its lines have. That other files aren't
+  refused is only tested. So are finding and reading the layout's file, and that the JSON reader
+  accepts what was saved.
 
 Only tested: the suggested boundaries, which are rules of thumb; the other guesses; that each key
 and option reaches the right command, and that the editor then keeps the edit or the new

@@ -228,6 +228,16 @@ pub fn Sheet.excerpt(self, row: Size, start: Size, end: Size) -> [u8] {
   @line(row)[offsets[0]..offsets[1]]
 }
 
+// Whether the file has line breaks, and more than half of its lines have this many bytes.
+pub fn has_lines_of(file: [u8], length: RowLength) -> Bool {
+  claim result == file_rows.has_lines_of(file, length)
+
+  text = file.strip_prefix(byte_order_mark) else file
+  if not text.has('\n') and not text.has('\r') { return false }
+  lines = split_lines(text, line_break_of(text))
+  2 * lines.count(span => text[span.start..span.end].size == length) > lines.size
+}
+
 // A file from an old Mac ends its lines with CR alone. Doubling allows for lines that end CR CR LF.
 fn line_break_of(bytes: [u8]) -> u8 {
   claim result == file_rows.line_break(bytes)

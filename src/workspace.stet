@@ -6,7 +6,7 @@ import ./export { Delimiter }
 import ./layout_file { Saved }
 import ./sample
 import ./schema { Schema }
-import ./sheet { RowLength, Sheet, Unit }
+import ./sheet { RowLength, Sheet, Unit, has_lines_of }
 import ./specs/csv_text
 import ./specs/file_rows
 import ./storage { Consent, Exists, Failure, Hold, Original }
@@ -92,6 +92,16 @@ pub fn open(path: Path?, choices: Choices) -> (Workspace, Book, Hold) {
 
   layout_name = choices.layout_name else "{name}.layout.json"
   saved = if choices.ignores_saved_layout { none } else { read_layout(layout_name) }
+  if choices.row_length is none
+      and saved?.row_length is some(length)
+      and has_lines_of(bytes, length) {
+    fail Failure {
+      message: "{name} has line breaks, so the layout's row length of {length} would shift its "
+        + "rows. Delete row_length from {layout_name} to read lines, or give --row-length {length} "
+        + "to insist",
+    }
+  }
+
   unit = choices.unit else saved?.unit
   sheet = Sheet.new(bytes, unit, choices.row_length else saved?.row_length)
   if sheet.row_count() == 0 { fail Failure { message: "{name} is empty" } }
