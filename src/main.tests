@@ -484,21 +484,65 @@ test "a blank row is still there when filler leaves only one column" with scenar
 }
 
 test "what a later file has in its filler isn't lost, whether guessed or chosen" with scenarios {
-  (row, expected) = each(
+  (row, kept, expected) = each(
     (
       "0500 X NUT       7",
+      "field_2",
       "id,field_2,field_3,qty\n0017,,BOLT,12\n0342,,WASHER,300\n0500,X,NUT,7\n",
     ),
     (
       "0500   NUT    1000",
+      "field_4",
       "id,field_3,field_4,qty\n0017,BOLT,,12\n0342,WASHER,,300\n0500,NUT,1,000\n",
     ),
   )
 
   with_stock("{stock}{row}\n", scene: () => {
     expect export_stock()
-      == "Exported 3 rows to o.csv. That includes 1 offender, uncorrected. Left out 1 filler field.\n"
+      == "Exported 3 rows to o.csv. That includes 1 offender, uncorrected. Left out 1 filler field. "
+        + "Kept filler that isn't blank: {kept}.\n"
     expect text_of("o.csv") == expected
+  })
+}
+
+const stray_stock = "0017 X BOLT     12\n0342   WASHER  300\n"
+
+test "--export and the editor both name the filler that a stray X keeps in" with scenarios {
+  with_stock(stray_stock, scene: () => {
+    expect export_stock()
+      == "Exported 2 rows to o.csv. That includes 1 offender, uncorrected. Left out 1 filler field. "
+        + "Kept filler that isn't blank: field_2.\n"
+    expect text_of("o.csv") == "id,field_2,field_3,qty\n0017,X,BOLT,12\n0342,,WASHER,300\n"
+
+    editor = start("stock.txt --layout L")
+    press(editor, "e\x15p.csv\r", "Kept filler that isn't blank: field_2.")
+    press(editor, "\trspare\re\x15q.csv\r", "Exported 2 rows to q.csv.")
+    expect not screen(editor).contains("Kept")
+  })
+}
+
+test "an export names three fields of kept filler at most, and counts the rest" with scenarios {
+  (row, ending) = each(
+    // One field stays only so that the file has a column.
+    ("     ", "Left out 4 filler fields."),
+    (" B  E", "Kept filler that isn't blank: field_2 and field_5."),
+    ("A C E", "Kept filler that isn't blank: field_1, field_3 and field_5."),
+    (" BCDE", "Kept filler that isn't blank: field_2, field_3, field_4 and 1 more."),
+    ("ABCDE", "Kept filler that isn't blank: field_1, field_2, field_3 and 2 more."),
+  )
+
+  fields = List.filled_by(5, at => Field { end: at + 1, kind: :filler })
+  with_stock("{row}\n", Schema.only_other(layout_of(fields)), () => {
+    expect export_stock().ends_with(". {ending}\n")
+  })
+}
+
+test "kept filler is named with its record type, in the order of the files" with scenarios {
+  marked = layout_of([Field { end: 1, name: "kind" }, Field { end: 3, kind: :filler }])
+  types = Schema.of(pay.types().types, [marked, marked, layout_of(stock_fields)])
+  with_stock("{stray_stock}T  \nH X\n", types, () => {
+    expect export_stock()
+      .ends_with(" Kept filler that isn't blank: field_2 in head and field_2 in other.\n")
   })
 }
 
