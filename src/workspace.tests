@@ -1,6 +1,9 @@
+import csv
 import file_details
 import json
+import random { Rng }
 import system { FakeDisk }
+import ./layout { Field, Layout }
 import ./pay
 
 with Fs, Disk, FileInfo, FileControl = FakeDisk.new()
@@ -86,4 +89,79 @@ test "one type's rows never replace another's through a link" {
 test "an export warns of an encoding problem in any type's file" {
   expect export_types(concat(["H20240131ACM", [0xc9], "\n"])).ends_with("the copy isn't all UTF-8.")
   expect export_types("H1é", row_length: 3).contains("The row length cuts a character in two")
+}
+
+// Mostly unnamed filler, which is guessed or chosen. A name may take another field's default.
+fn drawn_layout(edit rng: Rng) -> Layout {
+  var fields = List<Field>()
+  for at in 0..rng.between(1, 5) {
+    fields.push(Field {
+      end: (fields.last()?.end else 0) + rng.between(1, 3),
+      name: if rng.chance(0.2) { "field_{at + 2}" } else { "" },
+      kind: if rng.chance(0.2) { :text } else { :filler },
+      is_overridden: rng.chance(0.5),
+    })
+  }
+
+  Layout.of(fields) else panic("they're in order")
+}
+
+// A few rows of any type and length, which are mostly blank.
+fn drawn_rows(edit rng: Rng) -> Text {
+  var rows = ""
+  for _ in 0..rng.between(1, 5) {
+    rows.add(["H", "T", " ", ""][rng.below(4)])
+    for _ in 0..rng.below(12) {
+      rows.add(if rng.chance(0.85) { " " } else { ["X", "\t", "東"][rng.below(3)] })
+    }
+
+    rows.add("\n")
+  }
+
+  rows
+}
+
+// The columns of an exported file that are unnamed filler, and in which a reader finds something.
+fn filler_found_in(file: Str, layout: Layout) -> List<Text> {
+  records = csv.rows(io.read_text("./{file}"), ',')
+  var found = List<Text>()
+  for at, title in records[0] {
+    field = layout.fields.get(layout.names().find(title) else continue) else continue
+    if field.kind is :filler and field.name == "" and records[1..].any(row => row[at] != "") {
+      found.push(title)
+    }
+  }
+
+  found
+}
+
+test "an export tells of just the filler that has something in the files that it wrote" (
+  seed: u64,
+  unit: Unit,
+) {
+  var rng = random.new(seed)
+  types = copy pay.types().types[..rng.below(3)]
+  schema = Schema.of(types, List.filled_by(types.size + 1, _ => drawn_layout(edit rng)))
+  rows = drawn_rows(edit rng)
+  files = types.map(made => "o.{made.name}.csv") + ["o.csv"]
+
+  // A folder in a file's place stops the export there.
+  written = if rng.chance(0.3) { rng.below(files.size) } else { files.size }
+  if files.get(written) is some(blocked) { io.make_folders("./{blocked}") }
+
+  io.save("rows", rows)
+  (opened, _, _hold) = open("rows", Choices {})
+  book = Book.new(Sheet.new(copy rows.bytes, unit), schema)
+  message = opened.export(book, "o.csv", :assumed) catch Failure(failure) { failure.message }
+
+  var kept = List<Text>()
+  for index, file in files[..written] {
+    of_type = if types.is_empty() { "" } else { " in {schema.name(index)}" }
+    kept += filler_found_in(file, schema.layouts[index]).map(name => name + of_type)
+  }
+
+  if kept.size > 3 { kept = kept[..3] + ["{kept.size - 3} more"] }
+  (_, after) = message.cut_text(" Kept filler that isn't blank: ")
+  told = after.map(rest => rest.cut('.').0.replace(" and ", ", "))
+  expect told == if kept.is_empty() { none } else { kept.join(", ") }
 }
