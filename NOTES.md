@@ -1,10 +1,6 @@
 # Notes
 
 ## Open questions about the spec
-- Should an export leave out unnamed filler that has something in it? You asked for all unnamed
-  filler to go, but rule 2 says that a row loses only its padding. Filler can hold data if you chose
-  the type, or if a layout is used on a later file. For now rule 2 wins, and that field keeps its
-  column in that export, so one layout may give different columns for different files.
 - Should the layout be widened for every date that lies past the usual row width? Your rule on dates
   would widen it for two rows that ran together, or for a long header, and that would hide bad rows.
   For now it's widened only for a file's last date column, as README.md says.
@@ -26,6 +22,7 @@
 9. Editing one record type's fields never changes another's.
 10. Every value in an export is under its own field's name.
 11. A layout that has no unnamed filler exports byte for byte as it did before filler was left out.
+12. An export tells me whenever it keeps filler because there's something in it.
 
 ## Other rules
 Rows and columns
@@ -115,8 +112,9 @@ Editing and saving
   of a character that starts in the field before doesn't.
 - If a file would have no column at all, not even `row` or `overflow`, its first field stays, so that
   its rows can still be read.
-- An export's message counts the fields that were really left out, over all of its files. It says
-  nothing of filler that stayed, but the rows that have something there count as offenders.
+- An export's message counts the fields that were really left out, over all of its files. The rows
+  that have something in filler count as offenders. A blank field that stays only so that its file
+  has a column isn't named as kept.
 - An export has a header, ends its lines in LF, and quotes as RFC 4180 says. If it has one column,
   a blank row is written as `""`, so that no reader skips it.
 - An export's header is in UTF-8, since the rows' encoding can't be known. If a name in it isn't
@@ -127,4 +125,5 @@ Editing and saving
   a file that the export itself creates is only caught as a failed write.
 - The editor asks once about all that it would replace, and a yes covers only the files it named.
 - Each file is written whole or not at all. The first that fails ends the export, and the message
-  says which were written. The file of a type that the layout no longer has is left alone.
+  says which were written, and names the filler that they kept. The file of a type that the layout
+  no longer has is left alone.

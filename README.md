@@ -66,7 +66,10 @@ may still drop the zeros unless you import those columns as text. The header is 
 An export leaves out each filler field that you haven't named, and its message says how many. To
 keep one, name it or choose another type. The other columns keep their names, so `field_3` is still
 the third field on the screen. Filler that has anything but spaces in any row stays in, since that
-row would otherwise lose data. So does the first field of a file that would have no column at all.
+row would otherwise lose data. So one layout may give different columns for different files, and the
+message warns of it, as in "Kept filler that isn't blank: field_2." It names three fields at most,
+each with its record type if there are types, and counts the rest. The first field of a file that
+would have no column at all stays too.
 
 `--export` replaces its output without asking. But nobody can tell which file is behind a pipe, so
 when the rows come from anything but a regular file, it refuses to replace a regular file that has
@@ -127,7 +130,8 @@ Each of these is proved, up to where it says that it stops.
 - **Filler.** An export leaves out just the unnamed filler that's blank in all of its type's rows,
   but keeps the first field if no column would be left. So a row loses only spaces with it, and a
   layout with no unnamed filler is written with every column. The fields left out of each file are
-  counted correctly. Adding up those counts for the message is only tested.
+  counted correctly, and those kept because they aren't blank are all found, in order. Putting both
+  in the message is only tested.
 - **Offenders and counts.** The offenders are just the rows that are too long, are empty, are too
   short where that isn't allowed, or have a value that doesn't fit its field's type. They and each
   field's count come from all of a record type's rows and no others, and are never left over from an

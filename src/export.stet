@@ -1,7 +1,7 @@
 // Makes the delimited copy. Values are never parsed or converted, whatever their fields' types, so
 // leading zeros and broken values come through as they are.
 import ./kinds
-import ./layout { Layout }
+import ./layout { Field, Layout }
 import ./schema { RecordType }
 import ./sheet { Sheet }
 import ./specs/csv_text
@@ -72,6 +72,14 @@ spec fn is_unused_before(sheet: Sheet, layout: Layout, index: Int, end_row: Int)
     }
 }
 
+// Whether this is a filler field that has no name, and something in some row.
+spec fn is_used_filler(sheet: Sheet, layout: Layout, index: Int) -> Bool {
+  layout.fields.get(index) is some(field)
+    and field.kind is :filler
+    and field.name.is_empty()
+    and not is_unused(sheet, layout, index)
+}
+
 // The values that are kept, in order.
 spec fn only(values: [[u8]], kept: [Bool]) -> [[u8]] {
   claim if values.size <= kept.size { result.size == kept[..values.size].count(is_kept => is_kept) }
@@ -134,6 +142,8 @@ pub data Delimited {
   bytes: List<u8>,
   // How many filler fields have no column.
   left_out: Size,
+  // The indexes of the unnamed filler fields that have a column because they aren't blank.
+  kept_filler: List<Size>,
 }
 
 // With a `number_name`, a first column of that name has each row's number in the file.
@@ -170,7 +180,18 @@ pub fn delimited(
         - records(sheet, layout, names, number_name)[0].size
   }
 
-  kept = kept_columns(sheet, layout, is_numbered: number_name is not none)
+  // All the filler that's kept for what's in it is reported, in order, and nothing else is.
+  claim every index in 0..layout.fields.size {
+    not is_used_filler(sheet, layout, index) or result.kept_filler.has(index)
+  }
+
+  claim every index in result.kept_filler { is_used_filler(sheet, layout, index) }
+  claim every at in 1..result.kept_filler.size {
+    result.kept_filler[at - 1] < result.kept_filler[at]
+  }
+
+  in_use = fields_in_use(sheet, layout)
+  kept = kept_columns(sheet, layout, in_use, is_numbered: number_name is not none)
   cuts = List.filled_by(kept.size - 1, index => layout.fields[index].end)
   titles = layout.names()
   var out = header(titles, kept, delimiter, number_name)
@@ -196,7 +217,11 @@ pub fn delimited(
   proof filler_is_all_that_differs(sheet, layout, titles, number_name)
   prove out == csv_text.write(expected, delimiter.byte)
   proof csv_text.reads_back(expected, delimiter.byte)
-  Delimited { bytes: out, left_out: kept.count(is_kept => not is_kept) }
+  Delimited {
+    bytes: out,
+    left_out: kept.count(is_kept => not is_kept),
+    kept_filler: filler_in_use(layout, in_use),
+  }
 }
 
 proof fn no_value_is_left_out(sheet: Sheet, layout: Layout, is_numbered: Bool, row: Int) {
@@ -232,16 +257,29 @@ proof fn filler_is_all_that_differs(
 }
 
 // Says whether each field gets a column. The overflow comes last, and only if some row has any.
-fn kept_columns(sheet: Sheet, layout: Layout, is_numbered: Bool) -> List<Bool> {
+fn kept_columns(sheet: Sheet, layout: Layout, in_use: [Bool], is_numbered: Bool) -> List<Bool> {
+  proved require in_use.size == layout.fields.size
+  proved require every index, is_used in in_use { is_used != is_unused(sheet, layout, index) }
   claim result == should_keep(sheet, layout, is_numbered)
   claim is_numbered or result.has(true)
 
-  var kept = fields_in_use(sheet, layout)
+  var kept = copy in_use
   if sheet.widest > layout.width() { kept.push(true) }
 
   // With no column at all, a reader would find no rows.
   if not is_numbered and not kept.has(true) { kept[0] = true }
   kept
+}
+
+fn is_unnamed_filler(field: Field) -> Bool { field.kind is :filler and field.name.is_empty() }
+
+fn filler_in_use(layout: Layout, in_use: [Bool]) -> List<Size> {
+  var indexes = List<Size>()
+  for index, field in layout.fields {
+    if in_use[index] and is_unnamed_filler(field) { indexes.push(index) }
+  }
+
+  indexes
 }
 
 // Filler with something in it is in use, since leaving it out would shorten a row. The tallies
@@ -250,7 +288,7 @@ fn fields_in_use(sheet: Sheet, layout: Layout) -> List<Bool> {
   claim result.size == layout.fields.size
   claim every index, is_used in result { is_used != is_unused(sheet, layout, index) }
 
-  var in_use = layout.fields.map(field => field.kind is not :filler or not field.name.is_empty())
+  var in_use = layout.fields.map(field => not is_unnamed_filler(field))
   if not in_use.has(false) { return in_use }
 
   ends = layout.fields.map(field => field.end)

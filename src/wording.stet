@@ -4,6 +4,7 @@ import ./draft { Draft }
 import ./glyphs
 import ./kinds
 import ./review { Problem }
+import ./schema { Schema }
 import ./sheet { Sheet }
 
 // The count comes early, so that it's still there if a narrow screen cuts the line.
@@ -110,9 +111,32 @@ pub fn listed(items: [Text]) -> Text {
   "{items[..items.size - 1].join(", ")} and {items[items.size - 1]}"
 }
 
-// `files` has the name that each type was exported to, and `left_out` counts the filler fields that
-// they lack.
-pub fn export_summary(book: Book, files: [Text], left_out: Size, has_cut_character: Bool) -> Text {
+// Names some of one record type's fields, as in "field_2", or "field_2 in head" if there are types.
+pub fn field_names(schema: Schema, owner: Size, indexes: [Size]) -> List<Text> {
+  names = schema.layouts[owner].names()
+  of_type = if schema.types.is_empty() { "" } else { " in {schema.name(owner)}" }
+  indexes.map(index => names[index] + of_type)
+}
+
+const max_named_filler = 3
+
+// A sentence to end a message with, if an export kept any filler because it isn't blank.
+pub fn filler_warning(kept: [Text]) -> Text {
+  if kept.is_empty() { return "" }
+  var named = copy kept.first_items(max_named_filler)
+  if kept.size > named.size { named.push("{(kept.size - named.size).with_commas()} more") }
+  " Kept filler that isn't blank: {listed(named)}."
+}
+
+// `files` has the name that each type was exported to. `left_out` counts the filler fields that
+// they lack, and `kept_filler` names those that stayed because they aren't blank.
+pub fn export_summary(
+  book: Book,
+  files: [Text],
+  left_out: Size,
+  kept_filler: [Text],
+  has_cut_character: Bool,
+) -> Text {
   copies = List.filled_by(files.size, index => {
     "{book.drafts[index].sheet.row_count().with_noun("row", "rows")} to {files[index]}"
   })
@@ -127,6 +151,7 @@ pub fn export_summary(book: Book, files: [Text], left_out: Size, has_cut_charact
     message.add(" Left out {left_out.with_noun("filler field", "filler fields")}.")
   }
 
+  message.add(filler_warning(kept_filler))
   for index, draft in book.drafts {
     overflow = draft.layout.fields.size
     if draft.review.counts[overflow] == 0 { continue }

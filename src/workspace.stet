@@ -215,7 +215,7 @@ pub fn Workspace.export(
     else fail Failure { message: "with record types, the name has to end in .csv, .tsv or .psv" }
 
   @check_outputs(files, consent, agreed)
-  var left_out: Size = 0, has_cut_character = false
+  var left_out: Size = 0, kept_filler = List<Text>(), has_cut_character = false
   for index, draft in book.drafts {
     (file, sheet) = (files[index], draft.sheet.value)
     number_name: Text? = if files.size > 1 { draft.layout.number_name() } else { none }
@@ -232,16 +232,20 @@ pub fn Workspace.export(
       }
 
       written = if index == 0 { "none" } else { wording.listed(files[..index]) }
-      fail Failure { message: "{reason}. Files written: {written}." }
+      fail Failure {
+        message: "{reason}. Files written: {written}.{wording.filler_warning(kept_filler)}",
+      }
     }
 
     left_out += copied.left_out
+    kept_filler += wording.field_names(book.schema, index, copied.kept_filler)
     if sheet.is_utf8 and sheet.row_length is not none and copied.bytes.utf8() is none {
       has_cut_character = true
     }
   }
 
-  wording.export_summary(book, files, left_out, has_cut_character) + @unit_warning(book)
+  wording.export_summary(book, files, left_out, kept_filler, has_cut_character)
+    + @unit_warning(book)
 }
 
 spec fn is_exported(

@@ -78,6 +78,7 @@ with open("later.txt.layout.json", "w") as file:
     json.dump({"unit": "characters", "allows_short_rows": True, "fields": fields}, file)
 later = subprocess.run([PROGRAM, "later.txt", "--export", "later.csv"], capture_output=True)
 assert later.returncode == 0 and b"Left out 1 filler field." in later.stderr, later.stderr
+assert b"Kept filler that isn't blank: field_5." in later.stderr, later.stderr
 with open("later.csv", newline="", encoding="utf-8") as file:
     rows = csv.reader(file)
     assert next(rows) == ["field_1", "field_2", "field_4", "field_5"]
