@@ -156,6 +156,19 @@ test "dates that end their rows are whole, however few are of the longest sort" 
   expect suggested.allows_short_rows == (shorter > 1)
 }
 
+test "a last date is whole although some rows end in a space" {
+  rows = "NY 9/30/2024\n".repeat(9) + "NY \nNY 10/10/2024\n"
+  suggested = layout_for(Sheet.new(rows.into_bytes()))
+  expect suggested.fields == [Field { end: 3 }, Field { end: 13, kind: :mm_dd_yyyy }]
+  expect suggested.allows_short_rows
+}
+
+test "a shifted last date is taken in if its column would otherwise pass as text" {
+  rows = "NY 240131\n".repeat(14) + "NY NODATE\n".repeat(4) + "NY  240131\n".repeat(2)
+  expect layout_for(Sheet.new(rows.into_bytes())).fields
+    == [Field { end: 3 }, Field { end: 10, kind: :yymmdd }]
+}
+
 test "a row that's shifted or runs on is still too long, though it ends in a date" {
   last = each(" NY 9/30/2024", "NY 9/30/2024NY 9/30/2024", "PRINTED ON 9/30/2024")
   suggested = layout_for(Sheet.new(("NY 9/30/2024\n".repeat(50) + last).into_bytes()))
