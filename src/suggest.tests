@@ -120,11 +120,11 @@ test "dates between spaces or letters are suggested whole, if they'd be guessed 
   for kind in Kind.all.filter(kind => kind.is_date()) {
     (before, after) = (befores[rng.below(befores.size)], afters[rng.below(afters.size)])
     values = drawn_dates(edit rng, kind)
-    is_trimmed = rng.chance(0.3)
+    trimmed = [0.0, 0.0, 0.8, 1.0, 1.0][rng.below(5)]
     var text = ""
     for value in values {
       row = "{pick(edit rng, before)}{value}{pick(edit rng, after)}"
-      text.add("{if is_trimmed { row.trim_end() } else { row[..] }}\n")
+      text.add("{if rng.chance(trimmed) { row.trim_end() } else { row[..] }}\n")
     }
 
     (sheet, start) = (Sheet.new(copy text.bytes), before.find_or_end('|'))
@@ -143,6 +143,22 @@ test "dates between spaces or letters are suggested whole, if they'd be guessed 
     field = suggested.fields[suggested.index_at(first)]
     is_whole = dates.all(date => start + date.trim_end().size <= field.end)
     expect is_whole and field.kind.is_date()
+  }
+}
+
+test "a last date column never passes as something else, however its rows are padded" (seed: u64) {
+  var rng = random.new(seed)
+  for kind in Kind.all.filter(kind => kind.is_date()) {
+    var text = ""
+    for value in drawn_dates(edit rng, kind) {
+      row = "NY {if rng.chance(0.1) { " " } else { "" }}{value}"
+      text.add("{if rng.chance(0.9) { row.trim_end() } else { row[..] }}\n")
+    }
+
+    sheet = Sheet.new(text.into_bytes())
+    if Tally.of(sheet, 2, sheet.widest).guess().is_date() {
+      expect layout_for(sheet).fields.any(field => field.kind.is_date())
+    }
   }
 }
 
