@@ -39,9 +39,8 @@ Rows and columns
 - `--row-length` may cut a character in two. Each of its bytes then stays in its own row, and an
   export says that it isn't all UTF-8.
 - An empty file is refused, and so is one with a UTF-16 byte-order mark. EBCDIC isn't decoded.
-- The layout's width starts as the commonest row width. Short rows start out allowed only if hardly
-  any row ends in a space, and either many rows differ in width, or the layout is widened for a last
-  date that's longer than most or that most rows lack.
+- The layout's width starts as the commonest row width. Short rows start out allowed only if many
+  rows differ in width and hardly any ends in a space, or if the layout is widened for a last date.
 - A row that's too short disagrees with every field that it doesn't finish. An empty row does so even
   where short rows are allowed. A row that's too long counts under "overflow", even if the extra is
   only spaces.

@@ -25,8 +25,7 @@ fn Shape.of(sheet: Sheet) -> Shape {
   longer_rows = widths.sum(entry => if entry.key > usual.key { entry.value } else { 0 })
   is_uneven = other_rows > 2 and (4 * other_rows > rows or 10 * longer_rows > rows)
   may_be_trimmed = 20 * padded_rows < rows
-  if not may_be_trimmed { return Shape { width: usual.key, allows_short_rows: false } }
-  if not is_uneven {
+  if not may_be_trimmed or not is_uneven {
     widened = with_last_dates(sheet, usual.key)
     return Shape { width: widened, allows_short_rows: widened > usual.key }
   }
@@ -42,7 +41,8 @@ fn Shape.of(sheet: Sheet) -> Shape {
 }
 
 // A few rows may be longer only because they end in a date that the rest lack, or in a longer one.
-// A longer date starts where the others do, unlike a shifted row's.
+// A longer date starts where the others do, unlike a shifted row's. That's left too long, unless
+// the column would be no date without it.
 fn with_last_dates(sheet: Sheet, usual_width: Size) -> Size {
   var width = usual_width
   end = min(sheet.widest, max_measured_columns)
@@ -52,6 +52,9 @@ fn with_last_dates(sheet: Sheet, usual_width: Size) -> Size {
   for dates in sighted.date_columns() {
     if dates.start < width {
       width = max(width, sighted.longest_from(dates.start))
+      if width < dates.end and not sighted.is_date(Columns { start: dates.start, end: width }) {
+        width = dates.end
+      }
     } else if sighted.is_date(Columns { start: width, end: dates.end }) {
       width = dates.end
     }
