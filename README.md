@@ -58,6 +58,19 @@ again, delete its line from the JSON.
 A field's types are text, code (digits), integer, decimal with a point or a comma, Y/N, time,
 filler and 18 patterns of date.
 
+The suggested boundaries are rules of thumb, but for one rule. If some columns, taken as a field,
+would be guessed to be a date, and those dates touch only spaces, letters or the row's ends, they're
+suggested whole, in a date field. If that takes a wider layout than most rows have, short rows start
+out allowed. The rule has these limits:
+
+- Dates that touch digits or punctuation, as in `2024012024-01-01`, may be cut in two or joined to a
+  neighbor. They can then pass as text or a code, with no offenders, until you set the boundaries.
+- The layout is widened only for a last date column. It isn't for a date that has something else
+  before it in the overflow, as when two rows run together, or for a shifted row's date if the
+  column is a date without it. Those rows are offenders, since they're too long.
+- Of two date columns that overlap, as in different kinds of record, only one is kept whole.
+- Only the first 32,760 columns are searched.
+
 An export has commas, or tabs if its name ends in .tsv, or pipes for .psv. Values lose their padding
 and are otherwise copied byte for byte, in the original's encoding, so leading zeros and broken
 values stay. If any row is too long, the rest of it goes in a last column, `overflow`. A spreadsheet
@@ -115,10 +128,12 @@ Each of these is proved, up to where it says that it stops.
   the unit is only tested.
 - **Record types.** Each row is in exactly one: the earliest whose marker it has, or else `other`.
   Editing one type's fields changes no other type. After `m` or `M`, a type whose rows are the same
-  is unchanged, and one whose rows differ changes only in its guesses, which are made again. A name
-  has only 1 to 20 ASCII letters, digits and underscores, and ignoring case, is neither `other` nor
-  another type's. Which columns and markers are refused, that a new type starts from suggestions,
-  and which type is shown, are only tested.
+  is unchanged, and one whose rows differ changes only in its guesses, which are made again, and in
+  a short-row setting that was only suggested, which becomes what `a` would suggest unless no rows
+  are left. A name has only 1 to 20 ASCII letters, digits and underscores, and ignoring case, is
+  neither `other` nor another type's. Which columns and markers are refused, that a new type starts
+  from suggestions, keeping track of whose each short-row setting is, and which type is shown, are
+  only tested.
 - **Exports.** When an export succeeds, each record type's file has a header and then just that
   type's rows, in order, with their numbers if there are types. Each value is under its own field's
   name, and has all of its bytes but the spaces at its ends, so leading zeros stay. That's as read
@@ -145,9 +160,8 @@ Each of these is proved, up to where it says that it stops.
   changed and whose type you didn't choose. A reopened layout keeps the types that were saved.
 - **Dates.** A field is guessed to be a date if more than half of its values fit one pattern of
   date, or three quarters for six digits, and never unless more than half fit. Blanks aren't
-  counted, here or for codes. Both rules need the field's boundaries to be right, which isn't
-  proved. The suggestions can cut a date in two or join it to its neighbor, sometimes because of one
-  broken value, and it may then pass as text with no offenders (see REVIEWS.md).
+  counted, here or for codes. Both rules need the field's boundaries to be right. That a date
+  column is suggested whole, within the limits above, is only tested.
 - **Codes.** Digits with a leading zero, in any one row, keep a field from being guessed a number,
   so long as at most 5% of its values have a sign or a comma, and under 10% have a point or a comma.
   If three quarters are digits too, it's guessed to be a code or a date.
