@@ -55,6 +55,7 @@ pub fn Draft.with_rows(self, sheet: Frozen<Sheet>) -> Draft {
   tallies = tallies_of(sheet.value, @layout)
   var next = copy @layout
   for index, tally in tallies {
+    // The fields before this one have their new guesses, and the rest are as they were.
     invariant are_all_guessed(next, @layout, tallies, index)
 
     if not @layout.fields[index].is_overridden {

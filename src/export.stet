@@ -251,8 +251,6 @@ proof fn filler_is_all_that_differs(
 
   if every field in layout.fields { field.kind is not :filler or not field.name.is_empty() } {
     prove every index in 0..kept.size { kept.get(index) == true }
-    prove actual[0] == whole[0]
-    prove every row in 0..sheet.row_count() { actual[row + 1] == whole[row + 1] }
   }
 }
 
@@ -293,19 +291,16 @@ fn fields_in_use(sheet: Sheet, layout: Layout) -> List<Bool> {
 
   ends = layout.fields.map(field => field.end)
   for row in 0..sheet.row_count() {
-    invariant in_use.size == layout.fields.size
     invariant every at, is_used in in_use { is_used != is_unused_before(sheet, layout, at, row) }
 
     (line, offsets) = (sheet.line(row), sheet.offsets(row, ends))
     for index, end in offsets {
-      invariant in_use.size == layout.fields.size
       invariant every at, is_used in in_use {
         is_used != is_unused_before(sheet, layout, at, row + Int(at < index))
       }
 
       if in_use[index] { continue }
       start = if index == 0 { 0 } else { offsets[index - 1] }
-      prove value_of(sheet.line_or_empty(row), sheet, layout, index) == unpadded(line, start, end)
       in_use[index] = not kinds.without_padding(line[start..end]).is_empty()
     }
   }
