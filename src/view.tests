@@ -1,6 +1,7 @@
 // A Session runs the view with no terminal.
 import io
 import system { FakeDisk }
+import time
 import ./book { Book }
 import ./kinds { Kind }
 import ./pay
@@ -565,4 +566,70 @@ test "m leaves a short-row setting that was set by w or opened" {
 
   _ = editor.press(make("1", "head"))
   expect editor.short_rows() == (true, 0)
+}
+
+const payment = "2024-01-05 00001234 NY"
+
+// A file of 500 payments, of which the last was cut off. Each of `odd` replaces the row with its
+// number.
+fn payments(odd: [(Int, Text)]) -> Text {
+  var rows = List.filled(499, Text(payment)) + ["2024-01-05 0000"]
+  for (number, row) in odd { rows[number - 1] = row }
+  rows.join("\n") + "\n"
+}
+
+// The shown type's width, whether it allows short rows, and the numbers of the file's offenders.
+fn Editor.verdict(self) -> (Int, Bool, List<Int>) {
+  layout = @app.draft().layout
+  (layout.width(), layout.allows_short_rows, @app.book.offenders().map(row => row + 1))
+}
+
+test "two rows that ran together add no field, and don't hide a row that was cut off" {
+  var editor = Editor.new(payments([(100, payment.repeat(2))]))
+  expect editor.verdict() == (22, false, [100, 500]) and editor.ends().size == 3
+  expect editor.press("N").contains("Row 500 is too short: it has 15 of the 22 columns.")
+
+  _ = editor.press("e\r")
+  lines = io.read_text("orders.txt.csv").lines().map(line => Text(line))
+  expect lines[0] == "field_1,field_2,field_3,overflow"
+  expect lines[100] == "2024-01-05,00001234,NY,2024-01-05 00001234 NY"
+}
+
+test "a date after one row, or at the end of a long header, doesn't hide a row that was cut off" {
+  (number, row) = each(
+    (100, "{payment} 01/31/2024"),
+    (100, "{payment} 01/31/2024 CALL FIRST"),
+    (100, "{payment} 100215"),
+    (1, "ACME PAYROLL{" ".repeat(18)}20240131"),
+  )
+
+  expect Editor.new(payments([(number, row)])).verdict() == (22, false, [number, 500])
+}
+
+test "a stray date doesn't hide a row that was cut off after m or a" {
+  var editor = Editor.new(payments([(1, "H"), (100, "{payment} 01/31/2024")]))
+  expect editor.press(make("1", "head") + "]" + each("", "a")).contains("other · 499 rows")
+  expect editor.verdict() == (22, false, [100, 500])
+}
+
+test "a last date that reaches past the usual width offends, until End, x and w take it in" {
+  var editor = Editor.new("NY 9/30/2024\n".repeat(50) + "NY 10/10/2024\n")
+  expect editor.verdict() == (12, false, [51]) and editor.kind_over(4, 12) == :mm_dd_yyyy
+  _ = editor.press("e\r")
+  expect io.read_text("orders.txt.csv").starts_with("field_1,field_2,overflow\n")
+  expect io.read_text("orders.txt.csv").ends_with("\nNY,10/10/202,4\n")
+
+  _ = editor.press("{end}xwe\ry")
+  expect editor.verdict() == (13, true, []) and editor.kind_over(4, 13) == :mm_dd_yyyy
+  expect io.read_text("orders.txt.csv").ends_with("\nNY,10/10/2024\n")
+}
+
+test "a year of last dates with no padding may be short, since so many rows differ in width" {
+  var text = ""
+  for month in 1..=12 {
+    for day in 1..=time.days_in_month(2024, month) { text.add("NY {month}/{day}/2024\n") }
+  }
+
+  editor = Editor.new(text)
+  expect editor.verdict() == (13, true, []) and editor.kind_over(4, 13) == :mm_dd_yyyy
 }
