@@ -40,6 +40,17 @@ fn Shape.of(sheet: Sheet) -> Shape {
   Shape { width: with_last_dates(sheet, width), allows_short_rows: true }
 }
 
+// Nothing that the rows say, such as a date, can widen a layout or allow short rows.
+pub proof fn only_widths_and_padding_count(one: Sheet, other: Sheet) {
+  require one.row_count() == other.row_count()
+  require every row in 0..one.row_count() {
+    (these, those) = (one.cells_or_empty(row), other.cells_or_empty(row))
+    these.size == those.size and (these.last() == ' ') == (those.last() == ' ')
+  }
+
+  claim Shape.of(one) == Shape.of(other)
+}
+
 // A few rows may be longer only because they end in a date that the rest lack, or in a longer one.
 // A longer date starts where the others do, unlike a shifted row's. That's left too long, unless
 // the column would be no date without it.

@@ -15,6 +15,7 @@ pub fn layout_for(sheet: Sheet) -> Layout {
     field.kind == Tally.of(sheet, result.start(index), field.end).guess()
   }
 
+  claim result.width() == Shape.of(sheet).width
   claim result.allows_short_rows == allows_short_rows(sheet)
 
   shape = Shape.of(sheet)

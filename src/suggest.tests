@@ -1,4 +1,6 @@
 import random { Rng }
+import ./book { Book }
+import ./schema { Marker, RecordType }
 
 // Takes rows with a bar at each boundary, and expects to find the boundaries without the bars.
 fn expect_found(marked: Str) {
@@ -194,4 +196,44 @@ test "a row that's shifted or runs on is still too long, though it ends in a dat
 test "a last date that most rows lack gets its field" {
   suggested = layout_for(Sheet.new(("NY\n".repeat(50) + "NY  10MAY2024\n").into_bytes()))
   expect suggested.fields == [Field { end: 2 }, Field { end: 13, kind: :ddmonyyyy }]
+}
+
+// Makes a record type of the rows that start as this one does.
+fn Book.mark(edit self, row: Size, name: Str) {
+  @add_type(row, RecordType { name, marker: Marker.in_row(@file.value.cells(row), "1") })
+}
+
+test "whatever dates a few rows have, each row of the wrong width is an offender" (seed: u64) {
+  var rng = random.new(seed)
+  kind = rng.choice(Kind.all.filter(kind => kind.is_date())) else panic("there are kinds of date")
+  (short, long) = (written(kind, 1, 2, false), written(kind, 10, 20, false))
+  (lead, rest) = (pick(edit rng, "D|D |D 0017 "), pick(edit rng, "|| | NY| 00001234"))
+  usual = "{lead}{short}{rest}"
+  strays = [
+    usual.repeat(2),
+    "{usual}{long}",
+    "{usual} {long}",
+    "{usual} {long} CALL FIRST",
+    "{lead}{long}{rest}",
+    "{lead} {short}{rest}",
+    "D".pad_end(usual.size + rng.below(9)) + long,
+  ]
+
+  // A header comes first, and the last row was cut off.
+  var rows: List<Text> = ["H"] + List.filled(40, usual) + [usual[..rng.between(1, usual.size - 1)]]
+  for _ in 0..rng.between(1, 3) { rows[rng.between(1, 40)] = strays[rng.below(strays.size)] }
+
+  var book = Book.suggested(Sheet.new(rows.join("\n").into_bytes()))
+  for key in ["open", "m on the header", "a", "m on the rest", "M on the rest"] {
+    match key {
+      "m on the header" => book.mark(0, "head")
+      "a" => book.suggest_again(1)
+      "m on the rest" => book.mark(1, "detail")
+      "M on the rest" => book.remove_type(1)
+      else => {}
+    }
+
+    offenders = book.offenders()
+    for row in 1..rows.size { expect rows[row].size == usual.size or offenders.has(row) }
+  }
 }
