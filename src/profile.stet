@@ -7,13 +7,22 @@ data Shape { width: Size, allows_short_rows: Bool }
 // In a trimmed file, a row that's this much longer than all the others is taken to be broken.
 const outlier_columns = 10
 
+// All that a shape goes by in a row. It's padded if it ends in a space.
+data Outline { width: Size, is_padded: Bool }
+
 fn Shape.of(sheet: Sheet) -> Shape {
+  Shape.of_outlines(List.filled_by(sheet.row_count(), row => {
+    Outline { width: sheet.width(row), is_padded: sheet.cells(row).last() == ' ' }
+  }))
+}
+
+fn Shape.of_outlines(outlines: [Outline]) -> Shape {
   var rows_by_width = Map<Size, Int>(), rows = 0, padded_rows = 0
-  for row in 0..sheet.row_count() {
-    last = sheet.cells(row).last() else continue
-    rows_by_width.increment(sheet.width(row))
+  for outline in outlines {
+    if outline.width == 0 { continue }
+    rows_by_width.increment(outline.width)
     rows += 1
-    if last == ' ' { padded_rows += 1 }
+    if outline.is_padded { padded_rows += 1 }
   }
 
   widths = rows_by_width.entry_list().sorted_by(entry => entry.key)
@@ -24,11 +33,8 @@ fn Shape.of(sheet: Sheet) -> Shape {
   other_rows = rows - usual.value
   longer_rows = widths.sum(entry => if entry.key > usual.key { entry.value } else { 0 })
   is_uneven = other_rows > 2 and (4 * other_rows > rows or 10 * longer_rows > rows)
-  may_be_trimmed = 20 * padded_rows < rows
-  if not may_be_trimmed or not is_uneven {
-    widened = with_last_dates(sheet, usual.key)
-    return Shape { width: widened, allows_short_rows: widened > usual.key }
-  }
+  is_trimmed = is_uneven and 20 * padded_rows < rows
+  if not is_trimmed { return Shape { width: usual.key, allows_short_rows: false } }
 
   var width: Size = 0, covered = 0
   for entry in widths {
@@ -37,7 +43,7 @@ fn Shape.of(sheet: Sheet) -> Shape {
     covered += entry.value
   }
 
-  Shape { width: with_last_dates(sheet, width), allows_short_rows: true }
+  Shape { width, allows_short_rows: true }
 }
 
 // Nothing that the rows say, such as a date, can widen a layout or allow short rows.
@@ -49,29 +55,6 @@ pub proof fn only_widths_and_padding_count(one: Sheet, other: Sheet) {
   }
 
   claim Shape.of(one) == Shape.of(other)
-}
-
-// A few rows may be longer only because they end in a date that the rest lack, or in a longer one.
-// A longer date starts where the others do, unlike a shifted row's. That's left too long, unless
-// the column would be no date without it.
-fn with_last_dates(sheet: Sheet, usual_width: Size) -> Size {
-  var width = usual_width
-  end = min(sheet.widest, max_measured_columns)
-  if end <= width { return width }
-
-  sighted = Survey.of(sheet, Columns { start: max(width - longest_date, 0), end })
-  for dates in sighted.date_columns() {
-    if dates.start < width {
-      width = max(width, sighted.longest_from(dates.start))
-      if width < dates.end and not sighted.is_date(Columns { start: dates.start, end: width }) {
-        width = dates.end
-      }
-    } else if sighted.is_date(Columns { start: width, end: dates.end }) {
-      width = dates.end
-    }
-  }
-
-  width
 }
 
 // Counts of the rows that have something in one column.

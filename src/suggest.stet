@@ -7,7 +7,7 @@ import ./guess { Tally }
 import ./kinds { Kind }
 import ./layout { Field, Layout }
 import ./sheet { Sheet, max_measured_columns }
-import ./survey { Columns, Survey, longest_date }
+import ./survey { Columns, Survey }
 
 pub fn layout_for(sheet: Sheet) -> Layout {
   // Wherever the boundaries are, each type is guessed from its own field's columns.

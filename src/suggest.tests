@@ -1,5 +1,6 @@
 import random { Rng }
 import ./book { Book }
+import ./review { Review }
 import ./schema { Marker, RecordType }
 
 // Takes rows with a bar at each boundary, and expects to find the boundaries without the bars.
@@ -115,7 +116,25 @@ fn drawn_dates(edit rng: Rng, kind: Kind) -> List<Text> {
 const befores = ["", "  ", "NY  ", "NY|CA", "AL  |CARA", "  7 |120 ", "X| | | ", "19990131 "]
 const afters = ["", "  ", "  OH", "OH|TX", "AL  |CARA", "   7| 120", "X| | | ", " 19990131"]
 
-test "dates between spaces or letters are suggested whole, if they'd be guessed to be dates" (
+// The guess for those of these columns that the layout has. A value that its end cuts in two counts
+// as broken, even if what's left looks like a date, since that touches digits.
+fn guess_within(sheet: Sheet, suggested: Layout, start: Size, end: Size) -> Kind {
+  values = List.filled_by(sheet.row_count(), row => {
+    kept =
+      guess.value_in(sheet.cells(row), min(start, suggested.width()), min(end, suggested.width()))
+    is_cut = not kept.is_empty() and kept != guess.value_in(sheet.cells(row), start, end)
+    if is_cut { "?\n" } else { "{kept.utf8_lossy()}\n" }
+  })
+
+  Tally.of(Sheet.new(values.join("").into_bytes()), 0, end).guess()
+}
+
+// The numbers of the rows that break the layout.
+fn offenders(sheet: Sheet, suggested: Layout) -> List<Int> {
+  Review.of(sheet, suggested).offenders.map(row => row + 1)
+}
+
+test "dates between spaces or letters are suggested whole, as far as the layout's width" (
   seed: u64,
 ) {
   var rng = random.new(seed)
@@ -130,25 +149,31 @@ test "dates between spaces or letters are suggested whole, if they'd be guessed 
     }
 
     (sheet, start) = (Sheet.new(copy text.bytes), before.find_or_end('|'))
-    guessed = Tally.of(sheet, start, start + values[0].size).guess()
-    if not guessed.is_date() { continue }
-
     suggested = layout_for(sheet)
-    dates = values.filter(value => not value.is_blank() and guessed.flaw(value.trim()) is none)
-    first = dates.map(date => start + date.skip(0, " ")).min() else panic("most are dates")
-    if first >= suggested.width() {
-      // Dates stay in the overflow only if it has something before them, as when rows run together.
-      expect Tally.of(sheet, suggested.width(), start).filled > 0
-      continue
+    var within = List<Text>()
+    for row, value in values {
+      if value.is_blank() { continue }
+      if start + value.trim_end().size <= suggested.width() {
+        within.push(value)
+      } else {
+        expect offenders(sheet, suggested).has(row + 1)
+      }
     }
 
+    guessed = guess_within(sheet, suggested, start, start + values[0].size)
+    if not guessed.is_date() { continue }
+
+    dates = within.filter(value => guessed.flaw(value.trim()) is none)
+    first = dates.map(date => start + date.skip(0, " ")).min() else panic("most are dates")
     field = suggested.fields[suggested.index_at(first)]
     is_whole = dates.all(date => start + date.trim_end().size <= field.end)
     expect is_whole and field.kind.is_date()
   }
 }
 
-test "a last date column never passes as something else, however its rows are padded" (seed: u64) {
+test "last dates within the width never pass as something else, however they're padded" (
+  seed: u64,
+) {
   var rng = random.new(seed)
   for kind in Kind.all.filter(kind => kind.is_date()) {
     var text = ""
@@ -158,33 +183,40 @@ test "a last date column never passes as something else, however its rows are pa
     }
 
     sheet = Sheet.new(text.into_bytes())
-    if Tally.of(sheet, 2, sheet.widest).guess().is_date() {
-      expect layout_for(sheet).fields.any(field => field.kind.is_date())
+    suggested = layout_for(sheet)
+    if guess_within(sheet, suggested, 2, sheet.widest).is_date() {
+      expect suggested.fields.any(field => field.kind.is_date())
+    }
+
+    found = offenders(sheet, suggested)
+    for row in 0..sheet.row_count() {
+      expect sheet.width(row) <= suggested.width() or found.has(row + 1)
     }
   }
 }
 
-test "dates that end their rows are whole, however few are of the longest sort" {
-  shorter = each(1, 2, 50)
+test "a last date that's longer than most is an offender" {
+  // A tie makes the longer width the usual one.
+  (shorter, width, offender) = each((1, 13, 1), (2, 12, 3), (50, 12, 51))
   sheet = Sheet.new(("NY 9/30/2024\n".repeat(shorter) + "NY 10/10/2024\n").into_bytes())
   suggested = layout_for(sheet)
-  expect suggested.fields == [Field { end: 3 }, Field { end: 13, kind: :mm_dd_yyyy }]
-
-  // A tie makes the longer width the usual one, so then the layout isn't widened.
-  expect suggested.allows_short_rows == (shorter > 1)
+  expect suggested.fields == [Field { end: 3 }, Field { end: width, kind: :mm_dd_yyyy }]
+  expect not suggested.allows_short_rows and offenders(sheet, suggested) == [offender]
 }
 
-test "a last date is whole although some rows end in a space" {
-  rows = "NY 9/30/2024\n".repeat(9) + "NY \nNY 10/10/2024\n"
-  suggested = layout_for(Sheet.new(rows.into_bytes()))
-  expect suggested.fields == [Field { end: 3 }, Field { end: 13, kind: :mm_dd_yyyy }]
-  expect suggested.allows_short_rows
+test "a longer last date is an offender although some rows end in a space" {
+  sheet = Sheet.new(("NY 9/30/2024\n".repeat(9) + "NY \nNY 10/10/2024\n").into_bytes())
+  suggested = layout_for(sheet)
+  expect suggested.fields == [Field { end: 3 }, Field { end: 12, kind: :mm_dd_yyyy }]
+  expect not suggested.allows_short_rows and offenders(sheet, suggested) == [10, 11]
 }
 
-test "a shifted last date is taken in if its column would otherwise pass as text" {
+test "a shifted last date is an offender, even if its column is no date without it" {
   rows = "NY 240131\n".repeat(14) + "NY NODATE\n".repeat(4) + "NY  240131\n".repeat(2)
-  expect layout_for(Sheet.new(rows.into_bytes())).fields
-    == [Field { end: 3 }, Field { end: 10, kind: :yymmdd }]
+  sheet = Sheet.new(rows.into_bytes())
+  suggested = layout_for(sheet)
+  expect suggested.fields == [Field { end: 3 }, Field { end: 9, kind: :integer }]
+  expect not suggested.allows_short_rows and offenders(sheet, suggested) == [15, 16, 17, 18, 19, 20]
 }
 
 test "a row that's shifted or runs on is still too long, though it ends in a date" {
@@ -193,9 +225,11 @@ test "a row that's shifted or runs on is still too long, though it ends in a dat
   expect suggested.width() == 12 and not suggested.allows_short_rows
 }
 
-test "a last date that most rows lack gets its field" {
-  suggested = layout_for(Sheet.new(("NY\n".repeat(50) + "NY  10MAY2024\n").into_bytes()))
-  expect suggested.fields == [Field { end: 2 }, Field { end: 13, kind: :ddmonyyyy }]
+test "a last date that most rows lack is an offender" {
+  sheet = Sheet.new(("NY\n".repeat(50) + "NY  10MAY2024\n").into_bytes())
+  suggested = layout_for(sheet)
+  expect suggested.fields == [Field { end: 2 }]
+  expect not suggested.allows_short_rows and offenders(sheet, suggested) == [51]
 }
 
 // Makes a record type of the rows that start as this one does.
@@ -233,7 +267,7 @@ test "whatever dates a few rows have, each row of the wrong width is an offender
       else => {}
     }
 
-    offenders = book.offenders()
-    for row in 1..rows.size { expect rows[row].size == usual.size or offenders.has(row) }
+    found = book.offenders()
+    for row in 1..rows.size { expect rows[row].size == usual.size or found.has(row) }
   }
 }

@@ -12,7 +12,7 @@ const date_kinds = Kind.all
 
 // As in 240131 or 1/2/24, and 31-JAN-2024.
 const shortest_date = 6
-pub const longest_date = 11
+const longest_date = 11
 
 pub data Columns { start: Size, end: Size }
 
@@ -119,16 +119,6 @@ pub fn Survey.room_of(self, field: Columns) -> Columns {
   }
 
   room
-}
-
-// Where the longest date that starts at this column ends.
-pub fn Survey.longest_from(self, start: Size) -> Size {
-  var end = start
-  for sighting, _ in @sightings {
-    if sighting.date.start == start { end = max(end, sighting.date.end) }
-  }
-
-  end
 }
 
 // A field that starts in one of `starts` gains these rows once it reaches to `end`, or loses them
