@@ -54,7 +54,7 @@ fn boundaries(sheet: Sheet, profile: Profile) -> List<Size> {
     }
   }
 
-  with_whole_dates(kept, profile, Survey.of(sheet, Columns { start: 0, end: profile.width() }))
+  with_whole_dates(kept, profile, Survey.of(sheet, profile.width()))
 }
 
 // Moves the boundaries around each date column that isn't already in one date field.

@@ -28,17 +28,18 @@ fn Sighting.is_value_of(self, field: Columns) -> Bool {
 
 // Each map counts rows. A gap is a run of blank columns that's wide enough for a date.
 pub type Survey {
-  within: Columns,
+  // Only this many of each row's columns are searched.
+  width: Size,
   rows: Size,
   sightings: Map<Sighting, Int> = Map(),
   gaps: Map<Columns, Int> = Map(),
 }
 
-pub fn Survey.of(sheet: Sheet, within: Columns) -> Survey {
+pub fn Survey.of(sheet: Sheet, width: Size) -> Survey {
   parallel.fold(
     sheet.row_count(),
     16,
-    Survey { within, rows: sheet.row_count() },
+    Survey { width, rows: sheet.row_count() },
     (edit survey, row) => survey.add_row(sheet.cells(row)),
     (edit survey, take other) => {
       for sighting, rows in other.sightings { survey.sightings.get_or_insert(sighting, 0) += rows }
@@ -48,11 +49,11 @@ pub fn Survey.of(sheet: Sheet, within: Columns) -> Survey {
 }
 
 fn Survey.add_row(edit self, cells: [u8]) {
-  seen = cells.first_items(@within.end)
-  var before = @blanks_at(seen, @within.start)
+  seen = cells.first_items(@width)
+  var before = @blanks_at(seen, 0)
   loop {
     if before.end - before.start >= shortest_date { @gaps.increment(before) }
-    if before.end == @within.end { return }
+    if before.end == @width { return }
 
     after = @blanks_at(seen, before.end + seen[before.end..].find_or_end(' '))
     @add_word(cells, before, after)
@@ -62,8 +63,8 @@ fn Survey.add_row(edit self, cells: [u8]) {
 
 // The run of blanks that starts here, which may be empty. A short row's missing columns are blank.
 fn Survey.blanks_at(self, cells: [u8], start: Size) -> Columns {
-  end = cells.skip(min(start, cells.size), " ")
-  Columns { start, end: if end < cells.size { end } else { @within.end } }
+  end = cells.skip(start, " ")
+  Columns { start, end: if end < cells.size { end } else { @width } }
 }
 
 // Notes the dates between two runs of blanks.
@@ -111,7 +112,7 @@ pub fn Survey.is_date(self, field: Columns) -> Bool {
 
 // How far a field could grow without adding anything to one of its dates.
 pub fn Survey.room_of(self, field: Columns) -> Columns {
-  var room = @within
+  var room = Columns { start: 0, end: @width }
   for sighting, _ in @sightings {
     if not sighting.is_value_of(field) { continue }
     room.start = max(room.start, sighting.room.start)
@@ -138,7 +139,7 @@ fn Survey.changes(self) -> List<Change> {
     changes.push(Change { starts, end: room.end + 1, kind, rows: -rows })
   }
 
-  changes.filter(change => change.end <= @within.end)
+  changes.filter(change => change.end <= @width)
 }
 
 // The most dates that fields can hold from some column on, and the first of those fields.
@@ -148,8 +149,8 @@ data Plan { dates: Int = 0, first: Columns? = none }
 // Where several overlap, it picks those that hold the most dates between them.
 pub fn Survey.date_columns(self) -> List<Columns> {
   var waiting = @changes().sorted_by(change => change.starts.end), active = List<Change>()
-  var plans = List.filled(@within.end + 1, Plan {})
-  for start in reverse @within.start..@within.end {
+  var plans = List.filled(@width + 1, Plan {})
+  for start in reverse 0..@width {
     active.append(waiting.split_off(waiting.partition_point(change => change.starts.end <= start)))
     active.retain(change => change.starts.start <= start)
     active.sort_by_int(change => change.end)
@@ -162,7 +163,7 @@ pub fn Survey.date_columns(self) -> List<Columns> {
   }
 
   var found = List<Columns>()
-  while plans[found.last()?.end else @within.start].first is some(next) { found.push(next) }
+  while plans[found.last()?.end else 0].first is some(next) { found.push(next) }
   found
 }
 

@@ -1,4 +1,4 @@
-fn survey_of(sheet: Sheet) -> Survey { Survey.of(sheet, Columns { start: 0, end: sheet.widest }) }
+fn survey_of(sheet: Sheet) -> Survey { Survey.of(sheet, sheet.widest) }
 
 // The columns count from 1 here.
 fn found_in(text: Str) -> Text {
