@@ -1,9 +1,7 @@
 # Notes
 
 ## Open questions about the spec
-- Should the layout be widened for every date that lies past the usual row width? Your rule on dates
-  would widen it for two rows that ran together, or for a long header, and that would hide bad rows.
-  For now it's widened only for a file's last date column, as README.md says.
+None.
 
 ## Rules that must always hold
 1. My original file is never changed. `--export` never replaces it, however its rows reached the
@@ -14,7 +12,7 @@
 4. Counts and guesses rest on all of a record type's rows and no others, and jumping from offender
    to offender misses none, of any type.
 5. A few broken values don't make my date column pass as plain text. One that's between spaces or
-   letters is suggested whole.
+   letters, within the layout's width, is suggested whole.
 6. However I move the boundaries, each column of a record type's layout is in exactly one field.
 7. A layout that I save comes back as I left it, with its unit open or settled.
 8. A saved layout has a unit only if I gave it, or it was in use on a file where it makes a
@@ -23,6 +21,8 @@
 10. Every value in an export is under its own field's name.
 11. A layout that has no unnamed filler exports byte for byte as it did before filler was left out.
 12. An export tells me whenever it keeps filler because there's something in it.
+13. A date never changes the suggested width, or turns on short rows. Both depend only on the rows'
+    widths and trailing spaces.
 
 ## Other rules
 Rows and columns
@@ -40,7 +40,8 @@ Rows and columns
   export says that it isn't all UTF-8.
 - An empty file is refused, and so is one with a UTF-16 byte-order mark. EBCDIC isn't decoded.
 - The layout's width starts as the commonest row width. Short rows start out allowed only if many
-  rows differ in width and hardly any ends in a space, or if the layout is widened for a last date.
+  rows differ in width and hardly any ends in a space. The width is then the longest row's, leaving
+  out a few that are far longer than the rest.
 - A row that's too short disagrees with every field that it doesn't finish. An empty row does so even
   where short rows are allowed. A row that's too long counts under "overflow", even if the extra is
   only spaces.
@@ -48,8 +49,9 @@ Rows and columns
   record type of its own.
 - Boundaries are suggested from all the rows of the right width, in the first 32,760 columns. The
   rest of a longer row goes in the last field.
-- Date columns are looked for in rows of any width, and anything that isn't ASCII counts as a letter
-  beside a date. Blanks don't count against a date, so one row's date can get a field of its own.
+- Date columns are looked for in rows of any width, but not in the overflow. Anything that isn't
+  ASCII counts as a letter beside a date. Blanks don't count against a date, so one row's date can
+  get a field of its own. A date that the layout's end cuts in two counts as a broken value.
 
 Record types
 - A row belongs to the earliest-made type whose marker is exactly its value in that type's columns,

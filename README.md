@@ -43,6 +43,7 @@ again, delete its line from the JSON.
 | Key | What it does |
 |-|-|
 | arrows, Tab, PgUp, PgDn, `g`, `G` | Move by column, row, field or page, or to the top or bottom |
+| Home, End | Move to the first column, or past the last field to the overflow |
 | `b` | Add a boundary just left of the cursor |
 | `x`, `<`, `>` | Remove or nudge the heavy boundary, which starts the cursor's field |
 | `r`, `t` | Name the field, or choose its type |
@@ -58,16 +59,20 @@ again, delete its line from the JSON.
 A field's types are text, code (digits), integer, decimal with a point or a comma, Y/N, time,
 filler and 18 patterns of date.
 
+The suggested width and short-row setting depend only on the rows' widths and trailing spaces, so a
+layout is never widened for a date.
+
 The suggested boundaries are rules of thumb, but for one rule. If some columns, taken as a field,
 would be guessed to be a date, and those dates touch only spaces, letters or the row's ends, they're
-suggested whole, in a date field. If that takes a wider layout than most rows have, short rows start
-out allowed. The rule has these limits:
+suggested whole, in a date field. The rule has these limits:
 
+- It covers only the columns within the suggested width. A row whose date reaches past them is too
+  long, so it's an offender. Among rows like `NY 9/30/2024`, one `NY 10/10/2024` exports as
+  `NY,10/10/202,4`, with the 4 in `overflow`. To widen the layout by hand, press End and then `x`,
+  which takes the last field to the end of the longest row. Then `w` allows the shorter rows, though
+  a row that was cut off may pass too.
 - Dates that touch digits or punctuation, as in `2024012024-01-01`, may be cut in two or joined to a
   neighbor. They can then pass as text or a code, with no offenders, until you set the boundaries.
-- The layout is widened only for a last date column. It isn't for a date that has something else
-  before it in the overflow, as when two rows run together, or for a shifted row's date if the
-  column is a date without it. Those rows are offenders, since they're too long.
 - Of two date columns that overlap, as in different kinds of record, only one is kept whole.
 - Only the first 32,760 columns are searched.
 
@@ -158,6 +163,10 @@ Each of these is proved, up to where it says that it stops.
 - **Guesses.** Each guess comes from counting all of its record type's rows and no others, in the
   columns that its field has now. Moving a boundary guesses again just for fields whose columns
   changed and whose type you didn't choose. A reopened layout keeps the types that were saved.
+- **Suggested width.** Two sets of rows that have the same widths in the same order, and end in a
+  space alike, are suggested the same width and short-row setting. So no date, or anything else that
+  a row says, can change either. That takes the unit as given, since widths are counted in it. Which
+  width and setting they get is only tested.
 - **Dates.** A field is guessed to be a date if more than half of its values fit one pattern of
   date, or three quarters for six digits, and never unless more than half fit. Blanks aren't
   counted, here or for codes. Both rules need the field's boundaries to be right. That a date
