@@ -51,7 +51,7 @@ Rows and columns
   rest of a longer row goes in the last field.
 - Date columns are looked for in rows of any width, but not in the overflow. Anything that isn't
   ASCII counts as a letter beside a date. Blanks don't count against a date, so one row's date can
-  get a field of its own. A date that the layout's end cuts in two counts as a broken value.
+  get a field of its own. That search counts a date that the layout's end cuts in two as broken.
 
 Record types
 - A row belongs to the earliest-made type whose marker is exactly its value in that type's columns,
