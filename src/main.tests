@@ -82,6 +82,20 @@ test "a saved layout opens with its file, and keeps its types for another" with 
   })
 }
 
+test "if --layout names no file, nothing is exported, and the editor saves there" with scenarios {
+  with_machine(() => {
+    scenarios.write_file("p", "0017 BOLT\n0342 NUTS\n")
+    expect run_command("p --layout new.json --export o.csv").exit_code == 1
+    expect scenarios.read_file("o.csv") is none and scenarios.read_file("new.json") is none
+
+    editor = start("p --layout new.json")
+    press(editor, "", "These boundaries and types are suggestions.")
+    press(editor, "s\r", "Saved the layout. To reopen it, add --layout new.json")
+    expect scenarios.read_file("new.json") is not none
+    expect scenarios.read_file("p.layout.json") is none
+  })
+}
+
 // Returns the first row of an export that's made with the saved layout.
 fn first_exported(arguments: Str) -> Text {
   expect run_command("{arguments} --export out.csv").exit_code == 0

@@ -11,7 +11,11 @@ import ./workspace
 
 with Fs, Disk, FileInfo, FileControl = FakeDisk.new()
 
+const home = "\x1b[H"
 const end = "\x1b[F"
+const page_up = "\x1b[5~"
+const page_down = "\x1b[6~"
+const delete = "\x1b[3~"
 const up = "\x1b[A"
 const down = "\x1b[B"
 const clear = "\x15"
@@ -37,6 +41,9 @@ fn screen_after(keys: Str) -> Text {
   editor.press(keys)
 }
 
+// It opens with the fields 1-5 and 6-9.
+const two_parts = "0017 BOLT\n0342 NUTS\n"
+
 test "the rows are under the headings and the ruler" {
   var editor = Editor.new(
     "007ANN  19990131\n012BOB  19990231\n345CAROL2004022\n678DEE  20111111\n999EVE  20200229\n"
@@ -52,10 +59,39 @@ test "the rows are under the headings and the ruler" {
   ]
 }
 
+test "a count that's wider than its field ends in a plus, and the field's line has it whole" {
+  layout = `{"allows_short_rows": false, "fields": [{"start": 1, "width": 1, "type": "code"}, `
+    + `{"start": 2, "width": 2, "type": "code"}, {"start": 4, "width": 3, "type": "code"}]}`
+  io.save("orders.txt.layout.json", layout)
+  var editor = Editor.new("ABCDEF\n".repeat(120))
+  screen = editor.press("")
+  expect screen.lines()[3].trim_end() == "bad ┃+│9+│120│"
+  expect screen.contains("field_1 · 1 · 120 rows disagree")
+}
+
+test "a row that ends in CR CR LF keeps one CR, which is shown, offends and is exported" {
+  var editor = Editor.new(two_parts.replace("\n", "\r\r\n"))
+  screen = editor.press("")
+  expect screen.contains("2 rows · 2 fields · offender 1 of 2")
+  expect screen.contains("  1!┃0017 │BOLT␍│") and screen.contains("  2!┃0342 │NUTS␍│")
+
+  _ = editor.press("e\r")
+  expect io.read("orders.txt.csv") == "field_1,field_2\n0017,\"BOLT\r\"\n0342,\"NUTS\r\"\n"
+}
+
 test "the window follows the cursor" {
   expect screen_after("G").contains("\n240 ") and not screen_after("G").contains("\n  1 ")
   expect screen_after("Gg") == screen_after("g")
   expect screen_after(end).contains("80...") and not screen_after(end).contains("000401")
+}
+
+test "PgDn and PgUp move by a screen of rows, and Home goes to the first column" {
+  var editor = Editor.new(List.filled_by(100, at => "{(at + 1).zero_pad(4)} BOLT\n").join(""))
+  _ = editor.press("")
+  expect editor.rows_visited(page_down, 2) == [15, 29] and editor.rows_visited(page_up, 1) == [15]
+  expect editor.rows_visited("G", 1) == [100] and editor.rows_visited(page_down, 1) == [100]
+  expect editor.press(end).contains("col 10")
+  expect editor.press(home).contains("col 1\n") and editor.app.column == 0
 }
 
 test "Tab goes from field to field, and around" {
@@ -183,6 +219,16 @@ test "b splits a field at the cursor, x joins it again, and u undoes each" {
     and editor.app.draft().layout.fields.size == 10
 }
 
+test "Space, the period, the comma, Delete and Enter do what b, >, <, x and r do" {
+  var editor = Editor.new(two_parts)
+  expect editor.ends() == [5, 9]
+  split = editor.press("ll ")
+  expect split.contains("3 fields") and split.contains("field_2 · 3-5")
+  expect editor.press(".").contains("field_2 · 4-5") and editor.press(",").contains("field_2 · 3-5")
+  expect editor.press(delete).contains("field_1 · 1-5") and editor.ends() == [5, 9]
+  expect editor.press("\r").contains("Name:")
+}
+
 test "a nudge takes the cursor along, and the types and counts follow" {
   var editor = Editor.new()
   _ = editor.press("\t".repeat(5))
@@ -205,6 +251,12 @@ test "r names a field, and the letters typed there aren't commands" {
   expect editor.press("\trbox q\r").contains("Another field has that name.")
   expect editor.press("2\r").contains("box q2 · 24-35")
   expect editor.press("{end}r").contains("This is past the last field.")
+}
+
+test "a joined field takes the only name, and an empty name brings back the default" {
+  var editor = Editor.new(two_parts)
+  expect editor.press("\tritem\rx").contains("item · 1-9") and editor.ends() == [9]
+  expect editor.press("r{clear}\r").contains("field_1 · 1-9")
 }
 
 test "t overrides a field's type, and can give it back to the guess" {
@@ -284,6 +336,20 @@ test "e exports every row, and says what's odd about the copy" {
   expect lines[1] == `000401,"GOSS, BRAM",COLD FORK,MT,59712,19970109,220,275.00,Y,01/10/1997,`
   expect lines[64].ends_with(",CALL FIRST")
   expect editor.press("e\r").contains("orders.txt.csv already exists.")
+}
+
+test "a name in an export's header is quoted as a value would be" {
+  (name, header) = each(("p.csv", `"id, old","6"" item"`), ("o.tsv", "id, old\t" + `"6"" item"`))
+  var editor = Editor.new(two_parts)
+  _ = editor.press("rid, old\r\tr6\" item\re{clear}{name}\r")
+  expect io.read_text("./{name}").lines()[0] == header
+}
+
+test "a blank name leaves the prompt open, and nothing is written" {
+  (key, question) = each(("e", "Export to:"), ("s", "Save the layout as:"))
+  var editor = Editor.new(two_parts)
+  expect editor.press("{key}{clear}\r").contains(question)
+  expect editor.press("  \r").contains(question) and io.list_names(".") == ["orders.txt"]
 }
 
 test "v lists the fields, and goes to one" {
