@@ -1,23 +1,23 @@
 // A file whose rows are sorted into record types, with a draft for each. A `row` here is a row of
 // the whole file. A draft counts only its own rows, and `Book.rank_of` converts to those.
 import parallel
-import ./draft { Draft }
+import ./draft { Draft, Snapshot }
 import ./kinds { Kind }
 import ./layout { Layout, Refusal }
 import ./review
 import ./schema { RecordType, Schema }
 import ./sheet { Sheet }
 
-// An edit that can be undone: how things were before it, and the row that it was made on.
-// `were_suggested` has each draft's `is_setting_suggested`.
-data Step { before: Frozen<Schema>, were_suggested: List<Bool>, row: Size }
+// An edit that can be undone: the row that it was made on, and how things were before it.
+type Step { row: Size, types: List<RecordType>, snapshots: List<Snapshot> }
+  claim schema.are_allowed(@types) and @snapshots.size == @types.size + 1
 
 pub type Book {
   pub readonly file: Frozen<Sheet>,
   pub readonly schema: Schema,
   // One for each type, and then `other`'s.
   pub readonly drafts: List<Draft>,
-  earlier: List<Step> = [],
+  earlier: List<Frozen<Step>> = [],
 }
   claim @file.value.is_whole()
 
@@ -64,29 +64,23 @@ pub proof fn each_row_is_in_one_draft(book: Book, row: Size) {
 pub fn Book.new(take whole: Sheet, take saved: Schema) -> Book {
   proved require whole.is_whole()
   claim result.file.value == old whole and result.schema == old saved
-  claim every draft in result.drafts { not draft.is_setting_suggested }
+  claim every draft in result.drafts { draft.short_rows_source is :user }
 
   file = Frozen.of(whole)
-  Book { file, schema: saved, drafts: drafts_of(file, saved) }
+  sheets = sheets_of(file, saved.types)
+  drafts = List.filled_by(sheets.size, index => Draft.new(sheets[index], saved.layouts[index]))
+  Book { file, schema: saved, drafts }
 }
 
 // For a file that has no saved layout.
 pub fn Book.suggested(take whole: Sheet) -> Book {
   proved require whole.is_whole()
   claim result.file.value == old whole
-  claim every draft in result.drafts { draft.is_setting_suggested }
+  claim every draft in result.drafts { draft.short_rows_source is :suggestion }
 
   file = Frozen.of(whole)
   draft = Draft.suggested(file)
   Book { file, schema: Schema.only_other(draft.layout), drafts: [draft] }
-}
-
-fn drafts_of(file: Frozen<Sheet>, of: Schema) -> List<Draft> {
-  proved require file.value.is_whole()
-  claim are_drafts_of(result, file.value, of)
-
-  sheets = sheets_of(file, of.types)
-  List.filled_by(sheets.size, index => Draft.new(sheets[index], of.layouts[index]))
 }
 
 // Returns each type's rows, and then `other`'s.
@@ -217,9 +211,18 @@ spec fn Book.can_undo_to(self, before: Book, row: Size) -> Bool {
   self == before or @earlier == before.earlier + [before.step_at(row)]
 }
 
-fn Book.step_at(self, row: Size) -> Step {
-  were_suggested = @drafts.map(draft => draft.is_setting_suggested)
-  Step { before: Frozen.of(@schema), were_suggested, row }
+fn Book.step_at(self, row: Size) -> Frozen<Step> {
+  claim result.row == row and @is_as_before(result.value)
+
+  Frozen.of(Step { row, types: @schema.types, snapshots: @drafts.map(draft => draft.snapshot()) })
+}
+
+// Whether the record types, their layouts and whose each short-row setting is are as they were.
+spec fn Book.is_as_before(self, step: Step) -> Bool {
+  @schema.types == step.types and every index, snapshot in step.snapshots {
+    @schema.layouts.get(index) == snapshot.layout
+      and @drafts.get(index)?.short_rows_source == snapshot.short_rows_source
+  }
 }
 
 // Whether nothing has changed but the layout of the row's type.
@@ -262,9 +265,7 @@ fn Book.replace_draft(edit self, row: Size, take draft: Draft) {
   claim @layout_for(row) == old draft.layout
 
   index = @type_at(row)
-  is_same = draft.layout == @drafts[index].layout
-    and draft.is_setting_suggested == @drafts[index].is_setting_suggested
-  if is_same { return }
+  if draft.snapshot() == @drafts[index].snapshot() { return }
   @earlier.push(@step_at(row))
   @schema.set_layout(index, draft.layout)
   @drafts[index] = draft
@@ -341,24 +342,22 @@ fn Book.replace_types(
 pub fn Book.undo(edit self) -> Size? {
   claim @file == old @file
   claim if (old @earlier).last() is some(last) {
-    result == last.row
-      and @schema == last.before.value
-      and @earlier + [last] == old @earlier
-      and every index, draft in @drafts {
-        last.were_suggested.get(index) == draft.is_setting_suggested
-      }
+    result == last.row and @is_as_before(last.value) and @earlier + [last] == old @earlier
   } else {
     result is none and self == old self
   }
 
-  Step { before, were_suggested, row } = try @earlier.pop()
-  if before.types == @schema.types {
-    for index, layout in before.layouts { @drafts[index].restore(layout) }
+  step = try @earlier.pop()
+  if step.types == @schema.types {
+    for index, snapshot in step.snapshots { @drafts[index].restore(snapshot) }
   } else {
-    @drafts = drafts_of(@file, before.value)
+    sheets = sheets_of(@file, step.types)
+    @drafts = List.filled_by(sheets.size, index => {
+      Snapshot { layout, short_rows_source } = step.snapshots[index]
+      Draft.new(sheets[index], layout, short_rows_source)
+    })
   }
 
-  for index in 0..@drafts.size { @drafts[index].is_setting_suggested = were_suggested[index] }
-  @schema = before.value
-  row
+  @schema = Schema.of(step.types, step.snapshots.map(snapshot => snapshot.layout))
+  step.row
 }

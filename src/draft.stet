@@ -6,15 +6,20 @@ import ./review { Review }
 import ./sheet { Sheet }
 import ./suggest
 
+// Where a short-row setting came from. It's the user's if they set it, or opened it in a layout.
+pub type Source = suggestion | user
+
+// All that undo has to keep of a draft. The rest can be worked out again from its rows.
+pub data Snapshot { layout: Layout, short_rows_source: Source }
+
 // The screen copies this at every key, so whatever may be large is Frozen.
 pub type Draft {
   pub readonly sheet: Frozen<Sheet>,
   pub readonly layout: Layout,
+  pub readonly short_rows_source: Source,
   pub readonly review: Frozen<Review>,
   // One for each field.
   pub readonly tallies: Frozen<List<Tally>>,
-  // Whether the short-row setting is only a suggestion. If not, the user set it or opened it.
-  pub is_setting_suggested: Bool = false,
 }
   // The counts are never left over from an earlier layout.
   claim review.is_review_of(@review.value, @sheet.value, @layout)
@@ -32,18 +37,22 @@ spec fn has_field(layout: Layout, start: Size, end: Size) -> Bool {
 }
 
 // The layout keeps its types, so a saved one finds the offenders in a new file too.
-pub fn Draft.new(take sheet: Frozen<Sheet>, take layout: Layout) -> Draft {
+pub fn Draft.new(
+  take sheet: Frozen<Sheet>,
+  take layout: Layout,
+  short_rows_source: Source = :user,
+) -> Draft {
   claim result.sheet == old sheet and result.layout == old layout
-  claim not result.is_setting_suggested
+  claim result.short_rows_source == short_rows_source
 
-  Draft.with_tallies(sheet, layout, tallies_of(sheet.value, layout))
+  Draft.with_tallies(sheet, layout, short_rows_source, tallies_of(sheet.value, layout))
 }
 
 pub fn Draft.suggested(sheet: Frozen<Sheet>) -> Draft {
   claim result.sheet == sheet and result.layout == suggest.layout_for(sheet.value)
-  claim result.is_setting_suggested
+  claim result.short_rows_source is :suggestion
 
-  Draft { ..Draft.new(sheet, suggest.layout_for(sheet.value)), is_setting_suggested: true }
+  Draft.new(sheet, suggest.layout_for(sheet.value), :suggestion)
 }
 
 // The draft for its type's new rows, which may be the ones that it has.
@@ -63,11 +72,11 @@ pub fn Draft.with_rows(self, sheet: Frozen<Sheet>) -> Draft {
     }
   }
 
-  if @is_setting_suggested and sheet.row_count() > 0 {
+  if @short_rows_source is :suggestion and sheet.row_count() > 0 {
     next.allows_short_rows = suggest.allows_short_rows(sheet.value)
   }
 
-  Draft { ..Draft.with_tallies(sheet, next, tallies), is_setting_suggested: @is_setting_suggested }
+  Draft.with_tallies(sheet, next, @short_rows_source, tallies)
 }
 
 // With the same rows, a draft is unchanged. With others, only what was guessed or suggested
@@ -75,9 +84,9 @@ pub fn Draft.with_rows(self, sheet: Frozen<Sheet>) -> Draft {
 pub spec fn Draft.is_carried_from(self, before: Draft) -> Bool {
   if @sheet.origins == before.sheet.origins { return self == before }
   are_all_guessed(@layout, before.layout, @tallies.value, before.layout.fields.size)
-    and @is_setting_suggested == before.is_setting_suggested
+    and @short_rows_source == before.short_rows_source
     and @layout.allows_short_rows
-      == if @is_setting_suggested and @sheet.row_count() > 0 {
+      == if @short_rows_source is :suggestion and @sheet.row_count() > 0 {
         suggest.allows_short_rows(@sheet.value)
       } else {
         before.layout.allows_short_rows
@@ -105,12 +114,13 @@ fn tallies_of(sheet: Sheet, layout: Layout) -> List<Tally> {
 fn Draft.with_tallies(
   take sheet: Frozen<Sheet>,
   take layout: Layout,
+  short_rows_source: Source,
   take tallies: List<Tally>,
 ) -> Draft {
   proved require are_tallies_of(tallies, sheet.value, layout)
 
   found = Frozen.of(Review.of(sheet.value, layout))
-  Draft { sheet, layout, review: found, tallies: Frozen.of(tallies) }
+  Draft { sheet, layout, short_rows_source, review: found, tallies: Frozen.of(tallies) }
 }
 
 // A field whose columns have changed gets a new guess, unless the user chose its type.
@@ -168,12 +178,11 @@ spec fn are_guessed_anew(
 
 pub fn Draft.toggle_short_rows(edit self) {
   claim @sheet == old @sheet and @layout.fields == old @layout.fields
-  claim @layout.allows_short_rows != old @layout.allows_short_rows and not @is_setting_suggested
+  claim @layout.allows_short_rows != old @layout.allows_short_rows and @short_rows_source is :user
 
   var next = copy @layout
   next.allows_short_rows = not next.allows_short_rows
-  @restore(next)
-  @is_setting_suggested = false
+  @restore(Snapshot { layout: next, short_rows_source: :user })
 }
 
 // With none, the field goes back to the guess.
@@ -193,11 +202,18 @@ pub fn Draft.override_kind(edit self, index: Size, kind: Kind?) {
   prove @tallies.value[index] == tally
 }
 
-// Takes a layout as it is, without guessing again.
-pub fn Draft.restore(edit self, layout: Layout) {
-  claim @sheet == old @sheet and @layout == layout
+pub fn Draft.snapshot(self) -> Snapshot {
+  claim result.layout == @layout and result.short_rows_source == @short_rows_source
 
-  if layout != @layout { @switch_to(layout, @tallies_for(layout)) }
+  Snapshot { layout: @layout, short_rows_source: @short_rows_source }
+}
+
+// Takes the snapshot's layout as it is, without guessing again.
+pub fn Draft.restore(edit self, snapshot: Snapshot) {
+  claim @sheet == old @sheet and @snapshot() == snapshot
+
+  if snapshot.layout != @layout { @switch_to(snapshot.layout, @tallies_for(snapshot.layout)) }
+  @short_rows_source = snapshot.short_rows_source
 }
 
 fn Draft.switch_to(edit self, take next: Layout, take tallies: List<Tally>) {

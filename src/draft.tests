@@ -14,7 +14,7 @@ test "moving a boundary brings new guesses and counts, and restoring brings back
   draft.change((edit layout) => layout.add_boundary(2))
   expect draft.kinds() == [:code, :yyyymmdd] and draft.review.counts == [1, 2, 1]
 
-  draft.restore(new_draft().layout)
+  draft.restore(new_draft().snapshot())
   expect draft.kinds() == [:text] and draft.review.counts == [1, 1]
 }
 
@@ -32,22 +32,22 @@ test "a type that the user chose outlasts a nudge, until it's given back to the 
 type Step = add(u8) | remove(u8) | nudge(u8, Direction) | choose(u8, Kind?) | undo
 
 test "after any edits, the tallies are those of a fresh start" (steps: List<Step>) {
-  var draft = new_draft(), earlier = List<Layout>()
+  var draft = new_draft(), earlier = List<Snapshot>()
   for step in steps {
-    (before, count) = (copy draft.layout, draft.layout.fields.size)
+    (before, count) = (draft.snapshot(), draft.layout.fields.size)
     {
       match step {
         :add(column) => draft.change((edit next) => next.add_boundary(column % 12))
         :remove(at) => draft.change((edit next) => next.remove_boundary(at % (count + 1), 11))
         :nudge(at, way) => draft.change((edit next) => next.nudge(at % (count + 1), way, 11))
         :choose(at, kind) => draft.override_kind(at % count, kind)
-        :undo => if earlier.pop() is some(layout) { draft.restore(layout) }
+        :undo => if earlier.pop() is some(snapshot) { draft.restore(snapshot) }
       }
     } catch _ {
-      expect draft.layout == before
+      expect draft.snapshot() == before
     }
 
-    if step is not :undo and draft.layout != before { earlier.push(before) }
+    if step is not :undo and draft.snapshot() != before { earlier.push(before) }
     expect draft.tallies == Draft.new(draft.sheet, draft.layout).tallies
   }
 }

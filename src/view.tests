@@ -3,6 +3,7 @@ import io
 import system { FakeDisk }
 import time
 import ./book { Book }
+import ./draft { Snapshot }
 import ./kinds { Kind }
 import ./pay
 import ./sample
@@ -306,7 +307,10 @@ test "after any edits, the layout reopens as it was left" (choices: Picks) {
 
   (left, reopened) = (editor.app.book, Editor.new(original).app.book)
   var drafts = copy left.drafts
-  for edit draft in drafts { draft.is_setting_suggested = false }
+  for edit draft in drafts {
+    draft.restore(Snapshot { layout: draft.layout, short_rows_source: :user })
+  }
+
   expect reopened.schema == left.schema and reopened.drafts == drafts
 }
 
