@@ -62,16 +62,7 @@ pub fn Draft.with_rows(self, sheet: Frozen<Sheet>) -> Draft {
 
   if sheet.origins == @sheet.origins { return copy self }
   tallies = tallies_of(sheet.value, @layout)
-  var next = copy @layout
-  for index, tally in tallies {
-    // The fields before this one have their new guesses, and the rest are as they were.
-    invariant are_all_guessed(next, @layout, tallies, index)
-
-    if not @layout.fields[index].is_overridden {
-      next.set_kind(index, tally.guess(), is_overridden: false)
-    }
-  }
-
+  var next = guessed_again(@layout, tallies, previous: none)
   if @short_rows_source is :suggestion and sheet.row_count() > 0 {
     next.allows_short_rows = suggest.allows_short_rows(sheet.value)
   }
@@ -83,7 +74,7 @@ pub fn Draft.with_rows(self, sheet: Frozen<Sheet>) -> Draft {
 // changes.
 pub spec fn Draft.is_carried_from(self, before: Draft) -> Bool {
   if @sheet.origins == before.sheet.origins { return self == before }
-  are_all_guessed(@layout, before.layout, @tallies.value, before.layout.fields.size)
+  are_guessed_again(@layout, before.layout, @tallies.value, none, before.layout.fields.size)
     and @short_rows_source == before.short_rows_source
     and @layout.allows_short_rows
       == if @short_rows_source is :suggestion and @sheet.row_count() > 0 {
@@ -93,11 +84,38 @@ pub spec fn Draft.is_carried_from(self, before: Draft) -> Bool {
       }
 }
 
-// Whether `next` has the fields of `before`, but with a new guess for each of the first that had
-// one.
-spec fn are_all_guessed(next: Layout, before: Layout, tallies: [Tally], count: Int) -> Bool {
-  next.fields.size == before.fields.size == tallies.size and every index, field in before.fields {
-    is_due = index < count and not field.is_overridden
+// Guesses again for each field whose type the user didn't choose. If the rows haven't changed,
+// `previous` is their last layout, and a field that had the same columns there is left alone.
+fn guessed_again(layout: Layout, tallies: [Tally], previous: Layout?) -> Layout {
+  proved require tallies.size == layout.fields.size
+  claim are_guessed_again(result, layout, tallies, previous, layout.fields.size)
+  claim result.allows_short_rows == layout.allows_short_rows
+
+  var next = copy layout
+  for index, field in layout.fields {
+    invariant are_guessed_again(next, layout, tallies, previous, index)
+
+    if field.is_overridden { continue }
+    if previous is some(earlier) and index_in(earlier, layout, index) is not none { continue }
+    next.set_kind(index, tallies[index].guess(), is_overridden: false)
+  }
+
+  next
+}
+
+// Whether `next` has the fields of `layout`, but with a new guess for each of the first `count`
+// that's due one.
+spec fn are_guessed_again(
+  next: Layout,
+  layout: Layout,
+  tallies: [Tally],
+  previous: Layout?,
+  count: Int,
+) -> Bool {
+  next.fields.size == layout.fields.size == tallies.size and every index, field in layout.fields {
+    is_due = index < count
+      and not field.is_overridden
+      and not (previous is some(earlier) and has_field(earlier, layout.start(index), field.end))
     next.fields[index]
       == if is_due { Field { ..field, kind: tallies[index].guess() } } else { field }
   }
@@ -142,38 +160,11 @@ pub fn Draft.change(edit self, apply: fn(edit Layout) fails Refusal) {
 
 fn Draft.adopt(edit self, edited: Layout) {
   claim @sheet == old @sheet
-  claim are_guessed_anew(@layout, edited, old @layout, @tallies.value, edited.fields.size)
+  claim are_guessed_again(@layout, edited, @tallies.value, old @layout, edited.fields.size)
+  claim @layout.allows_short_rows == edited.allows_short_rows
 
   tallies = @tallies_for(edited)
-  var next = copy edited
-  for index, tally in tallies {
-    invariant are_guessed_anew(next, edited, @layout, tallies, index)
-
-    if not edited.fields[index].is_overridden and @index_before(edited, index) is none {
-      next.set_kind(index, tally.guess(), is_overridden: false)
-    }
-  }
-
-  @switch_to(next, tallies)
-}
-
-// Whether `next` is `edited`, but with a new guess for each of its first fields that's due one.
-spec fn are_guessed_anew(
-  next: Layout,
-  edited: Layout,
-  before: Layout,
-  tallies: [Tally],
-  count: Int,
-) -> Bool {
-  next.allows_short_rows == edited.allows_short_rows
-    and next.fields.size == edited.fields.size == tallies.size
-    and every index, field in edited.fields {
-      is_due = index < count
-        and not field.is_overridden
-        and not has_field(before, edited.start(index), field.end)
-      next.fields[index]
-        == if is_due { Field { ..field, kind: tallies[index].guess() } } else { field }
-    }
+  @switch_to(guessed_again(edited, tallies, previous: @layout), tallies)
 }
 
 pub fn Draft.toggle_short_rows(edit self) {
@@ -228,24 +219,24 @@ fn Draft.switch_to(edit self, take next: Layout, take tallies: List<Tally>) {
 fn Draft.tallies_for(self, next: Layout) -> List<Tally> {
   claim are_tallies_of(result, @sheet.value, next)
 
-  List.filled_by(next.fields.size, index => match @index_before(next, index) {
+  List.filled_by(next.fields.size, index => match index_in(@layout, next, index) {
     some(before) => @tallies.value[before]
     none => Tally.of(@sheet.value, next.start(index), next.fields[index].end)
   })
 }
 
-// Finds the current field that has exactly the columns of this field of `next`.
-fn Draft.index_before(self, next: Layout, index: Size) -> Size? {
+// Finds the field of `earlier` that has exactly the columns of this field of `next`.
+fn index_in(earlier: Layout, next: Layout, index: Size) -> Size? {
   require index < next.fields.size
-  claim (result is not none) == has_field(@layout, next.start(index), next.fields[index].end)
+  claim (result is not none) == has_field(earlier, next.start(index), next.fields[index].end)
   claim if result is some(at) {
-    at < @layout.fields.size
-      and @layout.start(at) == next.start(index)
-      and @layout.fields[at].end == next.fields[index].end
+    at < earlier.fields.size
+      and earlier.start(at) == next.start(index)
+      and earlier.fields[at].end == next.fields[index].end
   }
 
-  before = @layout.index_at(next.start(index))
-  field = try @layout.fields.get(before)
-  is_same = @layout.start(before) == next.start(index) and field.end == next.fields[index].end
-  if is_same { before } else { none }
+  found = earlier.index_at(next.start(index))
+  field = try earlier.fields.get(found)
+  is_same = earlier.start(found) == next.start(index) and field.end == next.fields[index].end
+  if is_same { found } else { none }
 }
