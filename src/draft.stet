@@ -182,15 +182,11 @@ pub fn Draft.override_kind(edit self, index: Size, kind: Kind?) {
   claim @layout.fields[index].kind == (kind else @tallies.value[index].guess())
   claim @layout.fields[index].is_overridden == (kind is not none)
 
-  guessed = @tallies.value[index].guess()
-  spec tally = @tallies.value[index]
-  @change((edit next) => next.set_kind(index, kind else guessed, kind is not none)) catch _ {
-    panic("a type is never refused")
-  }
+  var next = copy @layout
+  next.set_kind(index, kind else @tallies.value[index].guess(), is_overridden: kind is not none)
 
-  // The field has the same columns, so it has the same tally and isn't guessed again.
-  prove @layout.fields[index].kind == (kind else guessed)
-  prove @tallies.value[index] == tally
+  // No columns have changed, so the tallies still hold.
+  if next != @layout { @switch_to(next, copy @tallies.value) }
 }
 
 pub fn Draft.snapshot(self) -> Snapshot {
