@@ -6,7 +6,7 @@ import ./kinds { Kind }
 import ./layout { Direction, Field, Layout, Refusal }
 import ./review
 import ./schema { Fault, Marker, RecordType }
-import ./storage
+import ./storage { Consent }
 import ./wording
 import ./workspace { Workspace }
 
@@ -344,14 +344,13 @@ pub fn App.ask_where(edit self, output: Output) {
 
 // Writes to the name that was typed, and replaces only the files that the user has agreed to. After
 // a failure, the prompt is open for another name.
-pub fn App.write(edit self, output: Output, agreed: [Text] = []) {
+pub fn App.write(edit self, output: Output, consent: Consent = :withheld) {
   @mode = :asking_where(output)
   if @typed.is_blank() { return }
   text = {
     match output {
-      :layout =>
-        @workspace.save_layout(@book, @typed, if agreed.has(@typed) { :given } else { :withheld })
-      :export => @workspace.export(@book, @typed, :withheld, agreed)
+      :layout => @workspace.save_layout(@book, @typed, consent)
+      :export => @workspace.export(@book, @typed, consent)
     }
   } catch e {
     match e {

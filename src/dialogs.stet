@@ -50,7 +50,7 @@ pub fn confirm_replace(edit app: App, output: Output, names: [Text]) {
   ui.dialog("replace", "Replace {these}?", () => {
     ui.text("{wording.listed(names)} already {exist}.")
     ui.label("y replaces {them} · n goes back", style: muted)
-    if ui.is_pressed(:char('y')) { app.write(output, agreed: names) }
+    if ui.is_pressed(:char('y')) { app.write(output, consent: :given(names)) }
     if ui.is_pressed(:char('n')) or ui.is_pressed(:escape) { app.mode = :asking_where(output) }
   })
 }

@@ -10,8 +10,16 @@ pub data Failure { message: Text }
 // There are already files with these names, and they weren't to be replaced.
 pub data Exists { names: List<Text> }
 
-// Whether the user lets a save replace a file. It's assumed where there's nobody to ask.
-pub type Consent = withheld | given | assumed
+// Which files the user lets a save replace. It's assumed for any where there's nobody to ask.
+pub type Consent = withheld | given(names: List<Text>) | assumed
+
+pub fn Consent.covers(self, name: Str) -> Bool {
+  match self {
+    :withheld => false
+    :given(names) => names.has(name)
+    :assumed => true
+  }
+}
 
 // The file that's being examined. The built-in sample has no source.
 pub type Original { pub readonly source: Source? }
@@ -80,7 +88,11 @@ pub fn Original.save_other(self, name: Str, bytes: [u8], consent: Consent) {
     }
   }
 
-  claim if consent is :withheld { io.save never called }
+  // Nor is a file replaced that the user was to be asked about, and hasn't agreed to.
+  claim if consent is :withheld or consent is :given(names) and not names.has(name) {
+    io.save never called
+  }
+
   claim never uses files except [files.read, io.save, io.save_new]
 
   // It only succeeds once these very bytes are saved.
@@ -92,7 +104,7 @@ pub fn Original.save_other(self, name: Str, bytes: [u8], consent: Consent) {
   target = system.any_path(name)
   @check_target(name, target, consent)
   {
-    if consent is :withheld { io.save_new(target, bytes) } else { io.save(target, bytes) }
+    if consent.covers(name) { io.save(target, bytes) } else { io.save_new(target, bytes) }
   } catch io.Error(e) {
     if e.reason is :exists { fail Exists { names: [name] } }
     fail failure(e)

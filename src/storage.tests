@@ -14,17 +14,19 @@ test "the original isn't written to by any name" {
   io.make_folders("folder")
   file_details.make_symlink("data", "shortcut")
   name = each("data", "./data", "folder/../data", "shortcut")
-  expect original.save_other(name, "copy", each(Consent.all)) fails Failure { .. }
+  consent: Consent = each(:withheld, :given([name]), :assumed)
+  expect original.save_other(name, "copy", consent) fails Failure { .. }
   expect read("data") == "rows"
 }
 
 test "another file is replaced only if that's allowed" {
   (original, _hold) = opened()
   original.save_other("copy", "one", consent: :withheld)
-  expect original.save_other("copy", "two", consent: :withheld) fails Exists { names: ["copy"] }
+  consent: Consent = each(:withheld, :given(["another"]))
+  expect original.save_other("copy", "two", consent) fails Exists { names: ["copy"] }
   expect read("copy") == "one"
 
-  original.save_other("copy", "two", consent: :given)
+  original.save_other("copy", "two", consent: :given(["copy"]))
   expect read("copy") == "two" and read("missing") is none
 }
 
@@ -37,7 +39,7 @@ test "unless the rows are a regular file's, a file with contents is replaced onl
     expect original.save_other(name, "two", consent: :assumed) fails Failure { .. }
     expect read(name) == "one"
 
-    original.save_other(name, "two", consent: :given)
+    original.save_other(name, "two", consent: :given([name]))
     expect read(name) == "two"
   }
 }
@@ -46,7 +48,7 @@ test "a full disk leaves the old file whole" {
   (original, _hold) = opened()
   original.save_other("copy", "one", consent: :withheld)
   Fs.free_bytes = 5
-  expect original.save_other("copy", "much longer", consent: :given) fails Failure { .. }
+  expect original.save_other("copy", "much longer", consent: :given(["copy"])) fails Failure { .. }
   expect read("copy") == "one"
 }
 
@@ -77,10 +79,13 @@ test "wherever the original goes, it's never written to, and other files still c
         // A file that has taken the original's name is kept too, since it may be a corrected one.
         before = read(name_of(at))
         if before == "rows" or io.is_same_file("data", path_of(at)) {
-          expect original.save_other(name_of(at), "copy", consent: :given) fails Failure { .. }
+          expect original.save_other(name_of(at), "copy", consent: :given(names)) fails Failure {
+            ..,
+          }
+
           expect read(name_of(at)) == before
         } else {
-          original.save_other(name_of(at), "copy", consent: :given)
+          original.save_other(name_of(at), "copy", consent: :given(names))
           expect read(name_of(at)) == "copy"
         }
       }

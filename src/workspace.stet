@@ -167,7 +167,11 @@ pub fn Workspace.save_layout(edit self, book: Book, name: Str, consent: Consent)
   unit: Unit? = if @is_unit_settled or book.file.has_multibyte { book.file.unit } else { none }
   saved = Saved { schema: book.schema, unit, row_length: book.file.row_length }
   is_own = @has_layout_file and name == @layout_name
-  @original.save_other(name, layout_file.encode(saved), if is_own { :given } else { consent })
+  @original.save_other(
+    name,
+    layout_file.encode(saved),
+    if is_own { :given([name]) } else { consent },
+  )
   (@layout_name, @has_layout_file, @baseline) = (name, true, Frozen.of(book.schema))
   @is_unit_settled = unit is not none
 
@@ -178,20 +182,14 @@ pub fn Workspace.save_layout(edit self, book: Book, name: Str, consent: Consent)
   }
 }
 
-// Writes a file for each record type. Those in `agreed` may be replaced, whatever `consent` is.
-// Returns a message for the user, which owns up to everything in the copy that may surprise them.
-pub fn Workspace.export(
-  self,
-  book: Book,
-  name: Str,
-  consent: Consent,
-  agreed: [Text] = [],
-) -> Text {
+// Writes a file for each record type. Returns a message for the user, which owns up to everything
+// in the copy that may surprise them.
+pub fn Workspace.export(self, book: Book, name: Str, consent: Consent) -> Text {
   claim before Original.save_other(original, _, _, _) { original == @original }
 
   // Nothing is written until every name has been checked.
   claim before Original.save_other(_, to, _, _) {
-    any Workspace.check_outputs(_, files, _, _) returned _ {
+    any Workspace.check_outputs(_, files, _) returned _ {
       files.has(to) and export.file_names(book.schema.types, name) == files
     }
   }
@@ -214,7 +212,7 @@ pub fn Workspace.export(
   files = export.file_names(book.schema.types, name)
     else fail Failure { message: "with record types, the name has to end in .csv, .tsv or .psv" }
 
-  @check_outputs(files, consent, agreed)
+  @check_outputs(files, consent)
   var left_out: Size = 0, kept_filler = List<Text>(), has_cut_character = false
   for index, draft in book.drafts {
     (file, sheet) = (files[index], draft.sheet.value)
@@ -223,7 +221,7 @@ pub fn Workspace.export(
     {
       // A link that led nowhere may lead to one of the earlier files now.
       check_apart(file, files[..index])
-      @original.save_other(file, copied.bytes, if agreed.has(file) { :given } else { consent })
+      @original.save_other(file, copied.bytes, consent)
     } catch e {
       if files.size == 1 { fail e }
       reason = match e {
@@ -263,7 +261,7 @@ spec fn is_exported(
 }
 
 // If any file can't be replaced without asking, this fails with all that would be replaced.
-fn Workspace.check_outputs(self, files: [Text], consent: Consent, agreed: [Text]) {
+fn Workspace.check_outputs(self, files: [Text], consent: Consent) {
   claim if succeeds {
     every file in files {
       any Original.check_other(_, checked, _) returned _ { checked == file }
@@ -278,10 +276,10 @@ fn Workspace.check_outputs(self, files: [Text], consent: Consent, agreed: [Text]
 
     @original.check_other(file, consent)
     check_apart(file, files[..index])
-    if consent is :withheld and storage.exists(file) { existing.push(file) }
+    if consent is not :assumed and storage.exists(file) { existing.push(file) }
   }
 
-  if not existing.all(file => agreed.has(file)) { fail Exists { names: existing } }
+  if not existing.all(file => consent.covers(file)) { fail Exists { names: existing } }
 }
 
 // Through a link, one type's rows could replace another's.

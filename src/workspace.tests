@@ -46,7 +46,7 @@ test "a layout only ever imposes a unit that was given, or used where it made a 
     expect book.file.unit == (settled else alone.file.unit)
 
     var editing = copy opened
-    _ = editing.save_layout(book, "L", consent: :given)
+    _ = editing.save_layout(book, "L", consent: :given(["L"]))
     if session.name is not (:plain | :latin_1) { settled = book.file.unit }
     expect json.parse(io.read("L")).at("unit").opt_text() == settled?.name
   }
