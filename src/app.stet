@@ -53,7 +53,8 @@ pub fn App.new(take workspace: Workspace, take book: Book) -> App {
   require book.file.row_count() > 0
 
   text = if workspace.has_layout_file {
-    "Opened the layout in {workspace.layout_name}.{workspace.unit_warning(book)}"
+    opened = "Opened the layout in {workspace.layout_name}."
+    wording.sentences([opened, workspace.unit_warning(book)])
   } else if book.file.row_count() == 1 {
     "This file is one row. If it should be many, reopen it with --row-length BYTES."
   } else {

@@ -41,14 +41,14 @@ pub fn choose_kind(edit app: App) {
 }
 
 pub fn confirm_replace(edit app: App, output: Output, names: [Text]) {
-  (these, exist, them) = if names.size == 1 {
-    ("this file", "exists", "it")
+  (these, them) = if names.size == 1 {
+    ("this file", "it")
   } else {
-    ("these {names.size} files", "exist", "them")
+    ("these {names.size} files", "them")
   }
 
   ui.dialog("replace", "Replace {these}?", () => {
-    ui.text("{wording.listed(names)} already {exist}.")
+    ui.text("{wording.already_exist(names)}.")
     ui.label("y replaces {them} · n goes back", style: muted)
     if ui.is_pressed(:char('y')) { app.write(output, consent: :given(names)) }
     if ui.is_pressed(:char('n')) or ui.is_pressed(:escape) { app.mode = :asking_where(output) }

@@ -4,7 +4,6 @@ import ./draft { Draft }
 import ./glyphs
 import ./kinds
 import ./review { Problem }
-import ./schema { Schema }
 import ./sheet { Sheet }
 
 // The count comes early, so that it's still there if a narrow screen cuts the line.
@@ -111,65 +110,93 @@ pub fn listed(items: [Text]) -> Text {
   "{items[..items.size - 1].join(", ")} and {items[items.size - 1]}"
 }
 
-// Names some of one record type's fields, as in "field_2", or "field_2 in head" if there are types.
-pub fn field_names(schema: Schema, owner: Size, indexes: [Size]) -> List<Text> {
-  names = schema.layouts[owner].names()
-  of_type = if schema.types.is_empty() { "" } else { " in {schema.name(owner)}" }
-  indexes.map(index => names[index] + of_type)
+// Makes one message of the sentences that there are.
+pub fn sentences(parts: [Text?]) -> Text { parts.filter_map(part => part).join(" ") }
+
+pub fn already_exist(files: [Text]) -> Text {
+  "{listed(files)} already {if files.size == 1 { "exists" } else { "exist" }}"
+}
+
+// One record type's file, once it's been exported. A list of these is in the order of the drafts.
+pub data Written {
+  file: Text,
+  // How many filler fields have no column.
+  left_out: Size,
+  // The indexes of the unnamed filler fields that have a column because they aren't blank.
+  kept_filler: List<Size>,
+  // Whether the row length has cut a character of a UTF-8 file in two.
+  has_cut_character: Bool,
+}
+
+// Owns up to everything in the copy that may surprise the user.
+pub fn export_summary(book: Book, written: [Written]) -> Text {
+  copies = List.filled_by(written.size, index => {
+    "{book.drafts[index].sheet.row_count().with_noun("row", "rows")} to {written[index].file}"
+  })
+
+  var parts: List<Text?> = ["Exported {listed(copies)}."]
+  offenders = book.offender_count()
+  if offenders > 0 {
+    parts.push("That includes {offenders.with_noun("offender", "offenders")}, uncorrected.")
+  }
+
+  left_out = written.sum(output => output.left_out)
+  if left_out > 0 {
+    parts.push("Left out {left_out.with_noun("filler field", "filler fields")}.")
+  }
+
+  parts.push(filler_warning(book, written))
+  for index, draft in book.drafts {
+    parts.push(overflow_warning(draft, if written.size > 1 { written[index].file } else { none }))
+  }
+
+  parts.push(encoding_warning(book, written))
+  sentences(parts)
+}
+
+// For an export of several files that stopped partway.
+pub fn export_failure(book: Book, written: [Written], reason: Str) -> Text {
+  files = if written.is_empty() { "none" } else { listed(written.map(output => output.file)) }
+  sentences(["{reason}.", "Files written: {files}.", filler_warning(book, written)])
 }
 
 const max_named_filler = 3
 
-// A sentence to end a message with, if an export kept any filler because it isn't blank.
-pub fn filler_warning(kept: [Text]) -> Text {
-  if kept.is_empty() { return "" }
+// Names the filler that was kept because it isn't blank, as in "field_2", or "field_2 in head" if
+// there are record types.
+fn filler_warning(book: Book, written: [Written]) -> Text? {
+  var kept = List<Text>()
+  for owner, output in written {
+    names = book.schema.layouts[owner].names()
+    of_type = if book.schema.types.is_empty() { "" } else { " in {book.schema.name(owner)}" }
+    kept += output.kept_filler.map(index => names[index] + of_type)
+  }
+
+  if kept.is_empty() { return none }
   var named = copy kept.first_items(max_named_filler)
   if kept.size > named.size { named.push("{(kept.size - named.size).with_commas()} more") }
-  " Kept filler that isn't blank: {listed(named)}."
+  "Kept filler that isn't blank: {listed(named)}."
 }
 
-// `files` has the name that each type was exported to. `left_out` counts the filler fields that
-// they lack, and `kept_filler` names those that stayed because they aren't blank.
-pub fn export_summary(
-  book: Book,
-  files: [Text],
-  left_out: Size,
-  kept_filler: [Text],
-  has_cut_character: Bool,
-) -> Text {
-  copies = List.filled_by(files.size, index => {
-    "{book.drafts[index].sheet.row_count().with_noun("row", "rows")} to {files[index]}"
-  })
+// `file` is named only if the export has several.
+fn overflow_warning(draft: Draft, file: Text?) -> Text? {
+  overflow = draft.layout.fields.size
+  if draft.review.counts[overflow] == 0 { return none }
+  long_rows = draft.review.counts[overflow].with_noun("long row", "long rows")
+  of_file = if file is some(name) { " of {name}" } else { "" }
+  "The rest of {long_rows} is in the column {draft.layout.names()[overflow]}{of_file}."
+}
 
-  var message = "Exported {listed(copies)}."
-  offenders = book.offender_count()
-  if offenders > 0 {
-    message.add(" That includes {offenders.with_noun("offender", "offenders")}, uncorrected.")
+fn encoding_warning(book: Book, written: [Written]) -> Text? {
+  if book.file.is_utf8 {
+    if not written.any(output => output.has_cut_character) { return none }
+    return "The row length cuts a character in two, so the copy isn't all UTF-8."
   }
 
-  if left_out > 0 {
-    message.add(" Left out {left_out.with_noun("filler field", "filler fields")}.")
-  }
-
-  message.add(filler_warning(kept_filler))
-  for index, draft in book.drafts {
-    overflow = draft.layout.fields.size
-    if draft.review.counts[overflow] == 0 { continue }
-    long_rows = draft.review.counts[overflow].with_noun("long row", "long rows")
-    of_file = if files.size > 1 { " of {files[index]}" } else { "" }
-    message.add(
-      " The rest of {long_rows} is in the column {draft.layout.names()[overflow]}{of_file}."
-    )
-  }
-
-  if not book.file.is_utf8 {
-    message.add(" Like the original, the copy isn't all UTF-8.")
-    if book.schema.layouts.any(layout => layout.fields.any(field => not field.name.is_ascii())) {
-      message.add(" The header is in UTF-8, unlike the rows.")
-    }
-  } else if has_cut_character {
-    message.add(" The row length cuts a character in two, so the copy isn't all UTF-8.")
-  }
-
-  message
+  is_header_ascii =
+    book.schema.layouts.all(layout => layout.fields.all(field => field.name.is_ascii()))
+  sentences([
+    "Like the original, the copy isn't all UTF-8.",
+    if is_header_ascii { none } else { "The header is in UTF-8, unlike the rows." },
+  ])
 }

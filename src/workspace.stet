@@ -10,7 +10,7 @@ import ./sheet { RowLength, Sheet, Unit, has_lines_of }
 import ./specs/csv_text
 import ./specs/file_rows
 import ./storage { Consent, Exists, Failure, Hold, Original }
-import ./wording
+import ./wording { Written }
 
 pub type Workspace {
   pub readonly original: Original,
@@ -134,10 +134,10 @@ fn read_layout(name: Str) -> Saved? {
 
 pub fn Workspace.is_unsaved(self, book: Book) -> Bool { book.schema != @baseline.value }
 
-// A sentence to end a message with, if a saved layout left the unit to a guess that matters here.
-pub fn Workspace.unit_warning(self, book: Book) -> Text {
-  if not @has_layout_file or @is_unit_settled or not book.file.has_multibyte { return "" }
-  " The unit was guessed to be {book.file.unit.name}; --unit changes it."
+// A sentence for the user, if a saved layout left the unit to a guess that matters here.
+pub fn Workspace.unit_warning(self, book: Book) -> Text? {
+  if not @has_layout_file or @is_unit_settled or not book.file.has_multibyte { return none }
+  "The unit was guessed to be {book.file.unit.name}; --unit changes it."
 }
 
 // The file that the layout came from is replaced without asking. Returns a message for the user.
@@ -182,8 +182,7 @@ pub fn Workspace.save_layout(edit self, book: Book, name: Str, consent: Consent)
   }
 }
 
-// Writes a file for each record type. Returns a message for the user, which owns up to everything
-// in the copy that may surprise them.
+// Writes a file for each record type. Returns a message for the user.
 pub fn Workspace.export(self, book: Book, name: Str, consent: Consent) -> Text {
   claim before Original.save_other(original, _, _, _) { original == @original }
 
@@ -213,37 +212,48 @@ pub fn Workspace.export(self, book: Book, name: Str, consent: Consent) -> Text {
     else fail Failure { message: "with record types, the name has to end in .csv, .tsv or .psv" }
 
   @check_outputs(files, consent)
-  var left_out: Size = 0, kept_filler = List<Text>(), has_cut_character = false
+  var written = List<Written>()
   for index, draft in book.drafts {
-    (file, sheet) = (files[index], draft.sheet.value)
-    number_name: Text? = if files.size > 1 { draft.layout.number_name() } else { none }
-    copied = export.delimited(sheet, draft.layout, Delimiter.for_file(name), number_name)
-    {
-      // A link that led nowhere may lead to one of the earlier files now.
-      check_apart(file, files[..index])
-      @original.save_other(file, copied.bytes, consent)
-    } catch e {
+    output = @export_type(draft, files, index, Delimiter.for_file(name), consent) catch e {
       if files.size == 1 { fail e }
       reason = match e {
         Failure(failure) => failure.message
-        Exists(_) => "{file} already exists"
+        Exists(exists) => wording.already_exist(exists.names)
       }
 
-      written = if index == 0 { "none" } else { wording.listed(files[..index]) }
-      fail Failure {
-        message: "{reason}. Files written: {written}.{wording.filler_warning(kept_filler)}",
-      }
+      fail Failure { message: wording.export_failure(book, written, reason) }
     }
 
-    left_out += copied.left_out
-    kept_filler += wording.field_names(book.schema, index, copied.kept_filler)
-    if sheet.is_utf8 and sheet.row_length is not none and copied.bytes.utf8() is none {
-      has_cut_character = true
-    }
+    written.push(output)
   }
 
-  wording.export_summary(book, files, left_out, kept_filler, has_cut_character)
-    + @unit_warning(book)
+  wording.sentences([wording.export_summary(book, written), @unit_warning(book)])
+}
+
+// Writes the draft's rows to the file with this index, once those before it have been written.
+fn Workspace.export_type(
+  self,
+  draft: Draft,
+  files: [Text],
+  index: Size,
+  delimiter: Delimiter,
+  consent: Consent,
+) -> Written {
+  (file, sheet) = (files[index], draft.sheet.value)
+  number_name: Text? = if files.size > 1 { draft.layout.number_name() } else { none }
+  copied = export.delimited(sheet, draft.layout, delimiter, number_name)
+
+  // A link that led nowhere may lead to one of the earlier files now.
+  check_apart(file, files[..index])
+  @original.save_other(file, copied.bytes, consent)
+  Written {
+    file,
+    left_out: copied.left_out,
+    kept_filler: copied.kept_filler,
+    has_cut_character: sheet.is_utf8
+      and sheet.row_length is not none
+      and copied.bytes.utf8() is none,
+  }
 }
 
 spec fn is_exported(
