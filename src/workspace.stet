@@ -86,24 +86,13 @@ pub fn open(path: Path?, choices: Choices) -> (Workspace, Book, Hold) {
   }
 
   name = path?.display() else sample.name
-  if bytes.starts_with([0xff, 0xfe]) or bytes.starts_with([0xfe, 0xff]) {
-    fail Failure { message: "{name} is in UTF-16. Convert a copy: iconv -f UTF-16 -t UTF-8" }
-  }
+  check_encoding(name, bytes)
 
   layout_name = choices.layout_name else "{name}.layout.json"
   saved = if choices.ignores_saved_layout { none } else { read_layout(layout_name) }
-  if choices.row_length is none
-      and saved?.row_length is some(length)
-      and has_lines_of(bytes, length) {
-    fail Failure {
-      message: "{name} has line breaks, so the layout's row length of {length} would shift its "
-        + "rows. Delete row_length from {layout_name} to read lines, or give --row-length {length} "
-        + "to insist",
-    }
-  }
-
+  row_length = row_length_for(name, bytes, choices.row_length, saved?.row_length, layout_name)
   unit = choices.unit else saved?.unit
-  sheet = Sheet.new(bytes, unit, choices.row_length else saved?.row_length)
+  sheet = Sheet.new(bytes, unit, row_length)
   if sheet.row_count() == 0 { fail Failure { message: "{name} is empty" } }
 
   book = if saved is some(found) { Book.new(sheet, found.schema) } else { Book.suggested(sheet) }
@@ -122,6 +111,33 @@ pub fn open(path: Path?, choices: Choices) -> (Workspace, Book, Hold) {
 // Whether the sheet has the unit that was asked for, and it counts as settled only if there is one.
 spec fn is_read_in(asked: Unit?, workspace: Workspace, sheet: Sheet) -> Bool {
   asked == if workspace.is_unit_settled { some(sheet.unit) } else { none }
+}
+
+fn check_encoding(name: Str, bytes: [u8]) {
+  if bytes.starts_with([0xff, 0xfe]) or bytes.starts_with([0xfe, 0xff]) {
+    fail Failure { message: "{name} is in UTF-16. Convert a copy: iconv -f UTF-16 -t UTF-8" }
+  }
+}
+
+// Returns the length that was given, or else the saved one, unless that would shift the file's
+// rows.
+fn row_length_for(
+  name: Str,
+  bytes: [u8],
+  given: RowLength?,
+  saved: RowLength?,
+  layout_name: Str,
+) -> RowLength? {
+  if given is not none { return given }
+  if saved is some(length) and has_lines_of(bytes, length) {
+    fail Failure {
+      message: "{name} has line breaks, so the layout's row length of {length} would shift its "
+        + "rows. Delete row_length from {layout_name} to read lines, or give --row-length {length} "
+        + "to insist",
+    }
+  }
+
+  saved
 }
 
 fn read_layout(name: Str) -> Saved? {
