@@ -1,11 +1,12 @@
 // Makes the delimited copy. Values are never parsed or converted, whatever their fields' types, so
 // leading zeros and broken values come through as they are.
+import ./filler
 import ./kinds
-import ./layout { Field, Layout }
+import ./layout { Layout }
 import ./schema { RecordType }
 import ./sheet { Sheet }
 import ./specs/csv_text
-import ./specs/row_columns
+import ./specs/exported { as_values, content, cut_at, number_of, only, records, rows_content }
 
 pub table Delimiter | byte: u8 {
   comma             | ','
@@ -28,114 +29,6 @@ pub fn file_names(types: [RecordType], name: Str) -> List<Text>? {
   extension = try after_dot
   if extension.lower_ascii() is not ("csv" | "tsv" | "psv") { return none }
   types.map(made => "{stem}.{made.name}.{extension}") + [Text(name)]
-}
-
-// What an export should hold: the names, and then each row's values, in the columns that are kept.
-// With a `number_name`, each row starts with its number in the file.
-pub spec fn records(sheet: Sheet, layout: Layout, names: [Text], number_name: Text?) -> [[[u8]]] {
-  kept = should_keep(sheet, layout, number_name is not none)
-  [as_values(number_name) + only(names.first_items(kept.size).map(name => name.bytes), kept)]
-    + range_list(0, sheet.row_count()).map(row => {
-      number_of(sheet, row, number_name)
-        + only(values_of(sheet.line_or_empty(row), sheet, layout, kept.size), kept)
-    })
-}
-
-// The same, with nothing left out.
-spec fn whole_records(sheet: Sheet, layout: Layout, names: [Text], number_name: Text?) -> [[[u8]]] {
-  count = layout.fields.size + Int(has_long_row(sheet, layout))
-  [as_values(number_name) + names.first_items(count).map(name => name.bytes)]
-    + range_list(0, sheet.row_count()).map(row => {
-      number_of(sheet, row, number_name) + values_of(sheet.line_or_empty(row), sheet, layout, count)
-    })
-}
-
-// Whether each field, and then any overflow, should have a column. A file needs at least one.
-spec fn should_keep(sheet: Sheet, layout: Layout, is_numbered: Bool) -> [Bool] {
-  count = layout.fields.size + Int(has_long_row(sheet, layout))
-  would_be_bare = not is_numbered and every index in 0..count { is_unused(sheet, layout, index) }
-  range_list(0, count)
-    .map(index => not is_unused(sheet, layout, index) or (would_be_bare and index == 0))
-}
-
-// Whether this is a filler field that has no name, and nothing in any row.
-spec fn is_unused(sheet: Sheet, layout: Layout, index: Int) -> Bool {
-  is_unused_before(sheet, layout, index, sheet.row_count())
-}
-
-spec fn is_unused_before(sheet: Sheet, layout: Layout, index: Int, end_row: Int) -> Bool {
-  layout.fields.get(index) is some(field)
-    and field.kind is :filler
-    and field.name.is_empty()
-    and every row in 0..end_row {
-      value_of(sheet.line_or_empty(row), sheet, layout, index).is_empty()
-    }
-}
-
-// Whether this is a filler field that has no name, and something in some row.
-spec fn is_used_filler(sheet: Sheet, layout: Layout, index: Int) -> Bool {
-  layout.fields.get(index) is some(field)
-    and field.kind is :filler
-    and field.name.is_empty()
-    and not is_unused(sheet, layout, index)
-}
-
-// The values that are kept, in order.
-spec fn only(values: [[u8]], kept: [Bool]) -> [[u8]] {
-  claim if values.size <= kept.size { result.size == kept[..values.size].count(is_kept => is_kept) }
-  claim if every index in 0..values.size { kept.get(index) == true } { result == values }
-
-  last = values.last() else return []
-  before = only(values[..values.size - 1], kept)
-  if kept.get(values.size - 1) == true { before + [last] } else { before }
-}
-
-spec fn as_values(text: Text?) -> [[u8]] {
-  if text is some(value) { [value.bytes] } else { [] }
-}
-
-spec fn number_of(sheet: Sheet, row: Int, number_name: Text?) -> [[u8]] {
-  if number_name is none { [] } else { [signed_decimal((sheet.origins.get(row) else 0) + 1)] }
-}
-
-spec fn has_long_row(sheet: Sheet, layout: Layout) -> Bool {
-  any row in 0..sheet.row_count() { sheet.cells_or_empty(row).size > layout.width() }
-}
-
-spec fn values_of(line: [u8], sheet: Sheet, layout: Layout, count: Int) -> [[u8]] {
-  range_list(0, count).map(index => value_of(line, sheet, layout, index))
-}
-
-// A value is all that the row has in its field's columns, but for the spaces at its two ends.
-spec fn value_of(line: [u8], sheet: Sheet, layout: Layout, index: Int) -> [u8] {
-  edges = [0]
-    + layout.fields.map(field => row_columns.offset(line, field.end, sheet.unit, sheet.is_utf8))
-    + [line.size]
-  unpadded(line, edges.get(index) else 0, edges.get(index + 1) else 0)
-}
-
-spec fn unpadded(line: [u8], start: Int, end: Int) -> [u8] {
-  if 0 <= start <= end <= line.size { line[start..end].trim_chars(" ") } else { [] }
-}
-
-// The values between these offsets and the line's two ends.
-spec fn cut_at(line: [u8], cuts: [Size]) -> [[u8]] {
-  range_list(0, cuts.size + 1)
-    .map(index => unpadded(line, cuts.get(index - 1) else 0, cuts.get(index) else line.size))
-}
-
-// What's left of a text without the spaces, quotes and delimiters that an export may add or remove.
-spec fn content(text: [u8], delimiter: Delimiter) -> [u8] {
-  text.filter(byte => byte != ' ' and byte != '"' and byte != delimiter.byte)
-}
-
-// The content of the sheet's first rows, with any number before each and a line break after.
-spec fn rows_content(sheet: Sheet, count: Size, delimiter: Delimiter, number_name: Text?) -> [u8] {
-  if count == 0 { return [] }
-  rows_content(sheet, count - 1, delimiter, number_name)
-    + content(number_of(sheet, count - 1, number_name).first() else [], delimiter)
-    + content(sheet.line_or_empty(count - 1), delimiter)
-    + ['\n']
 }
 
 pub data Delimited {
@@ -170,28 +63,22 @@ pub fn delimited(
   // Without unnamed filler, every field has its column.
   claim if layout.names() returns names
       and every field in layout.fields { field.kind is not :filler or not field.name.is_empty() } {
-    result.bytes == csv_text.write(whole_records(sheet, layout, names, number_name), delimiter.byte)
+    result.bytes
+      == csv_text.write(exported.whole_records(sheet, layout, names, number_name), delimiter.byte)
   }
 
   // The count is of the columns that a reader won't find.
   claim if layout.names() returns names {
     result.left_out
-      == whole_records(sheet, layout, names, number_name)[0].size
+      == exported.whole_records(sheet, layout, names, number_name)[0].size
         - records(sheet, layout, names, number_name)[0].size
   }
 
   // All the filler that's kept for what's in it is reported, in order, and nothing else is.
-  claim every index in 0..layout.fields.size {
-    not is_used_filler(sheet, layout, index) or result.kept_filler.has(index)
-  }
+  claim exported.is_all_used_filler(result.kept_filler, sheet, layout)
 
-  claim every index in result.kept_filler { is_used_filler(sheet, layout, index) }
-  claim every at in 1..result.kept_filler.size {
-    result.kept_filler[at - 1] < result.kept_filler[at]
-  }
-
-  in_use = fields_in_use(sheet, layout)
-  kept = kept_columns(sheet, layout, in_use, is_numbered: number_name is not none)
+  filler.Choice { kept, kept_filler } =
+    filler.choose(sheet, layout, is_numbered: number_name is not none)
   cuts = List.filled_by(kept.size - 1, index => layout.fields[index].end)
   titles = layout.names()
   var out = header(titles, kept, delimiter, number_name)
@@ -205,107 +92,19 @@ pub fn delimited(
 
     offsets = sheet.offsets(row, cuts)
     number: Text? = if number_name is none { none } else { "{sheet.origins[row] + 1}" }
-    spec values = values_of(sheet.line_or_empty(row), sheet, layout, kept.size)
+    spec values = exported.values_of(sheet.line_or_empty(row), sheet, layout, kept.size)
     prove as_values(number) == number_of(sheet, row, number_name)
     prove cut_at(sheet.line(row), offsets) == values
     prove as_values(number) + only(values, kept) == expected[row + 1]
-    proof no_value_is_left_out(sheet, layout, number_name is not none, row)
+    proof exported.no_value_is_left_out(sheet, layout, number_name is not none, row)
     proof csv_text.writes_next(expected, row + 1, delimiter.byte)
     add_record(edit out, number, sheet.line(row), offsets, kept, delimiter)
   }
 
-  proof filler_is_all_that_differs(sheet, layout, titles, number_name)
+  proof exported.filler_is_all_that_differs(sheet, layout, titles, number_name)
   prove out == csv_text.write(expected, delimiter.byte)
   proof csv_text.reads_back(expected, delimiter.byte)
-  Delimited {
-    bytes: out,
-    left_out: kept.count(is_kept => not is_kept),
-    kept_filler: filler_in_use(layout, in_use),
-  }
-}
-
-proof fn no_value_is_left_out(sheet: Sheet, layout: Layout, is_numbered: Bool, row: Int) {
-  require 0 <= row < sheet.row_count()
-
-  spec kept = should_keep(sheet, layout, is_numbered)
-  claim every index, is_kept in kept {
-    is_kept or values_of(sheet.line_or_empty(row), sheet, layout, kept.size)[index].is_empty()
-  }
-}
-
-proof fn filler_is_all_that_differs(
-  sheet: Sheet,
-  layout: Layout,
-  names: [Text],
-  number_name: Text?,
-) {
-  require names.size == layout.fields.size + 1
-
-  spec kept = should_keep(sheet, layout, number_name is not none)
-  spec actual = records(sheet, layout, names, number_name)
-  spec whole = whole_records(sheet, layout, names, number_name)
-  claim whole[0].size - actual[0].size == kept.count(is_kept => not is_kept)
-  claim if every field in layout.fields { field.kind is not :filler or not field.name.is_empty() } {
-    actual == whole
-  }
-
-  if every field in layout.fields { field.kind is not :filler or not field.name.is_empty() } {
-    prove every index in 0..kept.size { kept.get(index) == true }
-  }
-}
-
-// Says whether each field gets a column. The overflow comes last, and only if some row has any.
-fn kept_columns(sheet: Sheet, layout: Layout, in_use: [Bool], is_numbered: Bool) -> List<Bool> {
-  proved require in_use.size == layout.fields.size
-  proved require every index, is_used in in_use { is_used != is_unused(sheet, layout, index) }
-  claim result == should_keep(sheet, layout, is_numbered)
-  claim is_numbered or result.has(true)
-
-  var kept = copy in_use
-  if sheet.widest > layout.width() { kept.push(true) }
-
-  // With no column at all, a reader would find no rows.
-  if not is_numbered and not kept.has(true) { kept[0] = true }
-  kept
-}
-
-fn is_unnamed_filler(field: Field) -> Bool { field.kind is :filler and field.name.is_empty() }
-
-fn filler_in_use(layout: Layout, in_use: [Bool]) -> List<Size> {
-  var indexes = List<Size>()
-  for index, field in layout.fields {
-    if in_use[index] and is_unnamed_filler(field) { indexes.push(index) }
-  }
-
-  indexes
-}
-
-// Filler with something in it is in use, since leaving it out would shorten a row. The tallies
-// can't say, as they count the end of a character that's exported with the field before.
-fn fields_in_use(sheet: Sheet, layout: Layout) -> List<Bool> {
-  claim result.size == layout.fields.size
-  claim every index, is_used in result { is_used != is_unused(sheet, layout, index) }
-
-  var in_use = layout.fields.map(field => not is_unnamed_filler(field))
-  if not in_use.has(false) { return in_use }
-
-  ends = layout.fields.map(field => field.end)
-  for row in 0..sheet.row_count() {
-    invariant every at, is_used in in_use { is_used != is_unused_before(sheet, layout, at, row) }
-
-    (line, offsets) = (sheet.line(row), sheet.offsets(row, ends))
-    for index, end in offsets {
-      invariant every at, is_used in in_use {
-        is_used != is_unused_before(sheet, layout, at, row + Int(at < index))
-      }
-
-      if in_use[index] { continue }
-      start = if index == 0 { 0 } else { offsets[index - 1] }
-      in_use[index] = not kinds.without_padding(line[start..end]).is_empty()
-    }
-  }
-
-  in_use
+  Delimited { bytes: out, left_out: kept.count(is_kept => not is_kept), kept_filler }
 }
 
 fn header(names: [Text], kept: [Bool], delimiter: Delimiter, number_name: Text?) -> List<u8> {
@@ -386,7 +185,7 @@ fn add_record(
       out.push(delimiter.byte)
     }
 
-    proof padding_has_no_content(cell, delimiter)
+    proof exported.padding_has_no_content(cell, delimiter)
     prove line[..end] == line[..start] + cell
     prove values[..index + 1] == values[..index] + [cell.trim_chars(" ")]
     start = end
@@ -416,17 +215,8 @@ fn add_cell(edit out: List<u8>, padded: [u8], delimiter: Delimiter) {
   claim content(out, delimiter) == content(old out, delimiter) + content(padded, delimiter)
 
   value = kinds.without_padding(padded)
-  proof padding_has_no_content(padded, delimiter)
+  proof exported.padding_has_no_content(padded, delimiter)
   add_value(edit out, value, delimiter)
-}
-
-proof fn padding_has_no_content(padded: [u8], delimiter: Delimiter) {
-  claim content(padded.trim_chars(" "), delimiter) == content(padded, delimiter)
-
-  trimmed = padded.trim_end_chars(" ")
-  start = trimmed.size - trimmed.trim_start_chars(" ").size
-  prove content(padded[..start], delimiter) == []
-  prove content(padded[trimmed.size..], delimiter) == []
 }
 
 // Quotes as RFC 4180 says. The csv package takes only UTF-8, and an old file may be in any

@@ -8,27 +8,27 @@ fn layout_of(ends: [Size]) -> Layout {
   Layout.of(ends.map(end => Field { end, kind: :integer })) else panic("the ends are in order")
 }
 
-fn exported(text: [u8], ends: [Size], delimiter: Delimiter = :comma) -> List<u8> {
+fn export_of(text: [u8], ends: [Size], delimiter: Delimiter = :comma) -> List<u8> {
   delimited(Sheet.new(copy text), layout_of(ends), delimiter).bytes
 }
 
 test "padding goes, and leading zeros stay even in a field of integers" {
-  expect exported("007 A B \n  0N/A  \n", [3, 8]) == "field_1,field_2\n007,A B\n0,N/A\n"
+  expect export_of("007 A B \n  0N/A  \n", [3, 8]) == "field_1,field_2\n007,A B\n0,N/A\n"
 }
 
 test "long, short and empty rows are all there" {
-  expect exported("1122\n1122extra\n1\n\n", [2, 4])
+  expect export_of("1122\n1122extra\n1\n\n", [2, 4])
     == "field_1,field_2,overflow\n11,22,\n11,22,extra\n1,,\n,,\n"
-  expect exported("1\n \n", [1]) == "field_1\n1\n\"\"\n"
+  expect export_of("1\n \n", [1]) == "field_1\n1\n\"\"\n"
 }
 
 test "a value is quoted if it has the delimiter, a quote or a line break" {
-  expect exported("a,b\t5\"\rx\n", [3, 4, 6, 8], :tab)
+  expect export_of("a,b\t5\"\rx\n", [3, 4, 6, 8], :tab)
     .ends_with("a,b\t\"\t\"\t\"5\"\"\"\t\"\rx\"\n")
 }
 
 test "bytes that aren't UTF-8 are copied as they are" {
-  expect exported([0xe9, 0, 'x'], [2, 3]).ends_with([0xe9, 0, ',', 'x', '\n'])
+  expect export_of([0xe9, 0, 'x'], [2, 3]).ends_with([0xe9, 0, ',', 'x', '\n'])
 }
 
 test "numbered rows have their numbers in the file, and only their own overflow" {

@@ -8,6 +8,7 @@ import ./sample
 import ./schema { Schema }
 import ./sheet { RowLength, Sheet, Unit, has_lines_of }
 import ./specs/csv_text
+import ./specs/exported
 import ./specs/file_rows
 import ./storage { Consent, Exists, Failure, Hold, Original }
 import ./wording { Written }
@@ -282,7 +283,7 @@ spec fn is_exported(
   any Original.save_other(_, to, bytes, _) returned _ {
     to == file
       and csv_text.read(bytes, delimiter.byte)
-        == export.records(draft.sheet.value, draft.layout, names, number_name)
+        == exported.records(draft.sheet.value, draft.layout, names, number_name)
   }
 }
 
