@@ -6,7 +6,7 @@ import ./layout { Layout }
 import ./schema { RecordType }
 import ./sheet { Sheet }
 import ./specs/csv_text
-import ./specs/exported { as_values, content, cut_at, number_of, only, records, rows_content }
+import ./specs/exported { as_values, content, cut_at, only, records, rows_content, values_content }
 
 pub table Delimiter | byte: u8 {
   comma             | ','
@@ -81,7 +81,8 @@ pub fn delimited(
     filler.choose(sheet, layout, is_numbered: number_name is not none)
   cuts = List.filled_by(kept.size - 1, index => layout.fields[index].end)
   titles = layout.names()
-  var out = header(titles, kept, delimiter, number_name)
+  var out = List<u8>(), values = List<[u8]>()
+  add_record(edit out, number_name, kept_names(titles, kept), delimiter)
   spec heading = out
   spec expected = records(sheet, layout, titles, number_name)
   prove heading == csv_text.write_record(expected[0], delimiter.byte)
@@ -92,13 +93,14 @@ pub fn delimited(
 
     offsets = sheet.offsets(row, cuts)
     number: Text? = if number_name is none { none } else { "{sheet.origins[row] + 1}" }
-    spec values = exported.values_of(sheet.line_or_empty(row), sheet, layout, kept.size)
-    prove as_values(number) == number_of(sheet, row, number_name)
-    prove cut_at(sheet.line(row), offsets) == values
-    prove as_values(number) + only(values, kept) == expected[row + 1]
+    spec all_values = exported.values_of(sheet.line_or_empty(row), sheet, layout, kept.size)
+    prove as_values(number) == exported.number_of(sheet, row, number_name)
+    prove cut_at(sheet.line(row), offsets) == all_values
+    prove as_values(number) + only(all_values, kept) == expected[row + 1]
     proof exported.no_value_is_left_out(sheet, layout, number_name is not none, row)
     proof csv_text.writes_next(expected, row + 1, delimiter.byte)
-    add_record(edit out, number, sheet.line(row), offsets, kept, delimiter)
+    cut_values(edit values, sheet.line(row), offsets, kept)
+    add_record(edit out, number, values, delimiter)
   }
 
   proof exported.filler_is_all_that_differs(sheet, layout, titles, number_name)
@@ -107,94 +109,92 @@ pub fn delimited(
   Delimited { bytes: out, left_out: kept.count(is_kept => not is_kept), kept_filler }
 }
 
-fn header(names: [Text], kept: [Bool], delimiter: Delimiter, number_name: Text?) -> List<u8> {
-  proved require number_name is not none or kept.has(true)
-  claim result == csv_text.write_record(
-    as_values(number_name) + only(names.first_items(kept.size).map(name => name.bytes), kept),
-    delimiter.byte,
-  )
+fn kept_names(names: [Text], kept: [Bool]) -> List<[u8]> {
+  claim result == only(names.first_items(kept.size).map(name => name.bytes), kept)
 
-  var out = List<u8>()
-  if number_name is some(name) {
-    add_value(edit out, name, delimiter)
-    out.push(delimiter.byte)
-  }
-
+  var found = List<[u8]>()
   spec titles = names.first_items(kept.size).map(name => name.bytes)
   for index, name in names[..kept.size] {
-    invariant out == csv_text.write_leading(
-      as_values(number_name) + only(titles[..index], kept),
-      delimiter.byte,
-    )
+    invariant found == only(titles[..index], kept)
 
     prove titles[..index + 1][..index] == titles[..index]
-    if not kept[index] { continue }
-    add_value(edit out, name, delimiter)
-    out.push(delimiter.byte)
+    if kept[index] { found.push(name.bytes) }
   }
 
   prove titles[..kept.size] == titles
-  proof csv_text.record_from_leading(as_values(number_name) + only(titles, kept), delimiter.byte)
-  end_record(edit out, 0, delimiter)
-  out
+  found
 }
 
 // Cuts the line at these offsets. The last value is all that remains, so none can be left over.
-fn add_record(
-  edit out: List<u8>,
-  number: Text?,
-  line: [u8],
-  cuts: [Size],
-  kept: [Bool],
-  delimiter: Delimiter,
-) {
-  proved require kept.size == cuts.size + 1 and (number is not none or kept.has(true))
+// The kept values replace those in `found`, which saves making a list for each row.
+fn cut_values(edit found: List<[u8]>, line: [u8], cuts: [Size], kept: [Bool]) {
+  from line
+
+  proved require kept.size == cuts.size + 1
   proved require every index, is_kept in kept { is_kept or cut_at(line, cuts)[index].is_empty() }
-  claim out
-    == old out
-      + csv_text.write_record(as_values(number) + only(cut_at(line, cuts), kept), delimiter.byte)
-  claim content(out, delimiter)
-    == content(old out, delimiter)
-      + content(as_values(number).first() else [], delimiter)
-      + content(line, delimiter)
-      + ['\n']
+  claim found == only(cut_at(line, cuts), kept)
+  claim every delimiter: Delimiter { values_content(found, delimiter) == content(line, delimiter) }
 
-  record_start = out.size
-  if number is some(digits) {
-    add_value(edit out, digits, delimiter)
-    out.push(delimiter.byte)
-  }
-
+  found.clear()
   var start: Size = 0
   spec values = cut_at(line, cuts)
-  spec numbered = out
-  prove numbered == old out + csv_text.write_leading(as_values(number), delimiter.byte)
-  prove content(numbered, delimiter)
-    == content(old out, delimiter) + content(as_values(number).first() else [], delimiter)
   for index, is_kept in kept {
     invariant start <= line.size
     invariant start == if index == kept.size { line.size } else { cuts.get(index - 1) else 0 }
-    invariant out == numbered + csv_text.write_leading(only(values[..index], kept), delimiter.byte)
-    invariant content(out, delimiter)
-      == content(numbered, delimiter) + content(line[..start], delimiter)
+    invariant found == only(values[..index], kept)
+    invariant every delimiter: Delimiter {
+      values_content(found, delimiter) == content(line[..start], delimiter)
+    }
 
     end = cuts.get(index) else line.size
     cell = line[start..end]
-    if is_kept {
-      add_cell(edit out, cell, delimiter)
-      out.push(delimiter.byte)
+    if is_kept { found.push(kinds.without_padding(cell)) }
+
+    prove every delimiter: Delimiter {
+      content(cell.trim_chars(" "), delimiter) == content(cell, delimiter)
+    } by {
+      exported.padding_has_no_content(cell, delimiter)
     }
 
-    proof exported.padding_has_no_content(cell, delimiter)
     prove line[..end] == line[..start] + cell
     prove values[..index + 1] == values[..index] + [cell.trim_chars(" ")]
     start = end
   }
 
-  spec record = as_values(number) + only(values, kept)
   prove values[..kept.size] == values and line[..start] == line
-  prove out == old out + csv_text.write_leading(record, delimiter.byte)
-  proof csv_text.record_from_leading(record, delimiter.byte)
+}
+
+// Writes the header or a row. `number` is what goes in the column of row numbers, if there is one.
+fn add_record(edit out: List<u8>, number: Text?, values: [[u8]], delimiter: Delimiter) {
+  proved require number is not none or not values.is_empty()
+  claim out == old out + csv_text.write_record(as_values(number) + values, delimiter.byte)
+  claim content(out, delimiter)
+    == content(old out, delimiter)
+      + content(as_values(number).first() else [], delimiter)
+      + values_content(values, delimiter)
+      + ['\n']
+
+  record_start = out.size
+  if number is some(text) {
+    add_value(edit out, text, delimiter)
+    out.push(delimiter.byte)
+  }
+
+  spec numbered = out
+  prove numbered == old out + csv_text.write_leading(as_values(number), delimiter.byte)
+  prove content(numbered, delimiter)
+    == content(old out, delimiter) + content(as_values(number).first() else [], delimiter)
+  for index, value in values {
+    invariant out == numbered + csv_text.write_leading(values[..index], delimiter.byte)
+    invariant content(out, delimiter)
+      == content(numbered, delimiter) + values_content(values[..index], delimiter)
+
+    add_value(edit out, value, delimiter)
+    out.push(delimiter.byte)
+  }
+
+  prove out == old out + csv_text.write_leading(as_values(number) + values, delimiter.byte)
+  proof csv_text.record_from_leading(as_values(number) + values, delimiter.byte)
   end_record(edit out, record_start, delimiter)
 }
 
@@ -208,15 +208,6 @@ fn end_record(edit out: List<u8>, record_start: Size, delimiter: Delimiter) {
   // Most readers would skip a row that's an empty line.
   if out.size == record_start { out.extend(`""`) }
   out.push('\n')
-}
-
-fn add_cell(edit out: List<u8>, padded: [u8], delimiter: Delimiter) {
-  claim out == old out + csv_text.write_value(padded.trim_chars(" "), delimiter.byte)
-  claim content(out, delimiter) == content(old out, delimiter) + content(padded, delimiter)
-
-  value = kinds.without_padding(padded)
-  proof exported.padding_has_no_content(padded, delimiter)
-  add_value(edit out, value, delimiter)
 }
 
 // Quotes as RFC 4180 says. The csv package takes only UTF-8, and an old file may be in any

@@ -117,6 +117,10 @@ pub spec fn content(text: [u8], delimiter: Delimiter) -> [u8] {
   text.filter(byte => byte != ' ' and byte != '"' and byte != delimiter.byte)
 }
 
+pub spec fn values_content(values: [[u8]], delimiter: Delimiter) -> [u8] {
+  values.flat_map(value => content(value, delimiter))
+}
+
 // The content of the sheet's first rows, with any number before each and a line break after.
 pub spec fn rows_content(
   sheet: Sheet,
