@@ -1,5 +1,15 @@
-// Suggests boundaries. Most come from rules of thumb, each of which allows for some rows that break
-// it. The rule that a date column is kept whole outranks them all.
+// Suggests a layout for one record type's rows. Its Shape gives the width, rules of thumb on a
+// Profile give the boundaries, and the rule that a date column is kept whole outranks those.
+//
+// Dates are looked for twice, since each search finds some that the other can't.
+// - `mark_landmarks` is one of the rules of thumb. It finds a date or a time even among other
+//   digits, as in 0413519970128, where only the rows' agreement shows where it starts. So it needs
+//   values of full length in the same columns, and it leaves out six-digit dates, which turn up
+//   there by chance.
+// - A Survey comes last, and upholds the rule. It takes any pattern, length and alignment, as in a
+//   column that has both 4/9/24 and 4/10/24, and judges them as the guess will. But it has to see
+//   where each date starts and ends, so it only finds those between spaces, letters or a row's
+//   ends.
 import ./guess { Tally }
 import ./kinds { Kind }
 import ./layout { Field, Layout }
@@ -111,6 +121,7 @@ const landmarks = Kind.all
     .map(kind => Landmark { kind, mask: kind.pattern.replace("MON", "---") })
   + [Landmark { kind: :time, mask: "HH:MM:SS" }]
 
+// Gives each landmark a field, from left to right, and removes any boundaries inside it.
 fn mark_landmarks(edit is_boundary: [Bool], sheet: Sheet, profile: Profile) {
   var start: Size = 0
   while start < profile.width() {

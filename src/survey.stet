@@ -122,17 +122,33 @@ pub fn Survey.room_of(self, field: Columns) -> Columns {
   room
 }
 
+// The search for date columns
+//
+// A plain search would ask `is_date` about every start and end. That's over 500 million fields in
+// the widest rows, and each question goes through every sighting and gap. Trying only fields as
+// wide as a date won't do either, since a column's dates may be any distance out of line with each
+// other.
+//
+// So it sweeps instead. With its start held still, a field's tally changes at only a few ends:
+// where it takes in a whole date, and where it grows out of a date's room or out of a gap.
+// `changes` lists those for every start, `date_ends` adds up one start's, and `date_columns`
+// chooses among the fields that they find.
+
 // A field that starts in one of `starts` gains these rows once it reaches to `end`, or loses them
 // if they're negative. They fit `kind`, or with none, they're the rows that aren't blank.
 data Change { starts: Columns, end: Size, kind: Kind?, rows: Int }
 
 fn Survey.changes(self) -> List<Change> {
   var changes = List<Change>()
+
+  // A field that starts in a gap is blank in those rows at first, until it passes the gap's end.
   for gap, rows in @gaps {
     changes.push(Change { starts: gap, end: gap.start, kind: none, rows: -rows })
     changes.push(Change { starts: gap, end: gap.end + 1, kind: none, rows })
   }
 
+  // A field that starts at a date, or in the spaces before it, has that date as its value from the
+  // date's end until it passes the room's.
   for Sighting { kind, date, room }, rows in @sightings {
     starts = Columns { start: room.start, end: date.start + 1 }
     changes.push(Change { starts, end: date.end, kind, rows })
@@ -148,13 +164,18 @@ data Plan { dates: Int = 0, first: Columns? = none }
 // Returns the fields that would be guessed to be dates, in order and as narrow as they can be.
 // Where several overlap, it picks those that hold the most dates between them.
 pub fn Survey.date_columns(self) -> List<Columns> {
+  // `active` has the changes that apply to the current start, and `waiting` those further left.
   var waiting = @changes().sorted_by(change => change.starts.end), active = List<Change>()
+
+  // Starts go from right to left, so the best plan for what follows a field is already known.
   var plans = List.filled(@width + 1, Plan {})
   for start in reverse 0..@width {
     active.append(waiting.split_off(waiting.partition_point(change => change.starts.end <= start)))
     active.retain(change => change.starts.start <= start)
     active.sort_by_int(change => change.end)
 
+    // Either no field starts here, or one does and the best plan from its end follows. A tie keeps
+    // the later start and the earlier end, which is what makes the fields narrow.
     plans[start] = plans[start + 1]
     for (end, held) in @date_ends(active) {
       dates = held + plans[end].dates
@@ -162,13 +183,14 @@ pub fn Survey.date_columns(self) -> List<Columns> {
     }
   }
 
+  // Each field of the best plan leads to the next.
   var found = List<Columns>()
   while plans[found.last()?.end else 0].first is some(next) { found.push(next) }
   found
 }
 
-// Takes the changes for one start, in order. Returns each end at which that field would be guessed
-// to be a date, and how many dates it would hold.
+// Takes the changes for one start, in order of their ends. Returns each end at which that field
+// would be guessed to be a date, and how many dates it would hold.
 fn Survey.date_ends(self, changes: [Change]) -> List<(Size, Size)> {
   var ends = List<(Size, Size)>(), tally = Tally { filled: @rows }
   for together in changes.chunks_by(change => change.end) {
