@@ -2,12 +2,12 @@ import csv
 import ./export
 import ./layout { Field }
 import ./model
-import ./pay
 import ./schema { Marker }
 import ./sheet { Unit }
 import ./suggest
+import ./testing/fixtures { mark, next_pay_rows, pay_rows, pay_schema }
 
-fn pay_book(rows: Str) -> Book { Book.new(Sheet.new(copy rows.bytes), pay.types()) }
+fn pay_book(rows: Str) -> Book { Book.new(Sheet.new(copy rows.bytes), pay_schema()) }
 
 // Each type's rows, by their numbers in the file.
 fn Book.numbers(self) -> List<List<Int>> {
@@ -15,23 +15,23 @@ fn Book.numbers(self) -> List<List<Int>> {
 }
 
 test "each type has its own rows, which may be none" {
-  expect pay_book(pay.rows).numbers() == [[1], [6], [2, 3, 4, 5]]
+  expect pay_book(pay_rows).numbers() == [[1], [6], [2, 3, 4, 5]]
 
-  next = pay_book(pay.next_rows)
+  next = pay_book(next_pay_rows)
   expect next.numbers() == [[], [2, 5], [1, 3, 4]]
   expect next.type_at(4) == 1 and next.rank_of(4) == 1 and next.rank_of(3) == 2
 }
 
 test "a row is judged by its own type's fields, and counted only there" {
-  expect pay_book(pay.rows).offender_count() == 1
+  expect pay_book(pay_rows).offender_count() == 1
 
-  next = pay_book(pay.next_rows)
+  next = pay_book(next_pay_rows)
   expect next.drafts.map(draft => draft.review.counts) == [[0, 0, 0, 0], [0, 1, 1], [1, 1, 1, 2, 0]]
   expect next.offender_count() == 4 and next.offenders_before(3) == 2
 }
 
 test "an edit changes only its row's type, and undo takes back the last one in any type" {
-  start = pay_book(pay.rows)
+  start = pay_book(pay_rows)
   var book = copy start
   book.change(0, (edit layout) => layout.add_boundary(5))
   expect book.drafts[0].layout.fields.size == 4 and book.drafts[1..] == start.drafts[1..]
@@ -48,14 +48,10 @@ fn new_book(rows: [u8], unit: Unit? = none) -> Book {
   Book.new(file, Schema.only_other(suggest.layout_for(file)))
 }
 
-fn Book.mark(edit self, row: Size, columns: Str, name: Str) {
-  @add_type(row, RecordType { name, marker: Marker.in_row(@file.value.cells(row), columns) })
-}
-
 test "a removed type's rows go to the next type that has their marker" {
   var book = new_book("AB1\nAC2\nXB3\nXY4\n")
-  book.mark(0, "1", "first")
-  book.mark(2, "2", "second")
+  mark(edit book, 0, "1", "first")
+  mark(edit book, 2, "2", "second")
   expect book.numbers() == [[1, 2], [3], [4]]
 
   book.remove_type(0)
@@ -64,9 +60,9 @@ test "a removed type's rows go to the next type that has their marker" {
 }
 
 test "a type whose rows change keeps what the user chose, and the rest is guessed again" {
-  var book = pay_book(pay.rows)
+  var book = pay_book(pay_rows)
   book.override_kind(1, 1, :integer)
-  book.mark(1, "1", "detail")
+  mark(edit book, 1, "1", "detail")
   expect book.schema.layouts[3].fields == [
     Field { end: 1, name: "kind", kind: :filler },
     Field { end: 7, name: "id", kind: :integer, is_overridden: true },
@@ -77,10 +73,10 @@ test "a type whose rows change keeps what the user chose, and the rest is guesse
 
 test "a type whose rows don't change keeps the types that were saved" {
   // From these rows, tail's count would be guessed to be text, and all of head filler.
-  var book = pay_book(pay.next_rows)
-  book.mark(0, "1", "detail")
+  var book = pay_book(next_pay_rows)
+  mark(edit book, 0, "1", "detail")
   book.remove_type(0)
-  expect book.schema.layouts[..2] == pay.types().layouts[..2]
+  expect book.schema.layouts[..2] == pay_schema().layouts[..2]
 }
 
 // Each u8 picks a row or a column.
@@ -92,7 +88,7 @@ fn Book.apply(edit self, step: Edit, name: Str) {
   (rows, other) = (@file.row_count(), @schema.types.size)
   match step {
     :mark(row, start, more) => if @type_at(row % rows) == other {
-      @mark(row % rows, "{1 + start % 3}-{1 + start % 3 + more % 3}", name)
+      mark(edit self, row % rows, "{1 + start % 3}-{1 + start % 3 + more % 3}", name)
     }
     :unmark(row) => if @type_at(row % rows) < other { @remove_type(row % rows) }
     :split(row, column) => @change(row % rows, (edit next) => next.add_boundary(column % 9))

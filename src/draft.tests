@@ -1,10 +1,11 @@
 import ./layout { Direction, Field }
+import ./testing/fixtures { layout_of }
 
 // It starts as one field of text.
 fn new_draft() -> Draft {
   text = "0719990131\n1220040229\n3120111311\n4519870704x\n9\n"
   sheet = Frozen.of(Sheet.new(copy text.bytes))
-  Draft.new(sheet, Layout.of([Field { end: 10 }]) else panic("it has a field"))
+  Draft.new(sheet, layout_of([Field { end: 10 }]))
 }
 
 fn Draft.kinds(self) -> List<Kind> { @layout.fields.map(field => field.kind) }

@@ -1,15 +1,11 @@
 import csv
 import ./layout { Field }
 import ./model { Recipe }
-import ./pay
 import ./sheet { RowLength, Unit }
-
-fn layout_of(ends: [Size]) -> Layout {
-  Layout.of(ends.map(end => Field { end, kind: :integer })) else panic("the ends are in order")
-}
+import ./testing/fixtures { layout_ending_at, layout_of, pay_schema }
 
 fn export_of(text: [u8], ends: [Size], delimiter: Delimiter = :comma) -> List<u8> {
-  delimited(Sheet.new(copy text), layout_of(ends), delimiter).bytes
+  delimited(Sheet.new(copy text), layout_ending_at(ends), delimiter).bytes
 }
 
 test "padding goes, and leading zeros stay even in a field of integers" {
@@ -33,16 +29,16 @@ test "bytes that aren't UTF-8 are copied as they are" {
 
 test "numbered rows have their numbers in the file, and only their own overflow" {
   file = Sheet.new(copy "11\n2222\n\n44\n".bytes)
-  expect delimited(file.only([0, 2]), layout_of([2]), :comma, "row").bytes
+  expect delimited(file.only([0, 2]), layout_ending_at([2]), :comma, "row").bytes
     == "row,field_1\n1,11\n3,\n"
-  expect delimited(file.only([1, 3]), layout_of([2]), :pipe, "row").bytes
+  expect delimited(file.only([1, 3]), layout_ending_at([2]), :pipe, "row").bytes
     == "row|field_1|overflow\n2|22|22\n4|44|\n"
-  expect delimited(file.only([]), layout_of([2]), :comma, "row").bytes == "row,field_1\n"
+  expect delimited(file.only([]), layout_ending_at([2]), :comma, "row").bytes == "row,field_1\n"
 }
 
 // The fields at these indexes are unnamed filler.
 fn with_filler(ends: [Size], indexes: [Size]) -> Layout {
-  var layout = layout_of(ends)
+  var layout = layout_ending_at(ends)
   for index in indexes { layout.set_kind(index, :filler, is_overridden: false) }
   layout
 }
@@ -91,7 +87,7 @@ test "the file's name chooses the delimiter" {
 }
 
 test "a type's name goes before the extension, which is needed only if there are types" {
-  types = pay.types().types
+  types = pay_schema().types
   expect file_names(types, "a.b/o.1.TSV") == ["a.b/o.1.head.TSV", "a.b/o.1.tail.TSV", "a.b/o.1.TSV"]
   for name in ["o.txt", "csv", "a.csv/o", "o.csv "] {
     expect file_names(types, name) is none and file_names([], name) == [name]
@@ -109,7 +105,8 @@ test "a CSV reader gets back what a plain model cuts out" (
   for width in widths { ends.push(ends[ends.size - 1] + 1 + width % 4) }
 
   sheet = Sheet.new(lines.map(line => line.join("") + "\n").join("").into_bytes(), :characters)
-  text = delimited(sheet, layout_of(ends), delimiter).bytes.into_text() else panic("it's UTF-8")
+  text =
+    delimited(sheet, layout_ending_at(ends), delimiter).bytes.into_text() else panic("it's UTF-8")
   widest = lines.map(line => line.size).max() else 0
   if widest > ends[ends.size - 1] { ends.push(widest) }
   expected = lines.map(line => List.filled_by(ends.size, index => {
@@ -174,13 +171,13 @@ test "the model agrees in any unit, encoding, line ending and row length" (
 ) {
   var ends = List<Size>()
   for width in widths + [0] { ends.push((ends.last() else 0) + 1 + width % 4) }
-  expect_model_agrees(recipe.file(), unit, recipe.length(), layout_of(ends), delimiter)
+  expect_model_agrees(recipe.file(), unit, recipe.length(), layout_ending_at(ends), delimiter)
 }
 
 test "the model agrees wherever a row or a field cuts through a character" {
   row_length: RowLength? = each(none, 1, 2, 3, 4, 5)
   ends: List<Size> = each([1], [2], [1, 2, 3], [3, 4])
-  layout = each(layout_of(ends), with_filler(ends, [ends.size - 1]))
+  layout = each(layout_ending_at(ends), with_filler(ends, [ends.size - 1]))
   expect_model_agrees("a東b😀 é\r\n東", each(Unit.all), row_length, layout, :comma)
 }
 
@@ -203,6 +200,6 @@ test "the model agrees on which filler is left out of rows that are mostly blank
     })
   }
 
-  layout = Layout.of(fields) else panic("the ends are in order")
+  layout = layout_of(fields)
   expect_model_agrees(file, unit, none, layout, delimiter, if is_numbered { "row" } else { none })
 }

@@ -1,8 +1,4 @@
-fn layout_of(ends: [Size]) -> Layout {
-  Layout.of(ends.map(end => Field { end })) else panic("the ends are in order")
-}
-
-fn Layout.ends(self) -> List<Size> { @fields.map(field => field.end) }
+import ./testing/fixtures { ends_of, layout_ending_at }
 
 test "fields that are out of order or empty aren't a layout" {
   expect Layout.of([]) is none and Layout.of([Field { end: 0 }]) is none
@@ -10,40 +6,40 @@ test "fields that are out of order or empty aren't a layout" {
 }
 
 test "a new boundary splits a field, whose first part keeps its name" {
-  var layout = layout_of([5, 9])
+  var layout = layout_ending_at([5, 9])
   layout.rename(0, "id")
   layout.add_boundary(2)
-  expect layout.ends() == [2, 5, 9] and layout.names() == ["id", "field_2", "field_3", "overflow"]
+  expect ends_of(layout) == [2, 5, 9] and layout.names() == ["id", "field_2", "field_3", "overflow"]
   expect layout.add_boundary(each(0, 5, 9)) fails Refusal.boundary_exists
 
   layout.add_boundary(12)
-  expect layout.ends() == [2, 5, 9, 12]
+  expect ends_of(layout) == [2, 5, 9, 12]
 }
 
 test "removing a boundary joins two fields, and keeps a name" {
-  var layout = layout_of([2, 5, 9])
+  var layout = layout_ending_at([2, 5, 9])
   layout.rename(1, "city")
   layout.remove_boundary(1, 9)
-  expect layout.ends() == [5, 9] and layout.fields[0].name == "city"
+  expect ends_of(layout) == [5, 9] and layout.fields[0].name == "city"
   expect layout.remove_boundary(0, 9) fails Refusal.start_of_row
   expect layout.remove_boundary(2, 9) fails Refusal.end_of_rows
 
   layout.remove_boundary(2, 14)
-  expect layout.ends() == [5, 14]
+  expect ends_of(layout) == [5, 14]
 }
 
 test "a nudge moves a boundary by one column, and never empties a field" {
-  var layout = layout_of([1, 3])
+  var layout = layout_ending_at([1, 3])
   expect layout.nudge(1, :backward, 4) fails Refusal.no_room
   layout.nudge(1, :forward, 4)
   expect layout.nudge(1, :forward, 4) fails Refusal.no_room
   layout.nudge(2, :forward, 4)
-  expect layout.ends() == [2, 4]
+  expect ends_of(layout) == [2, 4]
   expect layout.nudge(2, :forward, 4) fails Refusal.end_of_rows
 }
 
 test "no two fields have the same name" {
-  var layout = layout_of([1, 2, 3])
+  var layout = layout_ending_at([1, 2, 3])
   layout.rename(0, "field_2")
   layout.rename(2, "overflow")
   expect layout.names() == ["field_2", "field_2_", "overflow", "overflow_"]
@@ -51,7 +47,7 @@ test "no two fields have the same name" {
 }
 
 test "the column of row numbers gives way to the user's names" {
-  var layout = layout_of([1, 2])
+  var layout = layout_ending_at([1, 2])
   expect layout.number_name() == "row"
   layout.rename(0, "row")
   expect layout.number_name() == "row_"

@@ -1,4 +1,4 @@
-import ./pay
+import ./testing/fixtures { pay_schema }
 
 const example = """
   \{"unit": "bytes", "allows_short_rows": true, "fields": [
@@ -37,14 +37,14 @@ test "a layout comes back as it was saved" (
   row_length: RowLength?,
   has_types: Bool,
 ) {
-  var layout = Layout.of([Field { end: 1 }], allows_short_rows) else panic("it has a field")
+  var layout = fixtures.layout_of([Field { end: 1 }], allows_short_rows)
   for index, (width, name, kind, is_overridden) in drawn {
     layout.add_boundary(layout.width() + 1 + width)
     layout.set_kind(index, kind, is_overridden)
     if not layout.fields.any(field => field.name == name) { layout.rename(index, name) }
   }
 
-  var kept = if has_types { pay.types() } else { Schema.only_other(layout) }
+  var kept = if has_types { pay_schema() } else { Schema.only_other(layout) }
   kept.set_layout(0, layout)
   saved = Saved { schema: kept, unit, row_length }
   expect decode(encode(saved)) == saved

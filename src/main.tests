@@ -3,8 +3,8 @@ import extra/tui
 import server/scenarios { CommandResult, HostProcess, becomes_true, run_command, start_command }
 import ./layout { Field, Layout }
 import ./layout_file { Saved }
-import ./pay
 import ./schema { Schema }
+import ./testing/fixtures { layout_of, next_pay_rows, pay_rows, pay_schema, two_parts }
 
 const people = "007ANN  19990131\n012BOB  19990231\n345CAROL20040229\n678DEE  20111111 x\n"
 
@@ -84,7 +84,7 @@ test "a saved layout opens with its file, and keeps its types for another" with 
 
 test "if --layout names no file, nothing is exported, and the editor saves there" with scenarios {
   with_machine(() => {
-    scenarios.write_file("p", "0017 BOLT\n0342 NUTS\n")
+    scenarios.write_file("p", two_parts)
     expect run_command("p --layout new.json --export o.csv").exit_code == 1
     expect scenarios.read_file("o.csv") is none and scenarios.read_file("new.json") is none
 
@@ -314,9 +314,9 @@ test "whatever fails, an export is whole or isn't there" with scenarios {
 // The layout L has the record types `head` and `tail`.
 fn with_pay(scene: fn()) {
   with_machine(() => {
-    scenarios.write_file("pay.txt", pay.rows)
-    scenarios.write_file("next.txt", pay.next_rows)
-    saved = Saved { schema: pay.types(), unit: none, row_length: none }
+    scenarios.write_file("pay.txt", pay_rows)
+    scenarios.write_file("next.txt", next_pay_rows)
+    saved = Saved { schema: pay_schema(), unit: none, row_length: none }
     scenarios.write_file("L", layout_file.encode(saved))
     scene()
   })
@@ -372,7 +372,7 @@ test "if any type's file is refused, none is written" with scenarios {
   )
 
   with_pay(() => {
-    scenarios.write_file("/dev/tape", pay.rows)
+    scenarios.write_file("/dev/tape", pay_rows)
     contents = text_of(if reason.contains("layout") { "L" } else { "pay.txt" })
     scenarios.write_file(taken, contents)
     refused = run_command(arguments)
@@ -401,8 +401,6 @@ const stock_fields: List<Field> = [
   Field { end: 15, kind: :filler, is_overridden: true },
   Field { end: 18, name: "qty", kind: :integer },
 ]
-
-fn layout_of(fields: [Field]) -> Layout { Layout.of(copy fields) else panic("they're in order") }
 
 // The file stock.txt has these rows, and the layout L has this schema.
 fn with_stock(
@@ -479,7 +477,7 @@ test "filler is left out of every record type's file, and counted over them all"
     Field { end: 11, name: "day", kind: :yyyymmdd },
   ])
   tail = layout_of([Field { end: 7, kind: :filler }])
-  types = Schema.of(pay.types().types, [head, tail, layout_of(stock_fields)])
+  types = Schema.of(pay_schema().types, [head, tail, layout_of(stock_fields)])
   with_stock("H  20240131\n{stock}", types, () => {
     expect export_stock()
       == "Exported 1 row to o.head.csv, 0 rows to o.tail.csv and 2 rows to o.csv. "
@@ -553,7 +551,7 @@ test "an export names three fields of kept filler at most, and counts the rest" 
 
 test "kept filler is named with its record type, in the order of the files" with scenarios {
   marked = layout_of([Field { end: 1, name: "kind" }, Field { end: 3, kind: :filler }])
-  types = Schema.of(pay.types().types, [marked, marked, layout_of(stock_fields)])
+  types = Schema.of(pay_schema().types, [marked, marked, layout_of(stock_fields)])
   with_stock("{stray_stock}T  \nH X\n", types, () => {
     expect export_stock()
       .ends_with(" Kept filler that isn't blank: field_2 in head and field_2 in other.\n")

@@ -1,9 +1,10 @@
 import ./layout { Field }
+import ./testing/fixtures { layout_of }
 
 // A code of two digits, and then a date.
 fn dated(allows_short_rows: Bool = false) -> Layout {
   fields = [Field { end: 2, kind: :code }, Field { end: 10, kind: :yyyymmdd }]
-  Layout.of(fields, allows_short_rows) else panic("it's in order")
+  layout_of(fields, allows_short_rows)
 }
 
 fn review_of(text: Str, layout: Layout) -> Review { Review.of(Sheet.new(copy text.bytes), layout) }

@@ -1,7 +1,7 @@
 import random { Rng }
 import ./book { Book }
 import ./review { Review }
-import ./schema { Marker, RecordType }
+import ./testing/fixtures { mark }
 
 // Takes rows with a bar at each boundary, and expects to find the boundaries without the bars.
 fn expect_found(marked: Str) {
@@ -232,11 +232,6 @@ test "a last date that most rows lack is an offender" {
   expect not suggested.allows_short_rows and offenders(sheet, suggested) == [51]
 }
 
-// Makes a record type of the rows that start as this one does.
-fn Book.mark(edit self, row: Size, name: Str) {
-  @add_type(row, RecordType { name, marker: Marker.in_row(@file.value.cells(row), "1") })
-}
-
 test "whatever dates a few rows have, each row of the wrong width is an offender" (seed: u64) {
   var rng = random.new(seed)
   kind = rng.choice(Kind.all.filter(kind => kind.is_date())) else panic("there are kinds of date")
@@ -260,9 +255,9 @@ test "whatever dates a few rows have, each row of the wrong width is an offender
   var book = Book.suggested(Sheet.new(rows.join("\n").into_bytes()))
   for key in ["open", "m on the header", "a", "m on the rest", "M on the rest"] {
     match key {
-      "m on the header" => book.mark(0, "head")
+      "m on the header" => mark(edit book, 0, "1", "head")
       "a" => book.suggest_again(1)
-      "m on the rest" => book.mark(1, "detail")
+      "m on the rest" => mark(edit book, 1, "1", "detail")
       "M on the rest" => book.remove_type(1)
       else => {}
     }

@@ -5,10 +5,10 @@ import time
 import ./book { Book }
 import ./draft { Snapshot }
 import ./kinds { Kind }
-import ./pay
 import ./sample
 import ./sheet { Sheet }
 import ./workspace
+import ./testing/fixtures { ends_of, next_pay_rows, pay_rows, pay_schema, two_parts }
 
 with Fs, Disk, FileInfo, FileControl = FakeDisk.new()
 
@@ -41,9 +41,6 @@ fn screen_after(keys: Str) -> Text {
   var editor = Editor.new()
   editor.press(keys)
 }
-
-// It opens with the fields 1-5 and 6-9.
-const two_parts = "0017 BOLT\n0342 NUTS\n"
 
 test "the rows are under the headings and the ruler" {
   var editor = Editor.new(
@@ -389,9 +386,9 @@ test "whatever keys are pressed, the cursor stays in view and the original is un
 }
 
 // An editor on these rows, with the record types `head` and `tail`.
-fn Editor.with_types(rows: Str = pay.rows) -> Editor {
+fn Editor.with_types(rows: Str = pay_rows) -> Editor {
   var editor = Editor.new(rows)
-  editor.app = App.new(editor.app.workspace, Book.new(Sheet.new(copy rows.bytes), pay.types()))
+  editor.app = App.new(editor.app.workspace, Book.new(Sheet.new(copy rows.bytes), pay_schema()))
   editor
 }
 
@@ -414,7 +411,7 @@ test "] and [ go around the types that have rows, with other last" {
   var editor = Editor.with_types()
   expect editor.rows_visited("]", 4) == [6, 2, 1, 6] and editor.rows_visited("[", 3) == [1, 2, 6]
 
-  var next = Editor.with_types(pay.next_rows)
+  var next = Editor.with_types(next_pay_rows)
   expect next.rows_visited(each("]", "["), 3) == [2, 1, 2]
 
   var plain = Editor.new()
@@ -422,14 +419,14 @@ test "] and [ go around the types that have rows, with other last" {
 }
 
 test "moving stays in the shown type, and the cursor fits a narrower one" {
-  var editor = Editor.with_types(pay.next_rows)
+  var editor = Editor.with_types(next_pay_rows)
   expect editor.rows_visited("j", 3) == [3, 4, 4] and editor.rows_visited("g", 1) == [1]
   expect editor.rows_visited("{end}]G", 1) == [5] and editor.app.column == 10
   expect editor.press("v").contains("count") and not editor.press("").contains("paid")
 }
 
 test "n visits the offenders of every type in file order, and f stays in one" {
-  var editor = Editor.with_types(pay.next_rows)
+  var editor = Editor.with_types(next_pay_rows)
   expect editor.rows_visited("n", 5) == [2, 3, 4, 5, 2]
   expect editor.press("").contains("tail · 2 rows · 2 fields · offender 1 of 4")
   expect editor.press("").contains(`Row 2, count: "00000X" isn't a code`)
@@ -448,7 +445,7 @@ test "u shows the type that the edit was made in" {
   _ = editor.press("[jrsort\r]lllb")
   expect editor.press("]u").contains("head · 1 row · 3 fields")
   expect editor.press("u").contains("other · 4 rows") and editor.app.row == 2
-  expect editor.app.book.schema == pay.types()
+  expect editor.app.book.schema == pay_schema()
 }
 
 test "an export asks once about all the files that it would replace" {
@@ -473,10 +470,10 @@ test "a yes doesn't cover a file that turned up after the question" {
 
 fn make(columns: Str, name: Str) -> Text { "m{clear}{columns}\r{name}\r" }
 
-fn Editor.ends(self) -> List<Size> { @app.draft().layout.fields.map(field => field.end) }
+fn Editor.ends(self) -> List<Size> { ends_of(@app.draft().layout) }
 
 test "m gives a header and a trailer their own fields, and u takes each back" {
-  var editor = Editor.new(pay.rows)
+  var editor = Editor.new(pay_rows)
   expect editor.rows_visited("n", 3) == [3, 6, 1]
 
   head = editor.press(make("1", "head"))
@@ -499,7 +496,7 @@ test "m offers the cursor's field, or the row's overflow" {
 }
 
 test "m says why it refuses some columns, and asks again" {
-  var editor = Editor.new(pay.rows)
+  var editor = Editor.new(pay_rows)
   before = copy editor.app.book
   (columns, reason) = each(("14-17", "blank"), ("0", "like 3"), ("3-2", "like 3"), ("x", "like 3"))
   expect editor.press("m{clear}{columns}\r").contains(reason) and editor.app.book == before
@@ -553,12 +550,12 @@ test "a starts only the shown type from suggestions again" {
   _ = editor.press("[a")
   expect editor.ends() == [7, 17, 25]
   expect editor.app.draft().layout.fields.all(field => field.name.is_empty())
-  expect editor.app.book.schema.layouts[..2] == pay.types().layouts[..2]
+  expect editor.app.book.schema.layouts[..2] == pay_schema().layouts[..2]
   expect editor.press("]").contains("head · ") and editor.press("u").contains("other · ")
 
   _ = editor.press("s\r")
-  var reopened = Editor.new(pay.rows)
-  expect reopened.app.book.schema == pay.types() and not reopened.press("").contains("unsaved")
+  var reopened = Editor.new(pay_rows)
+  expect reopened.app.book.schema == pay_schema() and not reopened.press("").contains("unsaved")
 }
 
 test "a works where there's only other" {

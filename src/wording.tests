@@ -3,6 +3,7 @@ import ./layout { Field, Layout }
 import ./sample
 import ./sheet { Sheet, Unit }
 import ./suggest
+import ./testing/fixtures { layout_of }
 
 fn draft_of(bytes: [u8]) -> Draft {
   sheet = Sheet.new(copy bytes)
@@ -45,7 +46,7 @@ test "a row that breaks many fields has the first few named, and the rest counte
 fn two_fields(row: Str, unit: Unit, first_width: Size, kind: Kind, width: Size) -> Draft {
   fields = [Field { end: first_width }, Field { end: first_width + width, kind }]
   sheet = Frozen.of(Sheet.new(copy row.bytes, unit))
-  Draft.new(sheet, Layout.of(fields) else panic("both have a width"))
+  Draft.new(sheet, layout_of(fields))
 }
 
 test "where a boundary cuts a character, the complaint shows the bytes that are at fault" {

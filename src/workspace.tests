@@ -4,7 +4,7 @@ import json
 import random { Rng }
 import system { FakeDisk }
 import ./layout { Field, Layout }
-import ./pay
+import ./testing/fixtures { layout_of, pay_rows, pay_schema }
 
 with Fs, Disk, FileInfo, FileControl = FakeDisk.new()
 
@@ -53,10 +53,10 @@ test "a layout only ever imposes a unit that was given, or used where it made a 
 }
 
 // Exports the rows to o.csv, with the record types `head` and `tail`, and returns the message.
-fn export_types(rows: [u8] = pay.rows, row_length: RowLength? = none) -> Text {
+fn export_types(rows: [u8] = pay_rows, row_length: RowLength? = none) -> Text {
   io.save("rows", rows)
   (opened, _, _hold) = open("rows", Choices {})
-  book = Book.new(Sheet.new(copy rows, :bytes, row_length), pay.types())
+  book = Book.new(Sheet.new(copy rows, :bytes, row_length), pay_schema())
   opened.export(book, "o.csv", :assumed) catch Failure(failure) { failure.message }
 }
 
@@ -103,7 +103,7 @@ fn drawn_layout(edit rng: Rng) -> Layout {
     })
   }
 
-  Layout.of(fields) else panic("they're in order")
+  layout_of(fields)
 }
 
 // A few rows of any type and length, which are mostly blank.
@@ -140,7 +140,7 @@ test "an export tells of just the filler that has something in the files that it
   unit: Unit,
 ) {
   var rng = random.new(seed)
-  types = copy pay.types().types[..rng.below(3)]
+  types = copy pay_schema().types[..rng.below(3)]
   schema = Schema.of(types, List.filled_by(types.size + 1, _ => drawn_layout(edit rng)))
   rows = drawn_rows(edit rng)
   files = types.map(made => "o.{made.name}.csv") + ["o.csv"]
