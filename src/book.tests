@@ -2,7 +2,6 @@ import csv
 import ./export
 import ./layout { Field }
 import ./model
-import ./schema { Marker }
 import ./sheet { Unit }
 import ./suggest
 import ./testing/fixtures { mark, next_pay_rows, pay_rows, pay_schema }

@@ -11,7 +11,7 @@ const kind_columns = [
   ui.TableColumn { title: "Values that fail", width: :fixed(16), align: :right },
 ]
 
-// Each type shows how it would do, over the whole file, before it's chosen.
+// Each type shows how it would do, over all of the shown record type's rows, before it's chosen.
 pub fn choose_kind(edit app: App) {
   tally = copy app.draft().tallies.value[app.index()]
   ui.dialog(

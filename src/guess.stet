@@ -7,7 +7,7 @@ import ./sheet { Sheet }
 
 const kind_count = Kind.all.size
 
-// What was found in some columns, over every row of a file.
+// What was found in some columns, over all of one record type's rows.
 pub data Tally {
   // The values that aren't blank.
   filled: Size = 0,
@@ -16,11 +16,11 @@ pub data Tally {
   fitting: [Size; kind_count] = [0; kind_count],
 }
 
-// How many parts a file is counted in, on as many threads as there are.
+// How many parts the rows are counted in, on as many threads as there are.
 const part_count = 16
 
 pub fn Tally.of(sheet: Sheet, start: Size, end: Size) -> Tally {
-  // Every row of the file is counted, once.
+  // Every row of the sheet is counted, once.
   claim is_tally_of(result, values_in(sheet, start, end))
 
   edges = List.filled_by(part_count + 1, part => sheet.row_count() * part / part_count)
@@ -56,7 +56,7 @@ fn Tally.of_rows(sheet: Sheet, first_row: Size, end_row: Size, start: Size, end:
   tally
 }
 
-// The value that each row of the file has in these columns.
+// The value that each row of the sheet has in these columns.
 pub spec fn values_in(sheet: Sheet, start: Size, end: Size) -> [[u8]] {
   claim result.size == sheet.row_count()
   claim every row, value in result { value == unpadded(sheet.cells_or_empty(row), start, end) }

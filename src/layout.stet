@@ -15,7 +15,7 @@ pub data Field {
 // has the index `fields.size`. Whatever a row has beyond that is its overflow.
 pub type Layout {
   pub readonly fields: List<Field>,
-  // Set for a file whose rows have lost their trailing spaces.
+  // Set for rows that have lost their trailing spaces.
   pub allows_short_rows: Bool,
 }
   // The fields are in order and none is empty, so each column is in exactly one.

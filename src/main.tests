@@ -1,6 +1,6 @@
 // Starting and stopping. The tests of the options and of exporting are in command_tests/.
 import server/scenarios { CommandResult, run_command }
-import ./testing/machine { people, press, start, with_machine }
+import ./testing/machine { press, start, with_machine }
 
 test "a file is shown until q is pressed" with scenarios {
   with_machine(() => {

@@ -58,7 +58,7 @@ pub data Review {
   counts: List<Int>,
 }
 
-// Every row of the file has been checked, and the offenders are listed once each.
+// All of the record type's rows have been checked, and the offenders are listed once each.
 pub spec fn is_review_of(review: Review, sheet: Sheet, layout: Layout) -> Bool {
   offenders = review.offenders
   (every row in offenders { is_offender(sheet, layout, row) })

@@ -4,7 +4,7 @@ import ./sheet { Sheet }
 // How wide the rows are meant to be.
 pub data Shape { width: Size, allows_short_rows: Bool }
 
-// In a trimmed file, a row that's this much longer than all the others is taken to be broken.
+// Among trimmed rows, one that's this much longer than all the others is taken to be broken.
 const outlier_columns = 10
 
 // All that a shape goes by in a row. It's padded if it ends in a space.

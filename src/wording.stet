@@ -1,4 +1,5 @@
-// Puts fields, what's wrong with a row, and what was exported into words.
+// Puts fields, what's wrong with a row, and what was exported into words. A `rank` is a row's place
+// among its record type's rows, but a message gives the row's number in the file.
 import ./book { Book }
 import ./draft { Draft }
 import ./glyphs
@@ -37,9 +38,9 @@ pub fn columns(start: Size, end: Size) -> Text {
 
 // Says what's wrong with the row, if anything. It explains the problem at the field with this
 // index, or else the row's first, and sums up the rest.
-pub fn row_complaint(draft: Draft, row: Size, index: Size) -> Text? {
+pub fn row_complaint(draft: Draft, rank: Size, index: Size) -> Text? {
   problems = List.filled_by(draft.layout.fields.size + 1, at => {
-    review.problem_at(draft.sheet.value, draft.layout, row, at)
+    review.problem_at(draft.sheet.value, draft.layout, rank, at)
   })
 
   main = if problems[index] is none { try problems.find_where(p => p is not none) } else { index }
@@ -58,7 +59,7 @@ pub fn row_complaint(draft: Draft, row: Size, index: Size) -> Text? {
 
   others = shortened(flawed) + lengths
   also = if others.is_empty() { "" } else { " Also: {others.join(", ")}." }
-  "Row {draft.sheet.origins[row] + 1}{explain(draft, row, main, problem)}.{also}"
+  "Row {draft.sheet.origins[rank] + 1}{explain(draft, rank, main, problem)}.{also}"
 }
 
 const max_named_fields = 4
@@ -70,19 +71,19 @@ fn shortened(names: [Text]) -> List<Text> {
   names[..max_named_fields] + [rest]
 }
 
-fn explain(draft: Draft, row: Size, index: Size, problem: Problem) -> Text {
+fn explain(draft: Draft, rank: Size, index: Size, problem: Problem) -> Text {
   (sheet, layout) = (draft.sheet, draft.layout)
-  width = sheet.width(row)
+  width = sheet.width(rank)
   match problem {
     :too_short if width == 0 => " is empty"
     :too_short => " is too short: it has {width} of the {layout.width()} columns"
     :too_long => {
-      extra = glyphs.quoted(judged(sheet.value, row, layout.width(), width))
+      extra = glyphs.quoted(judged(sheet.value, rank, layout.width(), width))
       " is too long: {extra} comes after column {layout.width()}"
     }
     :flawed(flaw) => {
       field = layout.fields[index]
-      value = kinds.without_padding(judged(sheet.value, row, layout.start(index), field.end))
+      value = kinds.without_padding(judged(sheet.value, rank, layout.start(index), field.end))
       ", {layout.names()[index]}: {glyphs.quoted(value)} {field.kind.explain(flaw)}"
     }
   }
@@ -90,18 +91,19 @@ fn explain(draft: Draft, row: Size, index: Size, problem: Problem) -> Text {
 
 // What's in these columns. Where they're bytes, that includes the end of a character that starts
 // before them, which an excerpt leaves out but a row is judged by.
-fn judged(sheet: Sheet, row: Size, start: Size, end: Size) -> [u8] {
-  require start < sheet.width(row)
+fn judged(sheet: Sheet, rank: Size, start: Size, end: Size) -> [u8] {
+  require start < sheet.width(rank)
 
-  if sheet.unit is :characters { return sheet.excerpt(row, start, end) }
-  sheet.excerpt(row, 0, end)[start..]
+  if sheet.unit is :characters { return sheet.excerpt(rank, start, end) }
+  sheet.excerpt(rank, 0, end)[start..]
 }
 
 // The row's value in one field, exactly.
-pub fn value_line(draft: Draft, row: Size, index: Size) -> Text {
+pub fn value_line(draft: Draft, rank: Size, index: Size) -> Text {
   start = draft.layout.start(index)
-  end = draft.layout.fields.get(index)?.end else max(draft.sheet.width(row), start)
-  "Row {draft.sheet.origins[row] + 1} fits. Here it has {glyphs.quoted(draft.sheet.excerpt(row, start, end))}."
+  end = draft.layout.fields.get(index)?.end else max(draft.sheet.width(rank), start)
+  value = glyphs.quoted(draft.sheet.excerpt(rank, start, end))
+  "Row {draft.sheet.origins[rank] + 1} fits. Here it has {value}."
 }
 
 // As in "a, b and c".

@@ -1,5 +1,5 @@
 import ./kinds { Kind }
-import ./layout { Field, Layout }
+import ./layout { Field }
 import ./sample
 import ./sheet { Sheet, Unit }
 import ./suggest
