@@ -303,7 +303,7 @@ pub fn Book.add_type(edit self, row: Size, made: RecordType) {
 
 // Removes the row's type, whose rows go to later types or to `other`.
 pub fn Book.remove_type(edit self, row: Size) {
-  require @type_at(row) < @schema.types.size
+  proved require @type_at(row) < @schema.types.size
   claim @file == old @file and @can_undo_to(old self, row)
   spec gone = (old @type_at(row))
   claim @schema.types == (old @schema.types).without(gone)
