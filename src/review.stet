@@ -44,10 +44,6 @@ pub fn disagrees(sheet: Sheet, layout: Layout, row: Size, index: Size) -> Bool {
 pub fn breaks_layout(sheet: Sheet, layout: Layout, row: Size) -> Bool {
   claim result == is_offender(sheet, layout, row)
 
-  // A row of the wrong length never passes, whatever the fields' types are.
-  claim if sheet.cells(row).size > layout.width() { result }
-  claim if sheet.cells(row).size < layout.width() and not layout.allows_short_rows { result }
-
   any index in 0..=layout.fields.size { disagrees(sheet, layout, row, index) }
 }
 

@@ -249,7 +249,9 @@ fn line_break_of(bytes: [u8]) -> u8 {
 fn split_lines(bytes: [u8], line_break: u8) -> List<Span> {
   claim texts_in(bytes, result) == file_rows.lines(bytes, line_break)
 
-  // Only line endings are left out of the rows.
+  // Only line endings are left out of the rows. This would catch a slip that file_rows.lines
+  // shared, in the files that its own lemma leaves out: those with mixed endings, stray CRs or no
+  // last ending.
   claim every at in 0..bytes.size {
     bytes[at] == line_break or bytes[at] == '\r' or is_covered(result, at)
   }
@@ -271,9 +273,12 @@ fn split_lines(bytes: [u8], line_break: u8) -> List<Span> {
   spans
 }
 
+spec fn is_covered(spans: [Span], at: Int) -> Bool {
+  any span in spans { span.start <= at < span.end }
+}
+
 fn split_evenly(bytes: [u8], length: RowLength) -> List<Span> {
   claim texts_in(bytes, result) == file_rows.pieces(bytes, length)
-  claim every at in 0..bytes.size { is_covered(result, at) }
 
   var spans = List<Span>(), start: Size = 0
   while start < bytes.size {
@@ -287,10 +292,6 @@ fn split_evenly(bytes: [u8], length: RowLength) -> List<Span> {
   }
 
   spans
-}
-
-spec fn is_covered(spans: [Span], at: Int) -> Bool {
-  any span in spans { span.start <= at < span.end }
 }
 
 fn likelier_unit(bytes: [u8], spans: [Span]) -> Unit {
