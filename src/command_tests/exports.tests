@@ -1,9 +1,31 @@
 // What --export writes, and what it refuses to replace.
 import server/scenarios { CommandResult, run_command }
 import ../layout { Field }
+import ../sample
 import ../schema { Schema }
 import ../testing/fixtures { layout_of, next_pay_rows, pay_rows, pay_schema, two_parts }
 import ../testing/machine { people, press, start, text_of, with_layout, with_machine }
+
+test "the example in README.md runs as shown" with scenarios {
+  with_machine(() => {
+    scenarios.write_file("orders.txt", sample.bytes)
+    editor = start("orders.txt")
+    press(editor, "rcustomer\rn", "other · 240 rows · 10 fields · offender 1 of 15 · unsaved")
+    press(editor, "s\r", "Saved the layout as orders.txt.layout.json.")
+    press(editor, "e\r", "Exported 240 rows to orders.txt.csv.")
+    editor.type_text("q")
+    expect editor.wait_for_exit(1s) == 0
+
+    expect run_command("orders.txt --export orders.tsv").exit_code == 0
+    for (name, start_of_row) in [
+      ("orders.txt.csv", `000401,"GOSS, BRAM",COLD FORK,`),
+      ("orders.tsv", "000401\tGOSS, BRAM\tCOLD FORK\t"),
+    ] {
+      exported = scenarios.read_file_bytes(name) else panic("there's no {name}")
+      expect exported.starts_with("customer") and exported.contains("overflow\n{start_of_row}")
+    }
+  })
+}
 
 test "--export uses the saved layout, and writes over neither it nor the original" with scenarios {
   with_machine(() => {
