@@ -74,7 +74,7 @@ pub fn Draft.with_rows(self, sheet: Frozen<Sheet>) -> Draft {
 // changes.
 pub spec fn Draft.is_carried_from(self, before: Draft) -> Bool {
   if @sheet.origins == before.sheet.origins { return self == before }
-  are_guessed_again(@layout, before.layout, @tallies.value, none, before.layout.fields.size)
+  are_guessed_again(@layout, before.layout, @tallies.value, none)
     and @short_rows_source == before.short_rows_source
     and @layout.allows_short_rows
       == if @short_rows_source is :suggestion and @sheet.row_count() > 0 {
@@ -88,13 +88,11 @@ pub spec fn Draft.is_carried_from(self, before: Draft) -> Bool {
 // `previous` is their last layout, and a field that had the same columns there is left alone.
 fn guessed_again(layout: Layout, tallies: [Tally], previous: Layout?) -> Layout {
   proved require tallies.size == layout.fields.size
-  claim are_guessed_again(result, layout, tallies, previous, layout.fields.size)
+  claim are_guessed_again(result, layout, tallies, previous)
   claim result.allows_short_rows == layout.allows_short_rows
 
   var next = copy layout
   for index, field in layout.fields {
-    invariant are_guessed_again(next, layout, tallies, previous, index)
-
     if field.is_overridden { continue }
     if previous is some(earlier) and index_in(earlier, layout, index) is not none { continue }
     next.set_kind(index, tallies[index].guess(), is_overridden: false)
@@ -103,18 +101,15 @@ fn guessed_again(layout: Layout, tallies: [Tally], previous: Layout?) -> Layout 
   next
 }
 
-// Whether `next` has the fields of `layout`, but with a new guess for each of the first `count`
-// that's due one.
+// Whether `next` has the fields of `layout`, but with a new guess for each that's due one.
 spec fn are_guessed_again(
   next: Layout,
   layout: Layout,
   tallies: [Tally],
   previous: Layout?,
-  count: Int,
 ) -> Bool {
   next.fields.size == layout.fields.size == tallies.size and every index, field in layout.fields {
-    is_due = index < count
-      and not field.is_overridden
+    is_due = not field.is_overridden
       and not (previous is some(earlier) and has_field(earlier, layout.start(index), field.end))
     next.fields[index]
       == if is_due { Field { ..field, kind: tallies[index].guess() } } else { field }
@@ -160,7 +155,7 @@ pub fn Draft.change(edit self, apply: fn(edit Layout) fails Refusal) {
 
 fn Draft.adopt(edit self, edited: Layout) {
   claim @sheet == old @sheet
-  claim are_guessed_again(@layout, edited, @tallies.value, old @layout, edited.fields.size)
+  claim are_guessed_again(@layout, edited, @tallies.value, old @layout)
   claim @layout.allows_short_rows == edited.allows_short_rows
 
   tallies = @tallies_for(edited)

@@ -117,11 +117,9 @@ fn kept_names(names: [Text], kept: [Bool]) -> List<[u8]> {
   for index, name in names[..kept.size] {
     invariant found == only(titles[..index], kept)
 
-    prove titles[..index + 1][..index] == titles[..index]
     if kept[index] { found.push(name.bytes) }
   }
 
-  prove titles[..kept.size] == titles
   found
 }
 
@@ -181,7 +179,6 @@ fn add_record(edit out: List<u8>, number: Text?, values: [[u8]], delimiter: Deli
   }
 
   spec numbered = out
-  prove numbered == old out + csv_text.write_leading(as_values(number), delimiter.byte)
   prove content(numbered, delimiter)
     == content(old out, delimiter) + content(as_values(number).first() else [], delimiter)
   for index, value in values {
